@@ -1,0 +1,180 @@
+// The plants, and the account of every drop that has fallen on them.
+import json { Json }
+import ./plant { Kind, Plant, Tilt }
+import ./tree { Perch }
+
+// The least distance between two plants on one limb.
+pub const elbow_room = 104
+
+// `speed` is how far it falls in a tick.
+pub table Source | speed: Size {
+  sky            | 32
+  leaf           | 12
+}
+
+// Some water in the air. It's usually one drop, but a plant that's tipped pours several at once.
+pub data Drip { source: Source, x: Int, y: Int, drops: Size }
+pub Drip is Json
+
+// A pool is known by its plant's place in `plants`, which never changes.
+pub type Garden {
+  pub readonly plants: List<Plant> = [],
+  pub readonly drips: List<Drip> = [],
+  pub readonly fallen: Int = 0,
+  pub readonly spilled: Int = 0,
+  pub readonly evaporated: Int = 0,
+}
+  // Every drop of rain is held, on its way down, spilled or evaporated, and none is counted twice.
+  claim @fallen == @plants.sum(p => p.water) + @drips.sum(d => d.drops) + @spilled + @evaporated
+  claim @spilled >= 0 and @evaporated >= 0
+  // No pool holds more than its leaves can.
+  claim every p in @plants { p.water <= p.capacity() }
+
+pub Garden is Json
+
+pub fn Garden.new() -> Garden { Garden {} }
+
+pub fn Garden.held(self) -> Int { @plants.sum(p => p.water) }
+pub fn Garden.in_the_air(self) -> Int { @drips.sum(d => d.drops) }
+
+// Whether a plant would fit at `perch`, leaving out the one that's `moving` there.
+pub fn Garden.has_room(self, perch: Perch, moving: Int? = none) -> Bool {
+  for pool, other in @plants {
+    is_close = other.perch.limb == perch.limb and (other.perch.x - perch.x).abs() < elbow_room
+    if is_close and moving != pool { return false }
+  }
+
+  true
+}
+
+// Plants an empty bromeliad, or returns false if there's no room for it.
+pub fn Garden.plant(edit self, kind: Kind, perch: Perch) -> Bool {
+  claim @fallen == old @fallen
+
+  if not @has_room(perch) { return false }
+  @plants.push(Plant { kind, perch })
+  true
+}
+
+// Moves a plant with its water, or returns false if there's no room for it.
+pub fn Garden.move(edit self, pool: Size, perch: Perch) -> Bool {
+  require pool < @plants.size
+  claim @fallen == old @fallen and @held() == old @held()
+
+  if not @has_room(perch, moving: pool) { return false }
+  @plants[pool].perch = perch
+  true
+}
+
+// Gives a plant another kind or tilt. What it can no longer hold is poured from its spout.
+pub fn Garden.reshape(edit self, pool: Size, kind: Kind, tilt: Tilt) {
+  require pool < @plants.size
+  claim @fallen == old @fallen and @spilled == old @spilled and @evaporated == old @evaporated
+  claim @plants[pool].water == min(old @plants[pool].water, @plants[pool].capacity())
+
+  var reshaped = Plant { ..@plants[pool], kind, tilt, water: 0 }
+  overflow = pour(edit reshaped, @plants[pool].water)
+  @plants[pool] = reshaped
+  if overflow is some(drip) { @drips.push(drip) }
+}
+
+// Lets one drop of rain fall from a point of the picture.
+pub fn Garden.rain(edit self, x: Int, y: Int) {
+  claim @fallen == old @fallen + 1
+
+  @drips.push(Drip { source: :sky, x, y, drops: 1 })
+  @fallen += 1
+}
+
+// Takes one drop from a pool, if it has any.
+pub fn Garden.evaporate(edit self, pool: Size) {
+  require pool < @plants.size
+  claim @fallen == old @fallen and @spilled == old @spilled
+
+  if @plants[pool].water == 0 { return }
+  @plants[pool].water -= 1
+  @evaporated += 1
+}
+
+// Moves the water in the air on by a tick. A drip that isn't caught is spilled when it leaves the
+// picture.
+pub fn Garden.let_fall(edit self) {
+  claim @fallen == old @fallen and @evaporated == old @evaporated
+
+  var still_falling = List<Drip>()
+  for done, drip in @drips {
+    invariant every p in @plants { p.water <= p.capacity() }
+    invariant @spilled >= 0
+    invariant @plants.sum(p => p.water) + still_falling.sum(d => d.drops) + @spilled
+      == (old @plants).sum(p => p.water) + @drips[..done].sum(d => d.drops) + old @spilled
+
+    next_y = drip.y + drip.source.speed
+    if catcher(@plants, drip.x, drip.y, next_y) is some(pool) {
+      if pour(edit @plants[pool], drip.drops) is some(overflow) { still_falling.push(overflow) }
+    } else if next_y > tree.height {
+      @spilled += drip.drops
+    } else {
+      still_falling.push(Drip { ..drip, y: next_y })
+    }
+  }
+
+  @drips = still_falling
+}
+
+// Adds water to a pool, and returns what doesn't fit.
+fn pour(edit plant: Plant, drops: Size) -> Drip? {
+  require plant.water <= plant.capacity()
+  claim plant == Plant { ..old plant, water: plant.water }
+  claim plant.water == min(old plant.water + drops, plant.capacity())
+  claim plant.water + (result?.drops else 0) == old plant.water + drops
+
+  // Overflow is only ever passed downward.
+  claim if result is some(drip) { drip.y > plant.rim_y() }
+
+  kept = min(drops, plant.capacity() - plant.water)
+  plant.water += kept
+  if kept == drops { return none }
+  Drip { source: :leaf, x: plant.spout_x(), y: plant.spout_y(), drops: drops - kept }
+}
+
+// The first pool that water meets as it falls from `from_y` to `to_y`.
+pub fn catcher(plants: [Plant], x: Int, from_y: Int, to_y: Int) -> Size? {
+  claim if result is some(pool) {
+    pool < plants.size and plants[pool].is_open_to(x) and from_y < plants[pool].rim_y() <= to_y
+  }
+
+  var first: Size? = none
+  var lowest_y = to_y
+  for pool, plant in plants {
+    invariant lowest_y <= to_y
+    invariant if first is some(found) { plants[found].rim_y() == lowest_y }
+
+    if plant.is_open_to(x) and from_y < plant.rim_y() <= lowest_y {
+      first = pool
+      lowest_y = plant.rim_y()
+    }
+  }
+
+  first
+}
+
+// The pool that catches this one's overflow, or none if that falls to the forest floor.
+pub fn Garden.pool_below(self, pool: Size) -> Size? {
+  require pool < @plants.size
+
+  // Water never runs uphill, so it can't go round in a circle.
+  claim if result is some(below) { @plants[below].rim_y() > @plants[pool].rim_y() }
+
+  catcher(@plants, @plants[pool].spout_x(), @plants[pool].spout_y(), tree.height)
+}
+
+// The number of pools that water passes through from this one, including itself.
+pub fn Garden.cascade_from(self, pool: Size) -> Int {
+  var length = 1, current = pool
+  while @pool_below(current) is some(below) {
+    length += 1
+    current = below
+  }
+
+  length
+}
