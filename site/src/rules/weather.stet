@@ -1,0 +1,78 @@
+// The clock, the rain and the sun. Nothing here is random, so a game plays the same way each time.
+import ./garden { Garden }
+import ./plant { Plant }
+import ./tree
+
+pub const ticks_per_second = 20
+pub const ticks_per_day = 45 * ticks_per_second
+
+// A day's rain starts in the morning and lasts for `rain_ticks`. `rain` is in drops a tick.
+pub table Weather | label: Str | rain_ticks: Int | rain: Int {
+  showers         | "Showers"  | 320             | 3
+  downpour        | "Downpour" | 460             | 5
+  drizzle         | "Drizzle"  | 420             | 1
+  dry             | "Dry"      | 0               | 0
+}
+
+const week: List<Weather> = [:showers, :showers, :drizzle, :downpour, :showers, :dry]
+
+// An opening in the canopy, which lets in most of the rain, and the sun.
+pub data Gap { left: Int, right: Int }
+pub const gaps: List<Gap> = [Gap { left: 310, right: 440 }, Gap { left: 850, right: 960 }]
+
+// Days are numbered from 1.
+pub fn day_of(tick: Int) -> Int { tick / ticks_per_day + 1 }
+pub fn on_day(day: Int) -> Weather { week[(day - 1).floor_mod(week.size)] }
+
+pub fn rain_at(tick: Int) -> Int {
+  today = on_day(day_of(tick))
+  if tick % ticks_per_day < today.rain_ticks { today.rain } else { 0 }
+}
+
+pub fn is_under_gap(plant: Plant) -> Bool {
+  gaps.any(gap => gap.left - 10 <= plant.mouth_x() <= gap.right + 10)
+}
+
+// In drops a day. A pool dries faster if it's wide, high up or in the sun, and on a dry day.
+pub fn evaporation(plant: Plant, today: Weather) -> Int {
+  var drops = plant.kind.mouth * (5 + plant.perch.limb) / 13
+  if is_under_gap(plant) { drops += drops / 4 }
+  if today == :dry { drops += drops / 2 }
+  drops
+}
+
+// Gives the garden one tick of weather.
+pub fn pass(edit garden: Garden, tick: Int) {
+  claim garden.plants.size == old garden.plants.size
+
+  for _ in 0..rain_at(tick) {
+    garden.rain(gap_x(scatter(garden.fallen)), -scatter(garden.fallen + 1) % 32)
+  }
+
+  // A little of the rain finds its way through the leaves.
+  if rain_at(tick) > 0 and tick % 3 == 0 { garden.rain(scatter(tick) % tree.width, 30) }
+
+  today = on_day(day_of(tick))
+  for pool in 0..garden.plants.size {
+    if is_due(tick, evaporation(garden.plants[pool], today)) { garden.evaporate(pool) }
+  }
+
+  garden.let_fall()
+}
+
+// Whether something that happens evenly through the day happens on this tick.
+fn is_due(tick: Int, times_a_day: Int) -> Bool {
+  (tick + 1) * times_a_day / ticks_per_day > tick * times_a_day / ticks_per_day
+}
+
+fn gap_x(number: Int) -> Int {
+  gap = gaps[number % gaps.size]
+  gap.left + number / gaps.size % (gap.right - gap.left)
+}
+
+// A number that looks random, but is always the same for the same seed.
+pub fn scatter(seed: Int) -> Size {
+  var bits = u32.wrap(seed) *% 2654435761
+  bits = (bits ^ (bits >> 15)) *% 2246822519
+  Int(bits ^ (bits >> 13))
+}
