@@ -1,0 +1,28 @@
+// The latest things that have happened on the branch.
+import json { Json }
+import ./nursery { Fate }
+
+pub type Event =
+  | arrived(frog: Size)
+  | retired(frog: Size)
+  | housed(mother: Size, pool: Size)
+  | found_taken(mother: Size, pool: Size)
+  | emerged(froglet: Size, pool: Size)
+  | died(mother: Size, pool: Size, fate: Fate)
+
+pub data Entry { key number: Int, tick: Int, event: Event }
+
+const most_entries = 40
+
+// The newest entry is the first.
+pub type Journal { pub readonly entries: List<Entry> = [] }
+pub Journal is Json
+
+pub fn Journal.new() -> Journal { Journal {} }
+
+pub fn Journal.latest_number(self) -> Int { @entries.first()?.number else 0 }
+
+pub fn Journal.add(edit self, tick: Int, event: Event) {
+  @entries.insert(0, Entry { number: @latest_number() + 1, tick, event })
+  @entries.truncate(most_entries)
+}

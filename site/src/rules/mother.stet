@@ -1,0 +1,191 @@
+// A mother's day. From home, she carries a tadpole to a pool if she can, makes a round of the rest,
+// and goes home again to eat.
+import json { Json }
+import ./family { Taste }
+import ./journal { Journal }
+import ./memory { Memory }
+import ./nursery { Nursery }
+import ./plant { Plant }
+import ./tree { Spot }
+
+pub const clutch_size = 3
+
+// How far she hops in a tick, and how many ticks she spends at a pool or at home.
+pub const pace = 5
+pub const ticks_at_pool = 22
+pub const ticks_at_home = 40
+
+// Frogs arrive and leave by the foot of the trunk.
+pub const forest_floor = Spot { x: tree.trunk_x, climbed: 0 }
+
+pub type Errand = resting | carrying(pool: Size) | feeding | going_home | leaving
+
+// `clutch` counts the tadpoles that she has yet to house, including any that's on her back.
+pub type Mother {
+  pub readonly id: Size,
+  pub readonly home: Spot,
+  pub readonly spot: Spot = forest_floor,
+  pub readonly errand: Errand = :going_home,
+  pub readonly pause: Int = 0,
+  pub readonly clutch: Int = clutch_size,
+  pub readonly has_rider: Bool = false,
+  pub readonly memory: Memory = Memory(),
+}
+  // She never sets out with a tadpole for a pool that she believes is occupied.
+  claim if @errand is :carrying(pool) { not @memory.believes_occupied(pool) }
+  claim if @errand is :feeding { not @memory.round.is_empty() }
+
+pub Mother is Json
+
+pub fn Mother.new(id: Size, home: Spot) -> Mother { Mother { id, home } }
+
+// The pool that's closest to her taste, of those that she likes and doesn't believe are occupied.
+pub fn choose_pool(taste: Taste, memory: Memory, plants: [Plant]) -> Size? {
+  claim match result {
+    some(pool) => pool < plants.size and will_do(taste, memory, plants, pool)
+    none => every pool in 0..plants.size { not will_do(taste, memory, plants, pool) }
+  }
+
+  var best: Size? = none
+  for pool, plant in plants {
+    if not taste.likes(plant) or memory.believes_occupied(pool) { continue }
+    if best is some(rival) and taste.misfit(plants[rival]) <= taste.misfit(plant) { continue }
+    best = pool
+  }
+
+  best
+}
+
+spec fn will_do(taste: Taste, memory: Memory, plants: [Plant], pool: Size) -> Bool {
+  taste.likes(plants[pool]) and not memory.believes_occupied(pool)
+}
+
+pub fn Mother.destination(self, plants: [Plant]) -> Spot {
+  match @errand {
+    :resting | :going_home => @home
+    :carrying(pool) => plants[pool].perch.spot()
+    :feeding => plants[@memory.round[0].pool].perch.spot()
+    :leaving => forest_floor
+  }
+}
+
+// Lives one tick of her life.
+pub fn Mother.act(
+  edit self,
+  taste: Taste,
+  plants: [Plant],
+  edit nursery: Nursery,
+  edit journal: Journal,
+  tick: Int,
+) {
+  // No tadpole is ever displaced by another.
+  claim every pool, before in old nursery.tadpoles {
+    nursery.tadpoles.has(pool)
+      and nursery.tadpoles[pool].mother == before.mother
+      and nursery.tadpoles[pool].growth == before.growth
+  }
+
+  // A tadpole only ever appears in a pool that its mother likes, and has gone to.
+  claim every pool, tadpole in nursery.tadpoles {
+    old nursery.tadpoles.has(pool)
+      or (tadpole.mother == @id
+        and taste.likes(plants[pool])
+        and @spot == plants[pool].perch.spot())
+  }
+
+  if @pause > 0 {
+    @pause -= 1
+  } else if @spot != @destination(plants) {
+    @spot = @spot.toward(@destination(plants), pace)
+  } else {
+    match @errand {
+      :resting => @set_out(taste, plants, tick)
+      :carrying(pool) => @look_into(pool, taste, plants, edit nursery, edit journal, tick)
+      :feeding => @feed(edit nursery, tick)
+      :going_home => @rest()
+      :leaving => {}
+    }
+  }
+}
+
+fn Mother.rest(edit self) {
+  @errand = :resting
+  @pause = ticks_at_home
+  @has_rider = false
+}
+
+fn Mother.set_out(edit self, taste: Taste, plants: [Plant], tick: Int) {
+  @memory.forget_old_sightings(tick)
+  if @clutch > 0 and choose_pool(taste, @memory, plants) is some(pool) {
+    @errand = :carrying(pool)
+    @has_rider = true
+  } else if not @memory.brood().is_empty() {
+    @memory.begin_round()
+    @errand = next_errand(@memory)
+  }
+}
+
+// She looks before she lets her tadpole go, since another mother may have got there first, or the
+// pool may have changed. Either way, she then makes her round.
+fn Mother.look_into(
+  edit self,
+  pool: Size,
+  taste: Taste,
+  plants: [Plant],
+  edit nursery: Nursery,
+  edit journal: Journal,
+  tick: Int,
+) {
+  proved require @errand == :carrying(pool)
+
+  @memory.begin_round()
+  if nursery.tadpoles.has(pool) {
+    @memory.note_stranger(pool, tick)
+    journal.add(tick, :found_taken(@id, pool))
+  } else if taste.likes(plants[pool]) {
+    nursery.house(pool, @id)
+    @memory.note_housed(pool, tick)
+    @clutch -= 1
+    @has_rider = false
+    journal.add(tick, :housed(@id, pool))
+  }
+
+  @pause = ticks_at_pool
+  @errand = next_errand(@memory)
+}
+
+fn Mother.feed(edit self, edit nursery: Nursery, tick: Int) {
+  proved require @errand is :feeding
+
+  pool = @memory.round[0].pool
+  found = nursery.feed(pool, @id, tick)
+  @memory.note_visit(found, tick)
+  if found is none and nursery.tadpoles.has(pool) { @memory.note_stranger(pool, tick) }
+  @pause = ticks_at_pool
+  @errand = next_errand(@memory)
+}
+
+fn next_errand(memory: Memory) -> Errand {
+  if memory.round.is_empty() { :going_home } else { :feeding }
+}
+
+// Whether she's at home with no tadpole left to house or to feed.
+pub fn Mother.is_between_broods(self) -> Bool {
+  @errand is :resting and @clutch == 0 and @memory.brood().is_empty()
+}
+
+pub fn Mother.lay_clutch(edit self) { @clutch = clutch_size }
+pub fn Mother.retire(edit self) { @errand = :leaving }
+pub fn Mother.has_left(self) -> Bool { @errand is :leaving and @spot == forest_floor }
+
+// About how many ticks her next round will take, from home to home, if nothing moves.
+pub fn Mother.round_ticks(self, plants: [Plant]) -> Int {
+  var ticks = ticks_at_home, spot = @home
+  for note in @memory.next_round() {
+    stop = plants[note.pool].perch.spot()
+    ticks += tree.distance(spot, stop) / pace + ticks_at_pool
+    spot = stop
+  }
+
+  ticks + tree.distance(spot, @home) / pace
+}
