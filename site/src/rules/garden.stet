@@ -47,6 +47,15 @@ pub fn Garden.has_room(self, perch: Perch, moving: Int? = none) -> Bool {
   true
 }
 
+// The closest perch to `wanted`, on the same limb, where a plant would fit.
+pub fn Garden.room_near(self, wanted: Perch, moving: Int? = none) -> Perch? {
+  beside_others = @plants.flat_map(p => [p.perch.x - elbow_room, p.perch.x + elbow_room])
+  ([Int(wanted.x)] + beside_others)
+    .filter_map(x => tree.PerchX.of(x).map(along => Perch { ..wanted, x: along }))
+    .filter(perch => @has_room(perch, moving: moving))
+    .min_by(perch => (perch.x - wanted.x).abs())
+}
+
 // Plants an empty bromeliad, or returns false if there's no room for it.
 pub fn Garden.plant(edit self, kind: Kind, perch: Perch) -> Bool {
   claim @fallen == old @fallen

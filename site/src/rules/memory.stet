@@ -10,7 +10,7 @@ pub data Note { pool: Size, hunger: Hunger, seen_at: Int }
 pub data Sighting { pool: Size, seen_at: Int }
 
 // After this many ticks, she supposes that another mother's tadpole may have grown up and gone.
-pub const sighting_lasts = 900
+pub const sighting_lasts = 1200
 
 // `round` has the tadpoles that she has still to visit on this round, and `visited` has the rest.
 pub type Memory {

@@ -30,11 +30,11 @@ test "a pool that she finds empty is dropped from her rounds, and can be used ag
   expect order(memory) == [1, 2] and not memory.believes_occupied(0)
 }
 
-test "she remembers another mother's tadpole for a day, and her own for good" {
+test "she remembers another mother's tadpole for a minute, and her own for good" {
   var memory = with_three()
   memory.note_stranger(5, 100)
-  memory.forget_old_sightings(999)
+  memory.forget_old_sightings(1299)
   expect memory.believes_occupied(5)
-  memory.forget_old_sightings(1000)
+  memory.forget_old_sightings(1300)
   expect not memory.believes_occupied(5) and memory.believes_occupied(0)
 }

@@ -6,9 +6,9 @@ import ./plant { Plant }
 pub const most_hunger = 1000
 pub type Hunger = Int where 0 <= it <= most_hunger
 pub const hatchling_hunger = 300
-pub const egg_worth = 550
+pub const egg_worth = 650
 
-pub const full_grown = 2600
+pub const full_grown = 2200
 pub const ticks_to_dry_out = 400
 
 // A tadpole grows at half its pace in less water than this.

@@ -16,17 +16,17 @@ fn raise(depth_mm: Size, ticks_between_eggs: Int) -> (Fate, Int) {
   }
 }
 
-expect raise(20, 100) == (:froglet, 1300)
-expect raise(5, 100) == (:froglet, 2600)
+expect raise(20, 100) == (:froglet, 1100)
+expect raise(5, 100) == (:froglet, 2200)
 expect raise(0, 100) == (:dried_out, 400)
 expect raise(20, 5000) == (:starved, 701)
 
-// Each egg is worth 550 ticks, so this one is found at 900, 950 and 1000, and misses a fourth meal.
-expect raise(20, 600) == (:starved, 2351)
+// Each egg is worth 650 ticks, so this one is fed just in time once, and not the second time.
+expect raise(20, 700) == (:starved, 1351)
 
 test "a tadpole that's fed less often grows more slowly" {
   // Between eggs, it's content for 199 ticks, hungry for 300 and starving for the rest.
-  expect raise(20, 550) == (:froglet, 3 * 550 + 199 + 108)
+  expect raise(20, 650) == (:froglet, 3 * 650 + 53)
 }
 
 test "a mother feeds only her own tadpole, and sees its hunger from before the egg" {

@@ -1,0 +1,92 @@
+// All the frogs together: who is on the branch, who is growing up, and whose turn is next.
+import json { Json }
+import ./family { Family, Line }
+import ./journal { Journal }
+import ./mother { Mother }
+import ./nursery { Departure, Nursery }
+import ./plant { Plant }
+import ./tree { Spot }
+
+// Each mother has a home in the leaf litter where one of the limbs leaves the trunk.
+const home_limbs: List<tree.Limb> = [2, 1, 3, 4]
+pub const home_x = 150
+pub const most_mothers = 4
+
+pub type Colony {
+  pub readonly family: Family = Family(),
+  pub readonly mothers: List<Mother> = [],
+  pub readonly nursery: Nursery = Nursery(),
+  pub readonly journal: Journal = Journal(),
+}
+
+pub Colony is Json
+
+pub fn Colony.new() -> Colony {
+  var colony = Colony {}
+  colony.admit_founders(0)
+  colony.admit_next(0)
+  colony
+}
+
+// Moves the frogs on by a tick.
+pub fn Colony.live(edit self, plants: [Plant], tick: Int) {
+  for departure in @nursery.age(plants) { @see_off(departure, tick) }
+
+  for edit mother in @mothers {
+    mother.act(@family.frogs[mother.id].taste, plants, edit @nursery, edit @journal, tick)
+  }
+
+  @start_new_broods(tick)
+  @mothers.retain(mother => not mother.has_left())
+  @admit_next(tick)
+}
+
+fn Colony.see_off(edit self, departure: Departure, tick: Int) {
+  if departure.fate is :froglet {
+    froglet = @family.add_daughter(departure.mother, tick)
+    @journal.add(tick, :emerged(froglet, departure.pool))
+    @admit_founders(tick)
+  } else {
+    @journal.add(tick, :died(departure.mother, departure.pool, departure.fate))
+  }
+}
+
+fn Colony.admit_founders(edit self, tick: Int) {
+  for line in Line.all {
+    if line.comes_after == @family.froglet_count() { @family.found(line, tick) }
+  }
+}
+
+// A mother who has finished a brood lays another, unless a frog is waiting for her place. She stays
+// until she has a daughter, so no line dies out.
+fn Colony.start_new_broods(edit self, tick: Int) {
+  for seat in 0..@mothers.size {
+    if not @mothers[seat].is_between_broods() { continue }
+    id = @mothers[seat].id
+    if @is_place_wanted(tick) and @family.daughter_count(id) > 0 {
+      @mothers[seat].retire()
+      @journal.add(tick, :retired(id))
+    } else {
+      @mothers[seat].lay_clutch()
+    }
+  }
+}
+
+fn Colony.is_place_wanted(self, tick: Int) -> Bool {
+  @mothers.count(mother => mother.errand is not :leaving) == most_mothers
+    and @family.is_anyone_ready(tick)
+}
+
+fn Colony.admit_next(edit self, tick: Int) {
+  limb =
+    home_limbs.first_where(limb => @mothers.all(mother => mother.home != home_on(limb))) else return
+  id = @family.call_next(tick) else return
+  @mothers.push(Mother(id, home_on(limb)))
+  @journal.add(tick, :arrived(id))
+}
+
+fn home_on(limb: tree.Limb) -> Spot { Spot { x: home_x, climbed: limb * tree.storey } }
+
+pub fn Colony.mother(self, id: Size) -> read Mother? {
+  @mothers.first_where(mother => mother.id == id)
+}

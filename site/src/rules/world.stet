@@ -1,0 +1,65 @@
+// The whole game, and the things that a player can do to it.
+import json { Json }
+import ./colony { Colony }
+import ./garden { Garden }
+import ./plant { Kind, Tilt }
+import ./tree { Perch }
+import ./weather
+
+// A pup is a young bromeliad that's ready to plant. Each froglet earns another.
+const first_plants = 7
+pub const most_plants = 16
+
+pub type World {
+  pub readonly tick: Size = 0,
+  pub readonly garden: Garden,
+  pub readonly colony: Colony = Colony(),
+}
+
+pub World is Json
+
+// The game opens in a shower, with one pool already trickling into another, and a third that's dry.
+pub fn World.new() -> World {
+  var garden = Garden()
+  _ = garden.plant(:saucer, Perch { limb: 4, x: 370 })
+  _ = garden.plant(:cup, Perch { limb: 3, x: 450 })
+  _ = garden.plant(:cup, Perch { limb: 2, x: 540 })
+  _ = garden.plant(:cup, Perch { limb: 2, x: 905 })
+  garden.reshape(0, :saucer, 10)
+
+  // The rain starts before the clock does, so that there's water in the pools.
+  for tick in 0..240 { weather.pass(edit garden, tick) }
+
+  World { garden }
+}
+
+pub fn World.advance(edit self) {
+  weather.pass(edit @garden, @tick)
+  @colony.live(@garden.plants, @tick)
+  @tick += 1
+}
+
+pub fn World.pups(self) -> Int {
+  min(first_plants + @colony.family.froglet_count(), most_plants) - @garden.plants.size
+}
+
+// Plants a pup and returns its pool, unless there's no pup or no room.
+pub fn World.plant(edit self, kind: Kind, perch: Perch) -> Size? {
+  if @pups() <= 0 or not @garden.plant(kind, perch) { return none }
+  @garden.plants.size - 1
+}
+
+// Moves a plant as close to `perch` as its neighbors on that limb allow.
+pub fn World.move(edit self, pool: Size, perch: Perch) {
+  if @garden.room_near(perch, moving: pool) is some(free) { _ = @garden.move(pool, free) }
+}
+
+pub fn World.tilt(edit self, pool: Size, tilt: Tilt) {
+  @garden.reshape(pool, @garden.plants[pool].kind, tilt)
+}
+
+// Swaps a plant for another kind, unless a tadpole lives in it.
+pub fn World.replant(edit self, pool: Size, kind: Kind) {
+  if @colony.nursery.tadpoles.has(pool) { return }
+  @garden.reshape(pool, kind, @garden.plants[pool].tilt)
+}
