@@ -28,8 +28,8 @@ test "a full pool passes its overflow to the next, and the last one spills" {
 
 test "rain that two plants are under goes to the higher one alone" {
   var garden = two_pools()
-  expect garden.plants.all(p => p.is_open_to(447))
-  shower(edit garden, 447, 7)
+  expect garden.plants.all(p => p.is_open_to(446))
+  shower(edit garden, 446, 7)
   expect waters(garden) == [7, 0]
 }
 

@@ -34,7 +34,7 @@ pub fn Plant.depth_mm(self) -> Int { @water.ceil_div(drops_per_mm) }
 
 pub fn Plant.height(self) -> Int { tree.height_at(@perch.y()) }
 
-pub fn Plant.mouth_x(self) -> Int { @perch.x + @tilt * @kind.stature / 60 }
+pub fn Plant.mouth_x(self) -> Int { @perch.x + @tilt * @kind.stature / 80 }
 pub fn Plant.rim_y(self) -> Int { @perch.y() - @kind.stature }
 pub fn Plant.is_open_to(self, x: Int) -> Bool { (x - @mouth_x()).abs() <= @kind.mouth }
 

@@ -1,5 +1,4 @@
 import json
-import ./nursery
 
 // What a player can do. A pool's number is taken modulo the number of plants.
 type Deed =

@@ -1,0 +1,38 @@
+// Puts the picture together, from back to front.
+import browser
+import ../rules/tree
+import ../rules/weather
+import ../rules/world { World }
+import ./bromeliad
+import ./forest
+import ./sky
+import ./wood
+
+// Wipes a canvas, and scales its pen so that `width` units of the picture go across it.
+pub fn clear(pen: CanvasRenderingContext2D, width: Int) {
+  pen.reset()
+  scale = F64(pen.canvas.width) / F64(width)
+  pen.scale(scale, scale)
+  pen.line_cap = :round
+  pen.line_join = :round
+}
+
+pub fn paint_backdrop(pen: CanvasRenderingContext2D) {
+  clear(pen, tree.width)
+  forest.paint_distance(pen)
+  wood.paint(pen)
+  forest.paint_canopy(pen)
+}
+
+// `fraction` is how much of the next tick has passed, by which moving things are carried on.
+pub fn paint(pen: CanvasRenderingContext2D, world: World, fraction: F64) {
+  moment = F64(world.tick) + fraction
+  seconds = moment / F64(weather.ticks_per_second)
+  clear(pen, tree.width)
+  sky.paint_light(pen, moment)
+  for plant in world.garden.plants {
+    bromeliad.paint(pen, plant, seconds, () => {})
+  }
+
+  sky.paint_drips(pen, world.garden, fraction)
+}

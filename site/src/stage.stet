@@ -1,0 +1,56 @@
+// The picture. The forest is on one canvas, and all that moves is on another in front of it.
+import browser
+import ./draw/scene
+import ./game
+import ./rules/tree
+
+// How many pixels wide the canvases are. That's enough to be sharp in this window, within reason.
+var pixels = sharp_width()
+
+fn sharp_width() -> Int {
+  (F64(Window.size().0) * window.device_pixel_ratio * 0.8).to_int_clamped(
+    tree.width,
+    2 * tree.width,
+  )
+}
+
+task follow_window {
+  loop {
+    await Window.wait_for(["resize"])
+    @pixels = sharp_width()
+  }
+}
+
+fn paint_backdrop(canvas: HTMLCanvasElement) {
+  if canvas.get_context("2d") is some(pen) { scene.paint_backdrop(pen) }
+}
+
+fn animate(canvas: HTMLCanvasElement) {
+  pen = canvas.get_context("2d") else return
+  loop {
+    scene.paint(pen, game.world, game.fraction)
+    _ = await Window.next_frame()
+  }
+}
+
+pub view Stage() {
+  live pixels_down = @pixels * tree.height / tree.width
+
+  <div class="stage">
+    <canvas
+      key={@pixels}
+      width={@pixels}
+      height={@pixels_down}
+      aria-hidden="true"
+      on.mount={paint_backdrop(element)}
+    ></canvas>
+    <canvas
+      id="branch"
+      width={@pixels}
+      height={@pixels_down}
+      role="img"
+      aria-label="The branch"
+      on.mount={await animate(element)}
+    ></canvas>
+  </div>
+}
