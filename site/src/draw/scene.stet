@@ -6,6 +6,7 @@ import ../rules/world { World }
 import ./bromeliad
 import ./forest
 import ./sky
+import ./wildlife
 import ./wood
 
 // Wipes a canvas, and scales its pen so that `width` units of the picture go across it.
@@ -30,9 +31,11 @@ pub fn paint(pen: CanvasRenderingContext2D, world: World, fraction: F64) {
   seconds = moment / F64(weather.ticks_per_second)
   clear(pen, tree.width)
   sky.paint_light(pen, moment)
-  for plant in world.garden.plants {
-    bromeliad.paint(pen, plant, seconds, () => {})
+  for pool, plant in world.garden.plants {
+    bromeliad.paint(pen, plant, seconds, () => wildlife.paint_swimmer(pen, world, pool, fraction))
   }
 
   sky.paint_drips(pen, world.garden, fraction)
+  wildlife.paint_froglets(pen, world, fraction)
+  wildlife.paint_mothers(pen, world, fraction)
 }
