@@ -2,6 +2,74 @@
 
 @palette { color: #8fd16a }
 
-.stage { position: relative; overflow: hidden; border-radius: 14px; }
+:root {
+  --font-size: 14px;
+  --font-heading: "Iowan Old Style", "Palatino Linotype", Palatino, Georgia, serif;
+  --night: #0a1a19;
+  --bark: #122624;
+  --edge: #24423d;
+  --cream: #f3efd9;
+  --soft: #a7c1b2;
+  background: var(--night);
+}
+
+body { background: var(--night); }
+
+/* The picture is as large as the window's height allows, and the rest is arranged round it. */
+.game {
+  --background: var(--night);
+  --muted: var(--bark);
+  --muted-foreground: var(--soft);
+  --border: var(--edge);
+  display: grid;
+  grid-template:
+    "header header" auto
+    "stage aside" auto
+    "footer aside" 1fr
+    / minmax(0, max(640px, (100dvh - 190px) * 1100 / 720)) 340px;
+  justify-content: center;
+  gap: 12px 14px;
+  min-height: 100dvh;
+  padding: 10px 16px 12px;
+  background: none;
+  color: var(--cream);
+}
+
+.game > header { grid-area: header; display: flex; flex-wrap: wrap; align-items: center; gap: 8px 18px; }
+.game > aside { grid-area: aside; display: flex; flex-direction: column; gap: 10px; }
+.game > footer { grid-area: footer; display: flex; align-items: start; gap: 10px; }
+.game h1 { margin-inline-end: auto; font-size: 1.65rem; font-style: italic; font-weight: 500; }
+.game h2 { font-size: 1.1rem; font-weight: 600; letter-spacing: 0; }
+
+.game > * > section {
+  padding: 10px 14px 12px;
+  border: 1px solid var(--edge);
+  border-radius: 12px;
+  background: var(--bark);
+}
+
+.dot { display: inline-block; width: 9px; height: 9px; margin-inline-end: 6px; border-radius: 50%; }
+
+.stage { grid-area: stage; position: relative; overflow: hidden; border-radius: 12px; }
 .stage canvas { display: block; width: 100%; height: auto; }
 #branch { position: absolute; inset: 0; }
+
+.forecast { display: flex; gap: 16px; margin: 0; padding: 0; list-style: none; color: var(--soft); }
+.forecast li { display: flex; align-items: center; gap: 7px; margin: 0; line-height: 1.15; }
+.forecast li:first-child { color: var(--cream); font-weight: 600; }
+.forecast li.dry { color: #f2c96b; }
+.forecast small { display: block; font-size: 11px; }
+.forecast svg { width: 22px; height: 22px; }
+
+.ledger { flex: 1; font-variant-numeric: tabular-nums; }
+.shares { display: flex; height: 8px; margin: 6px 0; overflow: hidden; border-radius: 4px; }
+.ledger dl { display: grid; grid-template-columns: repeat(4, 1fr); gap: 0 8px; margin: 0; }
+.ledger dl div { display: block; }
+.ledger dt { color: var(--soft); font-size: 12px; white-space: nowrap; }
+.ledger dd { margin: 0 0 0 15px; font-weight: 600; line-height: 1.2; }
+
+@media (max-width: 900px) {
+  .game { grid-template: "header" "stage" "aside" "footer" 1fr / minmax(0, 1fr); padding-inline: 8px; }
+  .game > footer { flex-direction: column; align-items: stretch; }
+  .ledger { flex: none; }
+}

@@ -1,8 +1,16 @@
-import ./stage { Stage }
+import ./views/clock { Forecast, SpeedButtons }
+import ./views/ledger { Ledger }
+import ./views/stage { Stage }
 
 view Page() {
   <main class="game dark">
-    <header><h1>"A Nursery in Every Leaf"</h1></header>
+    <header>
+      <h1>"A Nursery in Every Leaf"</h1>
+      <Forecast/>
+      <SpeedButtons/>
+    </header>
     <Stage/>
+    <aside></aside>
+    <footer><Ledger/></footer>
   </main>
 }

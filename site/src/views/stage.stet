@@ -1,8 +1,8 @@
 // The picture. The forest is on one canvas, and all that moves is on another in front of it.
 import browser
-import ./draw/scene
-import ./game
-import ./rules/tree
+import ../draw/scene
+import ../game
+import ../rules/tree
 
 // How many pixels wide the canvases are. That's enough to be sharp in this window, within reason.
 var pixels = sharp_width()
