@@ -20,6 +20,8 @@ body { background: var(--night); }
   --background: var(--night);
   --muted: var(--bark);
   --muted-foreground: var(--soft);
+  --secondary: #21403a;
+  --accent: #2b5048;
   --border: var(--edge);
   display: grid;
   grid-template:
@@ -37,9 +39,9 @@ body { background: var(--night); }
 
 .game > header { grid-area: header; display: flex; flex-wrap: wrap; align-items: center; gap: 8px 18px; }
 .game > aside { grid-area: aside; display: flex; flex-direction: column; gap: 10px; }
-.game > footer { grid-area: footer; display: flex; align-items: start; gap: 10px; }
-.game h1 { margin-inline-end: auto; font-size: 1.65rem; font-style: italic; font-weight: 500; }
-.game h2 { font-size: 1.1rem; font-weight: 600; letter-spacing: 0; }
+.game > footer { grid-area: footer; display: flex; align-self: start; gap: 10px; }
+.game h1 { margin: 0 auto 0 0; font-size: 1.65rem; font-style: italic; font-weight: 500; }
+.game h2 { margin: 0; font-size: 1.1rem; font-weight: 600; letter-spacing: 0; }
 
 .game > * > section {
   padding: 10px 14px 12px;
@@ -54,6 +56,8 @@ body { background: var(--night); }
 .stage canvas { display: block; width: 100%; height: auto; }
 #branch { position: absolute; inset: 0; }
 
+.segmented { background: #21403a; }
+
 .forecast { display: flex; gap: 16px; margin: 0; padding: 0; list-style: none; color: var(--soft); }
 .forecast li { display: flex; align-items: center; gap: 7px; margin: 0; line-height: 1.15; }
 .forecast li:first-child { color: var(--cream); font-weight: 600; }
@@ -67,6 +71,31 @@ body { background: var(--night); }
 .ledger dl div { display: block; }
 .ledger dt { color: var(--soft); font-size: 12px; white-space: nowrap; }
 .ledger dd { margin: 0 0 0 15px; font-weight: 600; line-height: 1.2; }
+
+.game section > header { display: flex; align-items: center; gap: 6px; margin-bottom: 8px; }
+.game section > header h2 { margin-inline-end: auto; }
+.game section p { margin: 0; }
+
+.facts { display: grid; grid-template-columns: auto 1fr; align-content: start; gap: 3px 10px; margin: 0; font-size: 13px; }
+.facts dt { color: var(--soft); }
+.facts dd { margin: 0; font-variant-numeric: tabular-nums; }
+
+.pool .portrait { display: flex; gap: 12px; }
+.pool .portrait canvas { flex: none; width: 124px; height: 124px; border-radius: 10px; background: linear-gradient(#4f9480, #1f5a56); }
+.pool select { width: auto; }
+.tenant { min-height: 62px; margin: 8px 0 4px; font-size: 13px; }
+.tenant label, .controls label { display: grid; grid-template-columns: 52px 1fr 68px; align-items: center; gap: 8px; font-size: 13px; font-weight: 400; }
+.tenant label > :last-child, .controls label > :last-child { text-align: end; font-variant-numeric: tabular-nums; }
+.tenant label > *, .controls label > * { grid-column: auto; }
+.tenant meter, .controls input { width: 100%; margin: 0; }
+.controls { display: grid; gap: 4px; padding-top: 8px; border-top: 1px solid var(--edge); }
+
+.nudges { display: grid; grid-template-columns: 54px repeat(4, 1fr); align-items: center; gap: 6px; font-size: 13px; }
+
+.pups .kinds { display: flex; gap: 6px; margin-top: 6px; }
+.pups button { display: grid; gap: 0; height: auto; padding: 5px 9px; line-height: 1.25; }
+.pups button small { color: var(--soft); font-size: 11px; font-weight: 400; }
+.game h2 small { color: var(--soft); font: 12px var(--font-sans); }
 
 @media (max-width: 900px) {
   .game { grid-template: "header" "stage" "aside" "footer" 1fr / minmax(0, 1fr); padding-inline: 8px; }

@@ -1,5 +1,7 @@
 import ./views/clock { Forecast, SpeedButtons }
 import ./views/ledger { Ledger }
+import ./views/pool { PoolPanel }
+import ./views/pups { Pups }
 import ./views/stage { Stage }
 
 view Page() {
@@ -10,7 +12,7 @@ view Page() {
       <SpeedButtons/>
     </header>
     <Stage/>
-    <aside></aside>
-    <footer><Ledger/></footer>
+    <aside><PoolPanel/></aside>
+    <footer><Pups/><Ledger/></footer>
   </main>
 }

@@ -1,8 +1,14 @@
 // The game that's being played, and its clock.
+import ./rules/plant { Kind }
+import ./rules/tree { Perch }
 import ./rules/weather
 import ./rules/world { World }
 
 pub var world = World()
+
+// The pool that the side panel is about.
+pub var selected: Size = 1
+pub live selected_plant = @world.garden.plants[@selected]
 
 pub table Speed | label: Str | factor: F64 {
   normal        | "1×"       | 1.0
@@ -40,4 +46,42 @@ pub fn toggle_pause() { @is_paused = not @is_paused }
 pub fn play_at(chosen: Speed) {
   @speed = chosen
   @is_paused = false
+}
+
+pub fn select(pool: Size) { @selected = pool }
+
+// Selects the pool that's `step` letters on, going round at either end.
+pub fn select_next(step: Int) {
+  @selected = (@selected + step).floor_mod(@world.garden.plants.size)
+}
+
+pub table Way | arrow: Str | along: Int | upward: Int {
+  left        | "←"        | -15        | 0
+  down        | "↓"        | 0          | -1
+  up          | "↑"        | 0          | 1
+  right       | "→"        | 15         | 0
+}
+
+// Moves the selected plant a little along its limb, or to the next limb.
+pub fn nudge(way: Way) {
+  perch = @selected_plant.perch
+  move(@selected, Perch {
+    limb: (perch.limb + way.upward).clamp(1, tree.top_limb),
+    x: (perch.x + way.along).clamp(tree.first_perch_x, tree.last_perch_x),
+  })
+}
+
+pub fn move(pool: Size, perch: Perch) { @world.move(pool, perch) }
+pub fn replant(pool: Size, kind: Kind) { @world.replant(pool, kind) }
+
+// Tilts a plant to the step that's nearest to `degrees`.
+pub fn tilt(pool: Size, degrees: F64) {
+  steps = (degrees / F64(plant.tilt_step)).round().to_int_clamped(-100, 100)
+  @world.tilt(pool, (steps * plant.tilt_step).clamp(-plant.most_tilt, plant.most_tilt))
+}
+
+// A pup goes wherever there's room, for the player to move it from there.
+pub fn plant_pup(kind: Kind) {
+  perch = @world.garden.free_perch() else return
+  if @world.plant(kind, perch) is some(pool) { @selected = pool }
 }

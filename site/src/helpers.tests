@@ -17,3 +17,8 @@ pub fn color_at(tab: BrowserTab, x: Int, y: Int) -> TestColor {
 }
 
 pub fn is_water(color: TestColor) -> Bool { color.a == 255 and color.b > 180 and color.r < 160 }
+
+// The selected pool's depth, its height, what fills it, where it spills and how fast it dries.
+pub fn pool_facts(tab: BrowserTab) -> List<Text> { tab.texts(css(".pool .facts dd")) }
+
+pub fn pool_title(tab: BrowserTab) -> Text { tab.texts(css(".pool h2")).join("") }

@@ -5,6 +5,7 @@ import ../rules/weather
 import ../rules/world { World }
 import ./bromeliad
 import ./forest
+import ./shapes
 import ./sky
 import ./wildlife
 import ./wood
@@ -35,6 +36,21 @@ pub fn paint(pen: CanvasRenderingContext2D, world: World, fraction: F64) {
     bromeliad.paint(pen, plant, seconds, () => wildlife.paint_swimmer(pen, world, pool, fraction))
   }
 
+  sky.paint_drips(pen, world.garden, fraction)
+  wildlife.paint_froglets(pen, world, fraction)
+  wildlife.paint_mothers(pen, world, fraction)
+}
+
+// How much of the picture, each way, is in a close-up.
+const close_up_width = 136
+
+pub fn paint_close_up(pen: CanvasRenderingContext2D, world: World, pool: Size, fraction: F64) {
+  plant = world.garden.plants[pool]
+  seconds = (F64(world.tick) + fraction) / F64(weather.ticks_per_second)
+  clear(pen, close_up_width)
+  pen.translate(close_up_width / 2 - plant.mouth_x(), close_up_width - 18 - plant.perch.y())
+  shapes.oval(pen, "#3f6a2e", bromeliad.base(plant) + shapes.point(0.0, 18.0), 130.0, 19.0)
+  bromeliad.paint(pen, plant, seconds, () => wildlife.paint_swimmer(pen, world, pool, fraction))
   sky.paint_drips(pen, world.garden, fraction)
   wildlife.paint_froglets(pen, world, fraction)
   wildlife.paint_mothers(pen, world, fraction)

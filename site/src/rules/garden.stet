@@ -56,6 +56,15 @@ pub fn Garden.room_near(self, wanted: Perch, moving: Int? = none) -> Perch? {
     .min_by(perch => (perch.x - wanted.x).abs())
 }
 
+// Somewhere with room for a plant, as low down as there is.
+pub fn Garden.free_perch(self) -> Perch? {
+  for limb in 1..=tree.top_limb {
+    if @room_near(Perch { limb, x: 380 }) is some(perch) { return perch }
+  }
+
+  none
+}
+
 // Plants an empty bromeliad, or returns false if there's no room for it.
 pub fn Garden.plant(edit self, kind: Kind, perch: Perch) -> Bool {
   claim @fallen == old @fallen

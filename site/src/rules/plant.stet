@@ -6,10 +6,10 @@ import ./tree { Perch }
 pub const drops_per_mm = 4
 
 // `depth_mm` is how deep it is when upright, and `mouth` is how far its opening reaches each way.
-pub table Kind | label: Str   | shape: Str         | depth_mm: Size | mouth: Size | stature: Size {
-  saucer       | "Neoregelia" | "wide and shallow" | 20             | 44          | 42
-  cup          | "Guzmania"   | "middling"         | 32             | 36          | 54
-  vase         | "Aechmea"    | "narrow and deep"  | 46             | 29          | 68
+pub table Kind | label: Str   | shape: Str | depth_mm: Size | mouth: Size | stature: Size {
+  saucer       | "Neoregelia" | "wide"     | 20             | 44          | 42
+  cup          | "Guzmania"   | "medium"   | 32             | 36          | 54
+  vase         | "Aechmea"    | "narrow"   | 46             | 29          | 68
 }
 
 pub Kind is Json

@@ -1,5 +1,5 @@
 // The clock, the rain and the sun. Nothing here is random, so a game plays the same way each time.
-import ./garden { Garden }
+import ./garden { Garden, catcher }
 import ./plant { Plant }
 import ./tree
 
@@ -31,6 +31,20 @@ pub fn rain_at(tick: Int) -> Int {
 
 pub fn is_under_gap(plant: Plant) -> Bool {
   gaps.any(gap => gap.left - 10 <= plant.mouth_x() <= gap.right + 10)
+}
+
+// Whether any of the rain from a gap reaches a pool, without another plant catching it first.
+pub fn is_rained_on(garden: Garden, pool: Size) -> Bool {
+  plant = garden.plants[pool]
+  for gap in gaps {
+    left = max(gap.left, plant.mouth_x() - plant.kind.mouth)
+    right = min(gap.right - 1, plant.mouth_x() + plant.kind.mouth)
+    for x in left..=right {
+      if catcher(garden.plants, x, 0, tree.height) == pool { return true }
+    }
+  }
+
+  false
 }
 
 // In drops a day. A pool dries faster if it's wide, high up or in the sun, and on a dry day.

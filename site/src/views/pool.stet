@@ -1,0 +1,144 @@
+// The selected pool: a close-up, its figures, its tadpole, and controls that need no dragging.
+import browser
+import icons { Icon }
+import ../draw/scene
+import ../game { Way }
+import ../rules/nursery { Tadpole }
+import ../rules/plant { Kind }
+import ../rules/weather
+import ../words
+
+pub view PoolPanel() {
+  live tadpole = game.world.colony.nursery.tadpoles.get(game.selected)
+
+  <section class="pool">
+    <header>
+      <h2>"Pool {words.pool_letter(game.selected)}"</h2>
+      <select
+        aria-label="Kind"
+        disabled={@tadpole is not none}
+        value={game.selected_plant.kind}
+        on.change={game.replant(game.selected, value)}
+      >
+        for kind in Kind.all {
+          <option value={kind.name}>{kind.label}</option>
+        }
+      </select>
+      <button class="ghost icon" aria-label="Previous pool" on.click={game.select_next(-1)}>
+        <Icon name={icons.chevron_left}/>
+      </button>
+      <button class="ghost icon" aria-label="Next pool" on.click={game.select_next(1)}>
+        <Icon name={icons.chevron_right}/>
+      </button>
+    </header>
+    <div class="portrait">
+      <canvas
+        id="close-up"
+        width="280"
+        height="280"
+        aria-hidden="true"
+        on.mount={await animate(element)}
+      ></canvas>
+      <Facts/>
+    </div>
+    <div class="tenant">
+      if @tadpole is some(tadpole) { <Tenant tadpole={tadpole}/> } else { <Vacancy/> }
+    </div>
+    <Controls/>
+  </section>
+}
+
+fn animate(canvas: HTMLCanvasElement) {
+  pen = canvas.get_context("2d") else return
+  loop {
+    scene.paint_close_up(pen, game.world, game.selected, game.fraction)
+    _ = await Window.next_frame()
+  }
+}
+
+view Facts() {
+  live it = game.selected_plant
+  live today = weather.on_day(weather.day_of(game.world.tick))
+  live loss = F64(weather.evaporation(@it, @today)) / F64(plant.drops_per_mm)
+
+  <dl class="facts">
+    <dt>"Depth"</dt>
+    <dd>"{@it.depth_mm()} of {@it.capacity() / plant.drops_per_mm} mm"</dd>
+    <dt>"Height"</dt>
+    <dd>"{words.meters(@it.height())} m"</dd>
+    <dt>"Filled by"</dt>
+    <dd>{words.sources(game.world.garden, game.selected)}</dd>
+    <dt>"Spills to"</dt>
+    <dd>
+      if game.world.garden.pool_below(game.selected) is some(below) {
+        "pool {words.pool_letter(below)}"
+      } else {
+        "the ground"
+      }
+    </dd>
+    <dt>"Dries by"</dt>
+    <dd>"{@loss.to_fixed(0)} mm a day"</dd>
+  </dl>
+}
+
+view Tenant(tadpole: Tadpole) {
+  <p>
+    "{words.frog_name(tadpole.mother)}’s tadpole is "
+    if game.selected_plant.water == 0 {
+      <strong class="danger">"stranded, and needs water"</strong>
+    } else if game.selected_plant.depth_mm() < nursery.cramped_mm {
+      "{nursery.appetite(tadpole.hunger).label}, but short of water"
+    } else {
+      {nursery.appetite(tadpole.hunger).label}
+    }
+    "."
+  </p>
+  <label>
+    "Hunger"
+    <meter
+      max={nursery.most_hunger}
+      low="499"
+      high="799"
+      optimum="0"
+      value={tadpole.hunger}
+    ></meter>
+    <span id="hunger">{words.percent(tadpole.hunger, nursery.most_hunger)}</span>
+  </label>
+  <label>
+    "Grown"
+    <meter max={nursery.full_grown} value={tadpole.growth}></meter>
+    <span id="grown">{words.percent(tadpole.growth, nursery.full_grown)}</span>
+  </label>
+}
+
+view Vacancy() {
+  <p>"No tadpole lives here."</p>
+}
+
+view Controls() {
+  live it = game.selected_plant
+
+  <div class="controls">
+    <label>
+      "Tilt"
+      <input
+        type="range"
+        aria-label="Tilt"
+        min={-plant.most_tilt}
+        max={plant.most_tilt}
+        step={plant.tilt_step}
+        value={@it.tilt}
+        on.input={game.tilt(game.selected, F64(value))}
+      />
+      <span id="tilt">{words.tilt(@it.tilt)}</span>
+    </label>
+    <div class="nudges" role="group" aria-label="Move">
+      "Move"
+      for way in Way.all {
+        <button class="small" aria-label="Move {way.name}" on.click={game.nudge(way)}>
+          {way.arrow}
+        </button>
+      }
+    </div>
+  </div>
+}

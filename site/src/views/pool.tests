@@ -1,0 +1,62 @@
+import test_tabs { css, wait }
+import ../helpers { color_at, is_water, open_game, pool_facts, pool_title }
+
+with test_tabs
+
+test "each pool's figures are shown, and the arrows go round all of the pools" {
+  tab = open_game()
+  wait(2s)
+  expect pool_title(tab) == "Pool B"
+  expect pool_facts(tab) == ["32 of 32 mm", "12.4 m", "rain, pool A", "the ground", "7 mm a day"]
+  tab.click("Previous pool")
+  expect pool_facts(tab) == ["17 of 17 mm", "15.5 m", "rain", "pool B", "9 mm a day"]
+  tab.click("Previous pool")
+  expect pool_title(tab) == "Pool D"
+  tab.click("Previous pool")
+  expect pool_facts(tab)[2] == "stray drops"
+}
+
+test "tilting a full pool toward a dry one makes it shallower, and fills the other" {
+  tab = open_game()
+  tab.type("Tilt", "15")
+  expect tab.texts(css("#tilt")) == ["15° right"]
+  expect pool_facts(tab)[0] == "25 of 25 mm" and pool_facts(tab)[3] == "pool C"
+  wait(9s)
+  tab.click("Next pool")
+  expect pool_facts(tab)[0] == "32 of 32 mm" and tab.value("Tilt") == "0"
+  expect is_water(color_at(tab, 555, 490))
+}
+
+test "the buttons move a plant, and stop at the top limb" {
+  tab = open_game()
+  for _ in 0..3 { tab.click("Move up") }
+
+  // It steps aside for pool A, which then pours past it.
+  expect pool_facts(tab)[1] == "15.6 m" and pool_facts(tab)[2] == "rain"
+  for _ in 0..5 { tab.click("Move right") }
+  expect pool_facts(tab)[2] == "stray drops"
+}
+
+test "a plant can be swapped for another kind until a tadpole moves in" {
+  tab = open_game()
+  tab.click("Next pool")
+  tab.type("Kind", "Aechmea")
+  expect pool_facts(tab)[0].ends_with("of 46 mm")
+  tab.click("Next pool")
+  expect tab.value("Kind") == "cup" and tab.is_enabled("Kind")
+
+  // She houses it on tick 267, so by tick 400 it has had 133 ticks of hunger and of growth.
+  wait(20s)
+  expect tab.is_disabled("Kind") and tab.is_visible("Pumi’s tadpole is content.")
+  expect tab.texts(css("#hunger, #grown")) == ["43%", "12%"]
+}
+
+test "pups are planted and selected until there are none left" {
+  tab = open_game()
+  expect tab.is_visible("3 left")
+  tab.click("Plant Aechmea")
+  expect pool_title(tab) == "Pool E" and pool_facts(tab)[0] == "0 of 46 mm"
+  tab.double_click("Plant Neoregelia")
+  expect pool_title(tab) == "Pool G" and pool_facts(tab)[0] == "0 of 20 mm"
+  expect tab.is_disabled("Plant Guzmania") and tab.is_visible("Each froglet earns another")
+}

@@ -1,0 +1,42 @@
+// Names and figures, as the page says them.
+import ./rules/garden { Garden }
+import ./rules/weather
+
+const names: List<Text> = [
+  "Pumi", "Lluvia", "Gota", "Mora", "Chispa", "Luna", "Canela", "Nube", "Flor", "Brisa", "Perla",
+  "Miel", "Selva", "Rocío", "Uva", "Alba", "Menta", "Coco", "Yuca", "Lima", "Niebla", "Pepita",
+  "Tila", "Ceiba",
+]
+
+// Once the names run out, they come round again with a number.
+pub fn frog_name(id: Size) -> Text {
+  name = names[id % names.size]
+  if id < names.size { name } else { "{name} {id / names.size + 1}" }
+}
+
+pub fn pool_letter(pool: Size) -> Text { "{Char(u8(65 + pool % 26))}" }
+
+pub fn meters(decimeters: Int) -> Text { (F64(decimeters) / 10.0).to_fixed(1) }
+
+pub fn seconds(ticks: Int) -> Text { "{ticks / weather.ticks_per_second} s" }
+
+pub fn percent(part: Int, whole: Int) -> Text { "{part * 100 / whole}%" }
+
+pub fn tilt(degrees: Int) -> Text {
+  if degrees == 0 { return "upright" }
+  "{degrees.abs()}° {if degrees < 0 { "left" } else { "right" }}"
+}
+
+// What fills a pool, such as "rain, pool A".
+pub fn sources(garden: Garden, pool: Size) -> Text {
+  var found = List<Text>()
+  if weather.is_rained_on(garden, pool) { found.push("rain") }
+  for other in 0..garden.plants.size {
+    if garden.pool_below(other) == pool { found.push("pool {pool_letter(other)}") }
+  }
+
+  if found.is_empty() { "stray drops" } else { found.join(", ") }
+}
+
+expect frog_name(0) == "Pumi" and frog_name(25) == "Lluvia 2"
+expect pool_letter(2) == "C" and meters(86) == "8.6" and tilt(-15) == "15° left"
