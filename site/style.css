@@ -54,7 +54,9 @@ body { background: var(--night); }
 
 .stage { grid-area: stage; position: relative; overflow: hidden; border-radius: 12px; }
 .stage canvas { display: block; width: 100%; height: auto; }
-#branch { position: absolute; inset: 0; }
+#branch { position: absolute; inset: 0; border-radius: 12px; outline-offset: -2px; touch-action: none; }
+#branch.can-grab { cursor: grab; }
+#branch.holding { cursor: grabbing; }
 
 .segmented { background: #21403a; }
 

@@ -1,3 +1,4 @@
+import ./keys
 import ./views/clock { Forecast, SpeedButtons }
 import ./views/ledger { Ledger }
 import ./views/pool { PoolPanel }
@@ -5,7 +6,7 @@ import ./views/pups { Pups }
 import ./views/stage { Stage }
 
 view Page() {
-  <main class="game dark">
+  <main class="game dark" on.keydown={keys.press(event, keys.anywhere)}>
     <header>
       <h1>"A Nursery in Every Leaf"</h1>
       <Forecast/>

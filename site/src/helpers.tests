@@ -1,19 +1,34 @@
 // What the page tests share. Points are in the picture's units, whatever size it's shown at.
-import test_tabs { BrowserTab, TestColor, css, open_blank_tab }
+import test_tabs { BrowserTab, TestColor, css, open_blank_tab, wait }
 
 // Opens the page with few frames a second, so that a test can wait for minutes.
-pub fn open_game() -> BrowserTab {
+pub fn open_game(has_touch: Bool = false) -> BrowserTab {
   tab = open_blank_tab()
   tab.resize(1280, 800)
+  if has_touch { tab.add_touch_screen() }
   tab.set_frame_rate(4)
   tab.visit("/")
   tab
 }
 
-fn scale(tab: BrowserTab) -> F64 { tab.bounding_box(css("#branch")).width / 1100.0 }
+pub fn in_pixels(tab: BrowserTab, units: Int) -> F64 {
+  F64(units) * tab.bounding_box(css("#branch")).width / 1100.0
+}
+
+pub fn point_at(tab: BrowserTab, x: Int, y: Int) {
+  tab.point_at(css("#branch"), in_pixels(tab, x), in_pixels(tab, y))
+}
+
+pub fn drag(tab: BrowserTab, from: (Int, Int), to: (Int, Int)) {
+  point_at(tab, from.0, from.1)
+  tab.pointer_down()
+  point_at(tab, to.0, to.1)
+  tab.pointer_up()
+  wait(250ms)
+}
 
 pub fn color_at(tab: BrowserTab, x: Int, y: Int) -> TestColor {
-  tab.color_at(css("#branch"), F64(x) * scale(tab), F64(y) * scale(tab))
+  tab.color_at(css("#branch"), in_pixels(tab, x), in_pixels(tab, y))
 }
 
 pub fn is_water(color: TestColor) -> Bool { color.a == 255 and color.b > 180 and color.r < 160 }

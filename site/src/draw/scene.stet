@@ -5,6 +5,7 @@ import ../rules/weather
 import ../rules/world { World }
 import ./bromeliad
 import ./forest
+import ./marks
 import ./shapes
 import ./sky
 import ./wildlife
@@ -24,10 +25,11 @@ pub fn paint_backdrop(pen: CanvasRenderingContext2D) {
   forest.paint_distance(pen)
   wood.paint(pen)
   forest.paint_canopy(pen)
+  marks.paint_height_scale(pen)
 }
 
 // `fraction` is how much of the next tick has passed, by which moving things are carried on.
-pub fn paint(pen: CanvasRenderingContext2D, world: World, fraction: F64) {
+pub fn paint(pen: CanvasRenderingContext2D, world: World, fraction: F64, selected: Size) {
   moment = F64(world.tick) + fraction
   seconds = moment / F64(weather.ticks_per_second)
   clear(pen, tree.width)
@@ -36,9 +38,16 @@ pub fn paint(pen: CanvasRenderingContext2D, world: World, fraction: F64) {
     bromeliad.paint(pen, plant, seconds, () => wildlife.paint_swimmer(pen, world, pool, fraction))
   }
 
+  count = world.garden.plants.size
+  for pool in 0..count {
+    marks.paint_fall_line(pen, world.garden, pool, pool == selected)
+  }
+
   sky.paint_drips(pen, world.garden, fraction)
+  for pool in 0..count { marks.paint_tag(pen, world, pool, pool == selected) }
   wildlife.paint_froglets(pen, world, fraction)
   wildlife.paint_mothers(pen, world, fraction)
+  marks.paint_handle(pen, world.garden.plants[selected])
 }
 
 // How much of the picture, each way, is in a close-up.

@@ -2,6 +2,8 @@
 import browser
 import ../draw/scene
 import ../game
+import ../hand
+import ../keys
 import ../rules/tree
 
 // How many pixels wide the canvases are. That's enough to be sharp in this window, within reason.
@@ -28,7 +30,7 @@ fn paint_backdrop(canvas: HTMLCanvasElement) {
 fn animate(canvas: HTMLCanvasElement) {
   pen = canvas.get_context("2d") else return
   loop {
-    scene.paint(pen, game.world, game.fraction)
+    scene.paint(pen, game.world, game.fraction, game.selected)
     _ = await Window.next_frame()
   }
 }
@@ -48,8 +50,16 @@ pub view Stage() {
       id="branch"
       width={@pixels}
       height={@pixels_down}
-      role="img"
-      aria-label="The branch"
+      tabindex="0"
+      role="application"
+      aria-label="The branch. The arrow keys move the selected plant, and Q and E tilt it."
+      class.can-grab={hand.is_over_something}
+      class.holding={hand.is_holding}
+      on.pointerdown={hand.press(event)}
+      on.pointermove={hand.follow(event)}
+      on.pointerup={hand.release(event)}
+      on.pointercancel={hand.interrupt(event)}
+      on.keydown={keys.press(event, keys.in_picture)}
       on.mount={await animate(element)}
     ></canvas>
   </div>

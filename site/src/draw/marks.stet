@@ -1,0 +1,112 @@
+// The labels and guides that are drawn over the scene.
+import browser
+import math { pi }
+import ../rules/garden { Garden }
+import ../rules/nursery { Appetite }
+import ../rules/plant { Plant }
+import ../rules/tree
+import ../rules/world { World }
+import ../words
+import ./bromeliad
+import ./shapes { Point, at, disc, line, point }
+
+pub const cream = "#fff8dc"
+pub const ink = "#0a1a19"
+
+// The handle that tilts a plant swings further than the plant does, so that it's easy to set.
+pub const handle_swing = 1.5
+
+fn handle_reach(plant: Plant) -> F64 { F64(plant.kind.stature) + 56.0 }
+
+pub fn handle_at(plant: Plant) -> Point {
+  angle = (F64(plant.tilt) * handle_swing).to_radians()
+  bromeliad.base(plant) + point(angle.sin(), -angle.cos()) * handle_reach(plant)
+}
+
+pub fn paint_handle(pen: CanvasRenderingContext2D, plant: Plant) {
+  base = bromeliad.base(plant)
+  widest = (30.0 * handle_swing).to_radians()
+  pen.stroke_style = "rgb(255 248 220 / 0.55)"
+  pen.line_width = 2
+  pen.begin_path()
+  pen.arc(base.x, base.y, handle_reach(plant), -pi / 2.0 - widest, -pi / 2.0 + widest)
+  pen.stroke()
+
+  knob = handle_at(plant)
+  disc(pen, "rgb(10 26 25 / 0.4)", knob, 15.0)
+  disc(pen, cream, knob, 13.0)
+  for side in [-1.0, 1.0] {
+    arrow = [point(side * 3.5, -4.0), point(side * 7.5, 0.0), point(side * 3.5, 4.0)]
+    line(pen, ink, 2.0, arrow.map(corner => knob + corner))
+  }
+}
+
+// A dashed line from a pool's spout to wherever its overflow would land.
+pub fn paint_fall_line(
+  pen: CanvasRenderingContext2D,
+  garden: Garden,
+  pool: Size,
+  is_selected: Bool,
+) {
+  plant = garden.plants[pool]
+  below = garden.pool_below(pool)
+  if below is none and not is_selected { return }
+  end = at(plant.spout_x(), below.map(other => garden.plants[other].rim_y()) else tree.height)
+  color = if below is none { "rgb(255 248 220 / 0.5)" } else { "rgb(170 240 255 / 0.7)" }
+  pen.save()
+  pen.set_line_dash([3.0, 7.0])
+  line(pen, color, if is_selected { 2.0 } else { 1.2 }, [at(plant.spout_x(), plant.spout_y()), end])
+  pen.restore()
+  line(pen, color, 2.0, [end + point(-5.0, -8.0), end + point(0.0, -2.0), end + point(5.0, -8.0)])
+}
+
+pub fn write(pen: CanvasRenderingContext2D, text: Str, color: Str, center: Point, size: Int = 14) {
+  pen.font = "600 {size}px system-ui, sans-serif"
+  pen.text_align = :center
+  pen.text_baseline = :middle
+  pen.fill_style = color
+  pen.fill_text(text, center.x, center.y + 1.0)
+}
+
+pub fn pill(pen: CanvasRenderingContext2D, color: Str, center: Point, width: F64, height: F64) {
+  reach = point((width - height) / 2.0, 0.0)
+  line(pen, color, height, [center - reach, center + reach])
+}
+
+table hunger_color(appetite: Appetite) -> Str {
+  :content  => "#8fd16a"
+  :hungry   => "#f2c14b"
+  :starving => "#ff5f4d"
+}
+
+// A pool's letter and depth, with a bar that fills as its tadpole gets hungry.
+pub fn paint_tag(pen: CanvasRenderingContext2D, world: World, pool: Size, is_selected: Bool) {
+  plant = world.garden.plants[pool]
+  tadpole = world.colony.nursery.tadpoles.get(pool)
+  center = bromeliad.base(plant) + point(0.0, 21.0)
+  is_stranded = plant.water == 0 and tadpole is not none
+  depth = if plant.water == 0 { "dry" } else { "{plant.depth_mm()} mm" }
+  fill = if is_stranded { "#ff8f7d" } else if is_selected { cream } else { "rgb(10 26 25 / 0.8)" }
+  pill(pen, fill, center, 84.0, 21.0)
+  write(
+    pen,
+    "{words.pool_letter(pool)} · {depth}",
+    if is_stranded or is_selected { ink } else { cream },
+    center,
+  )
+
+  hunger = tadpole?.hunger else return
+  left = center + point(-30.0, 15.0)
+  filled = 60.0 * F64(hunger) / F64(nursery.most_hunger)
+  line(pen, ink, 7.0, [left, left + point(60.0, 0.0)])
+  line(pen, hunger_color(nursery.appetite(hunger)), 4.0, [left, left + point(filled, 0.0)])
+}
+
+// The height above the forest floor, up the side of the trunk.
+pub fn paint_height_scale(pen: CanvasRenderingContext2D) {
+  for meters in 8..=16 by 2 {
+    y = tree.y_at(meters * 10)
+    line(pen, "rgb(255 248 220 / 0.5)", 1.5, [at(0, y), at(7, y)])
+    write(pen, "{meters} m", "rgb(255 248 220 / 0.6)", at(27, y), size: 13)
+  }
+}

@@ -1,0 +1,89 @@
+// Dragging a plant about, or its handle to tilt it.
+import ./draw/bromeliad
+import ./draw/marks
+import ./draw/shapes { Point, point }
+import ./game
+import ./rules/plant { Plant }
+import ./rules/tree
+
+// `offset` goes from the pointer to the plant's base, so that the plant doesn't jump when grabbed.
+type Part = leaves(offset: Point) | handle
+
+// `before` is the plant as it was when it was grabbed, in case the drag is called off.
+data Grip { pointer: Int, pool: Size, part: Part, before: Plant }
+
+var grip: Grip? = none
+
+pub live is_holding = @grip is not none
+pub var is_over_something = false
+
+fn in_picture(event: PointerEvent) -> Point {
+  point(event.x, event.y) * (F64(tree.width) / event.width)
+}
+
+fn grip_under(event: PointerEvent) -> Grip? {
+  spot = in_picture(event)
+  plants = game.world.garden.plants
+
+  // On a small screen, the handle can be grabbed from further off than it's drawn.
+  reach = max(20.0, 14.0 * F64(tree.width) / event.width)
+  if spot.distance_to(marks.handle_at(game.selected_plant)) <= reach {
+    return Grip {
+      pointer: event.id,
+      pool: game.selected,
+      part: :handle,
+      before: game.selected_plant,
+    }
+  }
+
+  nearest = try plants.min_by(plant => gap(plant, spot))
+  if gap(nearest, spot) > 64 { return none }
+  offset = bromeliad.base(nearest) - spot
+  Grip { pointer: event.id, pool: try plants.find(nearest), part: :leaves(offset), before: nearest }
+}
+
+fn gap(plant: Plant, spot: Point) -> Int {
+  spot.distance_to(bromeliad.place(plant, 0.0, -28.0)).to_int_clamped()
+}
+
+pub fn press(event: PointerEvent) {
+  if event.button != 0 or @is_holding { return }
+  @grip = grip_under(event)
+  if @grip is some(grip) { game.select(grip.pool) }
+}
+
+pub fn follow(event: PointerEvent) {
+  held = @grip else {
+    @is_over_something = grip_under(event) is not none
+    return
+  }
+
+  if held.pointer != event.id { return }
+  match held.part {
+    :leaves(offset) => {
+      base = in_picture(event) + offset
+      game.move(held.pool, tree.perch_near(pixel(base.x), pixel(base.y)))
+    }
+    :handle => {
+      arm = in_picture(event) - bromeliad.base(held.before)
+      game.tilt(held.pool, arm.x.atan2(max(-arm.y, 20.0)).to_degrees() / marks.handle_swing)
+    }
+  }
+}
+
+fn pixel(position: F64) -> Int { position.round().to_int_clamped(-10_000, 10_000) }
+
+pub fn release(event: PointerEvent) {
+  if @grip?.pointer == event.id { @grip = none }
+}
+
+pub fn interrupt(event: PointerEvent) {
+  if @grip?.pointer == event.id { put_back() }
+}
+
+// Calls off a drag. Any water that it poured out stays poured.
+pub fn put_back() {
+  held = @grip.take() else return
+  game.move(held.pool, held.before.perch)
+  game.tilt(held.pool, F64(held.before.tilt))
+}

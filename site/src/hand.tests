@@ -1,0 +1,65 @@
+import test_tabs { css }
+import ./helpers {
+  color_at, drag, in_pixels, is_water, open_game, point_at, pool_facts, pool_title,
+}
+
+with test_tabs
+
+test "a click selects a plant without moving it, and a click on nothing changes nothing" {
+  tab = open_game()
+  drag(tab, (905, 480), (905, 480))
+  expect pool_title(tab) == "Pool D" and pool_facts(tab)[1] == "9.8 m"
+  drag(tab, (760, 130), (500, 500))
+  expect pool_title(tab) == "Pool D" and pool_facts(tab)[1] == "9.8 m"
+}
+
+test "a plant that's dragged under another's spout catches its overflow, and keeps its water" {
+  tab = open_game()
+  drag(tab, (905, 480), (450, 635))
+  expect pool_facts(tab)[..3] == ["32 of 32 mm", "6.9 m", "pool B"]
+  expect is_water(color_at(tab, 462, 622)) and not is_water(color_at(tab, 920, 468))
+}
+
+test "the handle tilts the selected plant, no further than it can go" {
+  tab = open_game()
+  drag(tab, (450, 268), (492, 276))
+  expect tab.texts(css("#tilt")) == ["15° right"] and pool_facts(tab)[3] == "pool C"
+  drag(tab, (492, 276), (100, 600))
+  expect tab.texts(css("#tilt")) == ["30° left"]
+}
+
+test "Escape puts a dragged plant back, and it then stays put" {
+  tab = open_game()
+  point_at(tab, 905, 480)
+  tab.pointer_down()
+  point_at(tab, 450, 635)
+  expect pool_facts(tab)[1] == "6.9 m"
+  tab.press("escape")
+  point_at(tab, 800, 200)
+  tab.pointer_up()
+  expect pool_facts(tab)[1] == "9.8 m"
+}
+
+test "a second finger is ignored, and an interrupted touch puts the plant back" {
+  tab = open_game(has_touch: true)
+  canvas = css("#branch")
+  tab.finger_down(canvas, in_pixels(tab, 905), in_pixels(tab, 480))
+  tab.finger_down(canvas, in_pixels(tab, 370), in_pixels(tab, 200), finger: 2)
+  tab.finger_move(canvas, in_pixels(tab, 800), in_pixels(tab, 200), finger: 2)
+  tab.finger_up(finger: 2)
+  expect pool_title(tab) == "Pool D" and pool_facts(tab)[1] == "9.8 m"
+  tab.finger_move(canvas, in_pixels(tab, 450), in_pixels(tab, 635))
+  expect pool_facts(tab)[1] == "6.9 m"
+  tab.cancel_touch()
+  expect pool_facts(tab)[1] == "9.8 m"
+}
+
+test "the keys select, move and tilt a plant while the picture has the focus" {
+  tab = open_game()
+  for key in ["e", "e", "e", "e", "q"] { tab.press_in(css("#branch"), key) }
+
+  expect tab.texts(css("#tilt")) == ["15° right"]
+  for key in ["n", "down"] { tab.press(key) }
+
+  expect pool_title(tab) == "Pool C" and pool_facts(tab)[1] == "6.9 m"
+}

@@ -1,0 +1,38 @@
+// The keyboard's shortcuts.
+import widgets/shortcuts { Command }
+import ./game { Way }
+import ./hand
+import ./rules/plant
+
+pub type Action = nudge(Way) | lean(steps: Int) | select(step: Int) | pause | put_back
+
+// The arrows are only taken while the picture has the focus, so they still work a slider or scroll.
+pub const in_picture: List<Command<Action>> = [
+  Command { id: Action.nudge(:left), label: "Move the plant left", keys: "left" },
+  Command { id: Action.nudge(:right), label: "Move it right", keys: "right" },
+  Command { id: Action.nudge(:up), label: "Move it up a limb", keys: "up" },
+  Command { id: Action.nudge(:down), label: "Move it down a limb", keys: "down" },
+]
+
+pub const anywhere: List<Command<Action>> = [
+  Command { id: Action.lean(-1), label: "Tilt it left", keys: "q" },
+  Command { id: Action.lean(1), label: "Tilt it right", keys: "e" },
+  Command { id: Action.select(1), label: "Select the next pool", keys: "n" },
+  Command { id: Action.select(-1), label: "Select the one before", keys: "b" },
+  Command { id: Action.pause, label: "Pause or play", keys: "p" },
+  Command { id: Action.put_back, label: "Call off a drag", keys: "escape" },
+]
+
+var listener = shortcuts.Listener()
+
+pub fn press(event: KeyEvent, commands: [Command<Action>]) {
+  chosen = @listener.press(event, commands) else return
+  match chosen {
+    :nudge(way) => game.nudge(way)
+    :lean(steps) =>
+      game.tilt(game.selected, F64(game.selected_plant.tilt + steps * plant.tilt_step))
+    :select(step) => game.select_next(step)
+    :pause => game.toggle_pause()
+    :put_back => hand.put_back()
+  }
+}
