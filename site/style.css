@@ -94,6 +94,24 @@ body { background: var(--night); }
 
 .nudges { display: grid; grid-template-columns: 54px repeat(4, 1fr); align-items: center; gap: 6px; font-size: 13px; }
 
+.mothers header small, .round small { color: var(--soft); }
+.choices { display: flex; flex-wrap: wrap; gap: 5px; margin-bottom: 8px; }
+.choices button { position: relative; gap: 0; padding-inline: 8px; }
+.choices button[aria-pressed="true"] { background: var(--cream); color: var(--night); }
+.choices .wanting::after {
+  content: "!";
+  position: absolute;
+  inset: -6px -3px auto auto;
+  width: 14px;
+  border-radius: 50%;
+  background: #f2c14b;
+  color: var(--night);
+  font: 700 11px/14px var(--font-sans);
+}
+.round { margin: 3px 0 0; padding-inline-start: 84px; font-size: 13px; }
+.round li { margin: 0; }
+.round small { font-size: inherit; }
+
 .pups .kinds { display: flex; gap: 6px; margin-top: 6px; }
 .pups button { display: grid; gap: 0; height: auto; padding: 5px 9px; line-height: 1.25; }
 .pups button small { color: var(--soft); font-size: 11px; font-weight: 400; }

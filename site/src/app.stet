@@ -1,6 +1,7 @@
 import ./keys
 import ./views/clock { Forecast, SpeedButtons }
 import ./views/ledger { Ledger }
+import ./views/mothers { MotherPanel }
 import ./views/pool { PoolPanel }
 import ./views/pups { Pups }
 import ./views/stage { Stage }
@@ -13,7 +14,7 @@ view Page() {
       <SpeedButtons/>
     </header>
     <Stage/>
-    <aside><PoolPanel/></aside>
+    <aside><PoolPanel/><MotherPanel/></aside>
     <footer><Pups/><Ledger/></footer>
   </main>
 }

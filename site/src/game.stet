@@ -1,4 +1,5 @@
 // The game that's being played, and its clock.
+import ./rules/mother { Mother }
 import ./rules/plant { Kind }
 import ./rules/tree { Perch }
 import ./rules/weather
@@ -9,6 +10,11 @@ pub var world = World()
 // The pool that the side panel is about.
 pub var selected: Size = 1
 pub live selected_plant = @world.garden.plants[@selected]
+
+// The mother whose wishes and round are shown. If she has left, it's the one who has stayed
+// longest.
+var followed_id: Size = 0
+pub live followed: Mother? = @world.colony.mother(@followed_id) else @world.colony.mothers.first()
 
 pub table Speed | label: Str | factor: F64 {
   normal        | "1×"       | 1.0
@@ -48,6 +54,7 @@ pub fn play_at(chosen: Speed) {
   @is_paused = false
 }
 
+pub fn follow(mother: Size) { @followed_id = mother }
 pub fn select(pool: Size) { @selected = pool }
 
 // Selects the pool that's `step` letters on, going round at either end.

@@ -2,6 +2,7 @@
 import ./draw/bromeliad
 import ./draw/marks
 import ./draw/shapes { Point, point }
+import ./draw/wildlife
 import ./game
 import ./rules/plant { Plant }
 import ./rules/tree
@@ -50,6 +51,14 @@ pub fn press(event: PointerEvent) {
   if event.button != 0 or @is_holding { return }
   @grip = grip_under(event)
   if @grip is some(grip) { game.select(grip.pool) }
+  if mother_under(event) is some(id) { game.follow(id) }
+}
+
+fn mother_under(event: PointerEvent) -> Size? {
+  game.world.colony.mothers.first_where(frog => {
+    feet = wildlife.pose(frog, game.world.garden.plants, game.fraction).feet
+    in_picture(event).distance_to(feet + point(0.0, -15.0)) < 28.0
+  })?.id
 }
 
 pub fn follow(event: PointerEvent) {

@@ -1,5 +1,8 @@
 // Names and figures, as the page says them.
+import ./rules/family { Frog, Taste, depth_leeway, height_leeway }
 import ./rules/garden { Garden }
+import ./rules/mother { Mother }
+import ./rules/plant { Plant }
 import ./rules/weather
 
 const names: List<Text> = [
@@ -36,6 +39,40 @@ pub fn sources(garden: Garden, pool: Size) -> Text {
   }
 
   if found.is_empty() { "stray drops" } else { found.join(", ") }
+}
+
+pub fn descent(frog: Frog) -> Text {
+  mother = frog.mother else return "{frog.line.label}, first of her line"
+  "{frog.line.label}, daughter of {frog_name(mother)}"
+}
+
+pub fn taste(liked: Taste) -> Text {
+  "{liked.depth_mm - depth_leeway}–{liked.depth_mm + depth_leeway} mm deep, "
+    + "{meters(liked.height - height_leeway)}–{meters(liked.height + height_leeway)} m up"
+}
+
+// What a frog thinks of a pool.
+pub fn verdict(name: Str, liked: Taste, plant: Plant) -> Text {
+  var faults = List<Text>()
+  if not liked.likes_depth(plant.depth_mm()) {
+    faults.push(if plant.depth_mm() < liked.depth_mm { "too shallow" } else { "too deep" })
+  }
+
+  if not liked.likes_height(plant.height()) {
+    faults.push(if plant.height() < liked.height { "too low" } else { "too high" })
+  }
+
+  if faults.is_empty() { "{name} likes it." } else { "It’s {faults.join(" and ")} for {name}." }
+}
+
+pub fn errand(frog: Mother) -> Text {
+  match frog.errand {
+    :resting => "Eating ants at home"
+    :carrying(pool) => "Carrying a tadpole to pool {pool_letter(pool)}"
+    :feeding => "Taking an egg to pool {pool_letter(frog.memory.round[0].pool)}"
+    :going_home => "Going home"
+    :leaving => "Leaving for the forest"
+  }
 }
 
 expect frog_name(0) == "Pumi" and frog_name(25) == "Lluvia 2"

@@ -61,7 +61,7 @@ pub fn paint_fall_line(
 }
 
 pub fn write(pen: CanvasRenderingContext2D, text: Str, color: Str, center: Point, size: Int = 14) {
-  pen.font = "600 {size}px system-ui, sans-serif"
+  pen.font = "600 {size}px Helvetica, Arial, sans-serif"
   pen.text_align = :center
   pen.text_baseline = :middle
   pen.fill_style = color

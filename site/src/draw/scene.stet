@@ -1,5 +1,6 @@
 // Puts the picture together, from back to front.
 import browser
+import ../rules/mother { Mother }
 import ../rules/tree
 import ../rules/weather
 import ../rules/world { World }
@@ -9,6 +10,7 @@ import ./marks
 import ./shapes
 import ./sky
 import ./wildlife
+import ./wishes
 import ./wood
 
 // Wipes a canvas, and scales its pen so that `width` units of the picture go across it.
@@ -28,26 +30,35 @@ pub fn paint_backdrop(pen: CanvasRenderingContext2D) {
   marks.paint_height_scale(pen)
 }
 
+// What the player is attending to.
+pub data Focus { pool: Size, mother: Mother?, is_dragging: Bool }
+
 // `fraction` is how much of the next tick has passed, by which moving things are carried on.
-pub fn paint(pen: CanvasRenderingContext2D, world: World, fraction: F64, selected: Size) {
+pub fn paint(pen: CanvasRenderingContext2D, world: World, fraction: F64, focus: Focus) {
   moment = F64(world.tick) + fraction
   seconds = moment / F64(weather.ticks_per_second)
   clear(pen, tree.width)
   sky.paint_light(pen, moment)
+  if focus.mother is some(frog) {
+    if focus.is_dragging { wishes.paint_heights(pen, world, frog) }
+    wishes.paint_trail(pen, world, frog)
+  }
+
   for pool, plant in world.garden.plants {
     bromeliad.paint(pen, plant, seconds, () => wildlife.paint_swimmer(pen, world, pool, fraction))
   }
 
   count = world.garden.plants.size
   for pool in 0..count {
-    marks.paint_fall_line(pen, world.garden, pool, pool == selected)
+    marks.paint_fall_line(pen, world.garden, pool, pool == focus.pool)
   }
 
   sky.paint_drips(pen, world.garden, fraction)
-  for pool in 0..count { marks.paint_tag(pen, world, pool, pool == selected) }
+  for pool in 0..count { marks.paint_tag(pen, world, pool, pool == focus.pool) }
   wildlife.paint_froglets(pen, world, fraction)
   wildlife.paint_mothers(pen, world, fraction)
-  marks.paint_handle(pen, world.garden.plants[selected])
+  if focus.mother is some(frog) { wishes.paint(pen, world, frog, fraction) }
+  marks.paint_handle(pen, world.garden.plants[focus.pool])
 }
 
 // How much of the picture, each way, is in a close-up.

@@ -87,6 +87,17 @@ fn Colony.admit_next(edit self, tick: Int) {
 
 fn home_on(limb: tree.Limb) -> Spot { Spot { x: home_x, climbed: limb * tree.storey } }
 
+// Whether a mother has a tadpole to house, and really has nowhere to put it.
+pub fn Colony.lacks_pool(self, frog: Mother, plants: [Plant]) -> Bool {
+  for pool, plant in plants {
+    if @family.frogs[frog.id].taste.likes(plant) and not @nursery.tadpoles.has(pool) {
+      return false
+    }
+  }
+
+  frog.clutch > 0
+}
+
 pub fn Colony.mother(self, id: Size) -> read Mother? {
   @mothers.first_where(mother => mother.id == id)
 }

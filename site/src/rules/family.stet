@@ -18,15 +18,15 @@ pub table Line | label: Str   | depth_mm: Int | height: Int | comes_after: Int {
   azure        | "Azure"      | 30            | 142         | 8
 }
 
-pub fn Taste.likes_depth(self, plant: Plant) -> Bool {
-  (plant.depth_mm() - @depth_mm).abs() <= depth_leeway
+pub fn Taste.likes_depth(self, depth_mm: Int) -> Bool {
+  (depth_mm - @depth_mm).abs() <= depth_leeway
 }
 
-pub fn Taste.likes_height(self, plant: Plant) -> Bool {
-  (plant.height() - @height).abs() <= height_leeway
-}
+pub fn Taste.likes_height(self, height: Int) -> Bool { (height - @height).abs() <= height_leeway }
 
-pub fn Taste.likes(self, plant: Plant) -> Bool { @likes_depth(plant) and @likes_height(plant) }
+pub fn Taste.likes(self, plant: Plant) -> Bool {
+  @likes_depth(plant.depth_mm()) and @likes_height(plant.height())
+}
 
 // How far a pool is from her ideal, counting the whole of either leeway the same.
 pub fn Taste.misfit(self, plant: Plant) -> Int {

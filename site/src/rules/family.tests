@@ -28,7 +28,7 @@ test "every line has a limb that suits it from end to end" {
   taste = Taste { depth_mm: line.depth_mm, height: line.height }
   expect [1, 2, 3, 4].any(limb => {
     [280, 450, 600, 800, 1000].all(x => {
-      taste.likes_height(Plant { kind: :cup, perch: Perch { limb, x } })
+      taste.likes_height(Plant { kind: :cup, perch: Perch { limb, x } }.height())
     })
   })
 }

@@ -44,6 +44,11 @@ pub fn Memory.next_round(self) -> List<Note> {
   @brood().sorted_by(note => (-note.hunger, note.seen_at))
 }
 
+// The stops that are ahead of her: the rest of this round, or else all of the next.
+pub fn Memory.plan(self) -> List<Note> {
+  if @round.is_empty() { @next_round() } else { @round }
+}
+
 pub fn Memory.begin_round(edit self) {
   // Nobody is left out, however well fed it seemed.
   claim is_permutation(@round, old @round + old @visited) and @visited.is_empty()

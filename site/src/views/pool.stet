@@ -113,6 +113,10 @@ view Tenant(tadpole: Tadpole) {
 
 view Vacancy() {
   <p>"No tadpole lives here."</p>
+  if game.followed is some(frog) {
+    taste = game.world.colony.family.frogs[frog.id].taste
+    <p>{words.verdict(words.frog_name(frog.id), taste, game.selected_plant)}</p>
+  }
 }
 
 view Controls() {

@@ -30,7 +30,8 @@ fn paint_backdrop(canvas: HTMLCanvasElement) {
 fn animate(canvas: HTMLCanvasElement) {
   pen = canvas.get_context("2d") else return
   loop {
-    scene.paint(pen, game.world, game.fraction, game.selected)
+    focus = scene.Focus { pool: game.selected, mother: game.followed, is_dragging: hand.is_holding }
+    scene.paint(pen, game.world, game.fraction, focus)
     _ = await Window.next_frame()
   }
 }

@@ -1,0 +1,60 @@
+import test_tabs { BrowserTab, becomes_true, css, wait }
+import ../helpers { color_at, drag, open_game }
+
+with test_tabs
+
+fn facts(tab: BrowserTab) -> List<Text> { tab.texts(css(".mothers .facts dd")) }
+fn round(tab: BrowserTab) -> List<Text> { tab.texts(css(".round li")) }
+
+test "the first mother says what she likes, and carries a tadpole to the pool that suits her best" {
+  tab = open_game()
+  wait(8s)
+  expect facts(tab) == [
+    "Blue-jeans, first of her line",
+    "16–32 mm deep, 8.6–13.0 m up",
+    "Carrying a tadpole to pool D",
+    "3 tadpoles",
+  ]
+
+  expect round(tab).is_empty()
+}
+
+test "her round is listed hungriest first, and bringing a far pool closer shortens it" {
+  tab = open_game()
+
+  // She housed one in pool D on tick 267 and one in B on tick 604, and then found D at 78%.
+  tab.click("4×")
+  wait(11s)
+  tab.click("Pause")
+  expect round(tab) == ["Pool D was 78% hungry", "Pool B was 30% hungry"]
+  expect facts(tab)[3..] == ["1 tadpole, but no free pool suits", "about 23 s"]
+  expect tab.count(css(".wanting")) == 1
+
+  // The new round is 180 + 745 + 605 units of hopping, and 84 ticks of pauses.
+  drag(tab, (905, 480), (330, 495))
+  expect facts(tab)[4] == "about 19 s"
+}
+
+test "a vacant pool says what she'd hold against it, and gets a heart once she likes it" {
+  tab = open_game()
+  tab.click("Previous pool")
+  expect tab.has_text(css(".tenant"), "It’s too high for Pumi.")
+  for _ in 0..2 { tab.click("Next pool") }
+  expect tab.has_text(css(".tenant"), "It’s too shallow for Pumi.")
+  wait(250ms)
+  expect color_at(tab, 586, 548).r < 200
+  drag(tab, (540, 500), (450, 500))
+  expect becomes_true(5s, () => tab.has_text(css(".tenant"), "Pumi likes it."))
+  wait(250ms)
+  expect color_at(tab, 496, 546).r == 255
+}
+
+test "a froglet comes back with her mother's tastes, and can be followed" {
+  tab = open_game()
+  tab.click("4×")
+  expect becomes_true(30s, () => tab.is_visible("Lluvia"))
+  tab.click("Lluvia")
+  expect facts(tab)[..2] == ["Blue-jeans, daughter of Pumi", "16–32 mm deep, 8.6–13.0 m up"]
+  tab.click("Gota")
+  expect facts(tab)[..2] == ["Emerald, first of her line", "30–46 mm deep, 5.8–10.2 m up"]
+}
