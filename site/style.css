@@ -94,7 +94,7 @@ body { background: var(--night); }
 
 .nudges { display: grid; grid-template-columns: 54px repeat(4, 1fr); align-items: center; gap: 6px; font-size: 13px; }
 
-.mothers header small, .round small { color: var(--soft); }
+.game section > header small, .round small { color: var(--soft); }
 .choices { display: flex; flex-wrap: wrap; gap: 5px; margin-bottom: 8px; }
 .choices button { position: relative; gap: 0; padding-inline: 8px; }
 .choices button[aria-pressed="true"] { background: var(--cream); color: var(--night); }
@@ -111,6 +111,15 @@ body { background: var(--night); }
 .round { margin: 3px 0 0; padding-inline-start: 84px; font-size: 13px; }
 .round li { margin: 0; }
 .round small { font-size: inherit; }
+
+.game > aside > .goal { border-color: #6d6a35; background: #25301f; font-size: 13px; }
+.game .goal > header { margin-bottom: 3px; }
+.goal small { white-space: nowrap; }
+.toasts { --toasts-inset: 110px auto auto 28px; }
+
+.game dialog { border: 1px solid var(--edge); background: var(--bark); color: var(--cream); }
+.game dialog h2 { font-size: 1.5rem; }
+.celebration { text-align: center; }
 
 .pups .kinds { display: flex; gap: 6px; margin-top: 6px; }
 .pups button { display: grid; gap: 0; height: auto; padding: 5px 9px; line-height: 1.25; }

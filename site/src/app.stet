@@ -1,5 +1,7 @@
+import widgets/toasts
 import ./keys
 import ./views/clock { Forecast, SpeedButtons }
+import ./views/goal { GoalPanel }
 import ./views/ledger { Ledger }
 import ./views/mothers { MotherPanel }
 import ./views/pool { PoolPanel }
@@ -14,7 +16,8 @@ view Page() {
       <SpeedButtons/>
     </header>
     <Stage/>
-    <aside><PoolPanel/><MotherPanel/></aside>
+    <aside><GoalPanel/><PoolPanel/><MotherPanel/></aside>
     <footer><Pups/><Ledger/></footer>
+    <toasts.ToastList/>
   </main>
 }

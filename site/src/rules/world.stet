@@ -2,6 +2,7 @@
 import json { Json }
 import ./colony { Colony }
 import ./garden { Garden }
+import ./goals { Goal }
 import ./plant { Kind, Tilt }
 import ./tree { Perch }
 import ./weather
@@ -14,6 +15,7 @@ pub type World {
   pub readonly tick: Size = 0,
   pub readonly garden: Garden,
   pub readonly colony: Colony = Colony(),
+  pub readonly goals_met: List<Goal> = [],
 }
 
 pub World is Json
@@ -37,7 +39,12 @@ pub fn World.advance(edit self) {
   weather.pass(edit @garden, @tick)
   @colony.live(@garden.plants, @tick)
   @tick += 1
+  for goal in Goal.all {
+    if not @goals_met.has(goal) and goals.is_met(goal, @garden, @colony) { @goals_met.push(goal) }
+  }
 }
+
+pub fn World.next_goal(self) -> Goal? { Goal.all.first_where(goal => not @goals_met.has(goal)) }
 
 pub fn World.pups(self) -> Int {
   min(first_plants + @colony.family.froglet_count(), most_plants) - @garden.plants.size

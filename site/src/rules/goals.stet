@@ -1,0 +1,49 @@
+// Things for the player to aim at. They can be met in any order, and stay met.
+import json { Json }
+import ./colony { Colony }
+import ./family { Line }
+import ./garden { Garden }
+
+pub table Goal  | title: Str {
+  three_linked  | "Link three pools"
+  three_housed  | "House three tadpoles at once"
+  first_froglet | "Raise a froglet"
+  four_linked   | "Link four pools"
+  granddaughter | "Raise a granddaughter"
+  eight_housed  | "House eight tadpoles at once"
+  every_color   | "Raise a froglet of all four colors"
+}
+
+pub Goal is Json
+
+pub table advice(goal: Goal) -> Str {
+  :three_linked  => "Rain comes through the gaps in the leaves. Drag the round handle to tilt pool B, until it spills into C."
+  :three_housed  => "A mother puts one tadpole in each pool that she likes. Drag plants, or plant a pup, to give her enough."
+  :first_froglet => "Tadpoles grow fastest when they’re fed often. Keep her pools wet, and close to her home by the trunk."
+  :four_linked   => "Put a plant on every limb, each under the spout of the one above."
+  :granddaughter => "Froglets come back wanting the pools that their mother liked, so make more of those."
+  :eight_housed  => "Each froglet earns you a pup. Wide plants catch more rain to pass on."
+  :every_color   => "Strangers arrive as the branch gets busy. Choose one under Mothers to see what she likes."
+}
+
+pub fn is_met(goal: Goal, garden: Garden, colony: Colony) -> Bool {
+  frogs = colony.family.frogs
+  match goal {
+    :three_linked => has_cascade(garden, 3)
+    :three_housed => colony.nursery.tadpoles.size >= 3
+    :first_froglet => frogs.any(frog => frog.generation == 2)
+    :four_linked => has_cascade(garden, 4)
+    :granddaughter => frogs.any(frog => frog.generation == 3)
+    :eight_housed => colony.nursery.tadpoles.size >= 8
+    :every_color =>
+      Line.all.all(line => frogs.any(frog => frog.line == line and frog.generation == 2))
+  }
+}
+
+fn has_cascade(garden: Garden, length: Int) -> Bool {
+  for pool in 0..garden.plants.size {
+    if garden.cascade_from(pool) >= length { return true }
+  }
+
+  false
+}
