@@ -1,4 +1,5 @@
 // The game that's being played, and its clock.
+import widgets/toasts
 import ./rules/mother { Mother }
 import ./rules/plant { Kind }
 import ./rules/tree { Perch }
@@ -7,8 +8,12 @@ import ./rules/world { World }
 
 pub var world = World()
 
-// The pool that the side panel is about.
-pub var selected: Size = 1
+// How many times the player has changed the garden.
+pub var change_count = 0
+
+// The pool that the side panel is about. At first it's the one that the first goal says to tilt.
+const first_selected = 1
+pub var selected: Size = first_selected
 pub live selected_plant = @world.garden.plants[@selected]
 
 // The mother whose wishes and round are shown. If she has left, it's the one who has stayed
@@ -25,6 +30,10 @@ pub table Speed | label: Str | factor: F64 {
 pub var speed = Speed.normal
 pub var is_paused = false
 
+// What's open over the game. Time stands still while the player reads it.
+pub type Sheet = help | notebook | celebration
+pub var sheet: Sheet? = none
+
 // How much of the next tick has passed.
 pub var fraction = 0.0
 
@@ -32,7 +41,7 @@ pub var fraction = 0.0
 const longest_frame = 250.0
 
 task keep_time {
-  run while not @is_paused
+  run while not @is_paused and @sheet is none
 
   var last_frame = await Window.next_frame()
   loop {
@@ -41,11 +50,23 @@ task keep_time {
     @fraction += seconds * @speed.factor * F64(weather.ticks_per_second)
     last_frame = now
     while @fraction >= 1.0 {
-      @world.advance()
+      advance()
       @fraction -= 1.0
     }
   }
 }
+
+fn advance() {
+  met_before = @world.goals_met.size
+  @world.advance()
+  for goal in @world.goals_met[met_before..] {
+    toasts.show("Done: {goal.title}", kind: :success)
+    if @world.next_goal() is none { @sheet = :celebration }
+  }
+}
+
+pub fn open(chosen: Sheet) { @sheet = chosen }
+pub fn close_sheet() { @sheet = none }
 
 pub fn toggle_pause() { @is_paused = not @is_paused }
 
@@ -78,17 +99,32 @@ pub fn nudge(way: Way) {
   })
 }
 
-pub fn move(pool: Size, perch: Perch) { @world.move(pool, perch) }
-pub fn replant(pool: Size, kind: Kind) { @world.replant(pool, kind) }
+pub fn move(pool: Size, perch: Perch) {
+  @world.move(pool, perch)
+  @change_count += 1
+}
+
+pub fn replant(pool: Size, kind: Kind) {
+  @world.replant(pool, kind)
+  @change_count += 1
+}
 
 // Tilts a plant to the step that's nearest to `degrees`.
 pub fn tilt(pool: Size, degrees: F64) {
   steps = (degrees / F64(plant.tilt_step)).round().to_int_clamped(-100, 100)
   @world.tilt(pool, (steps * plant.tilt_step).clamp(-plant.most_tilt, plant.most_tilt))
+  @change_count += 1
 }
 
 // A pup goes wherever there's room, for the player to move it from there.
 pub fn plant_pup(kind: Kind) {
   perch = @world.garden.free_perch() else return
   if @world.plant(kind, perch) is some(pool) { @selected = pool }
+  @change_count += 1
+}
+
+// Puts another game in place of this one.
+pub fn load(take other: World) {
+  if @selected >= other.garden.plants.size { @selected = first_selected }
+  @world = other
 }

@@ -82,8 +82,10 @@ pub fn follow(event: PointerEvent) {
 
 fn pixel(position: F64) -> Int { position.round().to_int_clamped(-10_000, 10_000) }
 
+pub fn let_go() { @grip = none }
+
 pub fn release(event: PointerEvent) {
-  if @grip?.pointer == event.id { @grip = none }
+  if @grip?.pointer == event.id { let_go() }
 }
 
 pub fn interrupt(event: PointerEvent) {

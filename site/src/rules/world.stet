@@ -8,7 +8,8 @@ import ./tree { Perch }
 import ./weather
 
 // A pup is a young bromeliad that's ready to plant. Each froglet earns another.
-const first_plants = 7
+const first_pools = 4
+const first_pups = 3
 pub const most_plants = 16
 
 pub type World {
@@ -46,8 +47,26 @@ pub fn World.advance(edit self) {
 
 pub fn World.next_goal(self) -> Goal? { Goal.all.first_where(goal => not @goals_met.has(goal)) }
 
+// Whether every pool and frog that's mentioned is really there, which a damaged save may not have.
+pub fn World.is_whole(self) -> Bool {
+  pools = @garden.plants.size
+  frogs = @colony.family.frogs.size
+  first_pools <= pools <= most_plants
+    and @colony.nursery.tadpoles.all((pool, tadpole) => pool < pools and tadpole.mother < frogs)
+    and @colony.mothers.all(mother => {
+      mother.id < frogs
+        and mother.memory.brood().all(note => note.pool < pools)
+        and not (mother.errand is :carrying(pool) and pool >= pools)
+    })
+    and @colony.journal.entries.all(entry => match entry.event {
+      :emerged(froglet, pool) => froglet < frogs and pool < pools
+      :arrived(frog) => frog < frogs
+      else => true
+    })
+}
+
 pub fn World.pups(self) -> Int {
-  min(first_plants + @colony.family.froglet_count(), most_plants) - @garden.plants.size
+  min(first_pools + first_pups + @colony.family.froglet_count(), most_plants) - @garden.plants.size
 }
 
 // Plants a pup and returns its pool, unless there's no pup or no room.

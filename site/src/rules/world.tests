@@ -47,7 +47,7 @@ test "whatever a player does, nobody is forgotten or crowded, and a save reads b
     expect is_every_tadpole_remembered(world) and has_elbow_room(world) and world.pups() >= 0
   }
 
-  expect json.try_decode<World>(json.encode(world)) == world
+  expect json.try_decode<World>(json.encode(world)) == world and world.is_whole()
 }
 
 test "a froglet earns a pup, and comes back to house tadpoles of her own" {
@@ -73,6 +73,7 @@ test "through a long game, every frog gets her turn and no tadpole is forgotten"
   }
 
   expect world.colony.family.returned > 4
+  expect json.try_decode<World>(json.encode(world)) == world and world.is_whole()
 }
 
 test "a plant with a tadpole in it can't be swapped, and there's no planting without a pup" {

@@ -1,25 +1,11 @@
-// The next goal, and the cheers for those that are met.
+// The next goal, and the celebration when there are none left.
 import widgets/dialog
-import widgets/toasts
 import ../game
 import ../rules/goals { Goal }
 import ../rules/weather
 
 pub view GoalPanel() {
   live met = game.world.goals_met
-  var cheered = @met.size
-  var is_celebrating = false
-
-  task cheer {
-    restart on @met.size
-
-    for goal in @met[min(@cheered, @met.size)..] {
-      toasts.show("Done: {goal.title}", kind: :success)
-      @is_celebrating = @met.size == Goal.all.size
-    }
-
-    @cheered = @met.size
-  }
 
   <section class="goal">
     <header>
@@ -34,13 +20,12 @@ pub view GoalPanel() {
       }
     </p>
   </section>
-  if @is_celebrating { <Celebration on.close={@is_celebrating = false}/> }
 }
 
-view Celebration(on.close) {
+pub view Celebration() {
   live family = game.world.colony.family
 
-  <dialog.Dialog class="dark celebration" aria-label="The branch is thriving" on.close={on.close()}>
+  <dialog.Dialog class="dark celebration" aria-label="The branch is thriving" on.close={game.close_sheet()}>
     <h2>"A nursery in every leaf"</h2>
     <p>"Red, green, gold and blue, they all know this branch as home."</p>
     <dl class="stats">
@@ -50,6 +35,6 @@ view Celebration(on.close) {
         <dt>"Generations"</dt><dd>{@family.frogs.map(frog => frog.generation).max() else 0}</dd>
       </div>
     </dl>
-    <button class="primary" on.click={on.close()}>"Keep tending"</button>
+    <button class="primary" on.click={game.close_sheet()}>"Keep tending"</button>
   </dialog.Dialog>
 }

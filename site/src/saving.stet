@@ -1,0 +1,72 @@
+// Keeps the game in the browser's storage, so that it lasts from one visit to the next.
+import json
+import storage
+import widgets/dialog
+import widgets/toasts
+import ./game
+import ./hand
+import ./rules/world { World }
+
+live saved = storage.slot("branch", World(), from_text: read_world, on.outside_change: give_way())
+
+fn read_world(text: Str) -> World? {
+  world = try json.try_decode<World>(text)
+  if world.is_whole() { world } else { none }
+}
+
+task keep_saving {
+  game.load(@saved.value)
+  if @saved.is_unreadable {
+    toasts.show(
+      "Your saved branch couldn’t be read, so this is a new one.",
+      kind: :warning,
+      duration: 0s,
+    )
+  }
+
+  loop {
+    await sleep(1s)
+    save()
+  }
+}
+
+task save_each_change {
+  restart on game.change_count
+
+  if game.change_count > 0 { save() }
+}
+
+fn save() {
+  if game.world != @saved.value { @saved.set(game.world) }
+}
+
+// Only one tab can play a branch at a time, so this one pauses and follows the one that saved.
+fn give_way() {
+  if not game.is_paused {
+    game.toggle_pause()
+    toasts.show("Paused, since this branch is being tended in another tab.")
+  }
+
+  hand.let_go()
+  game.load(@saved.value)
+}
+
+pub fn start_over() {
+  hand.let_go()
+  game.load(World())
+  game.play_at(:normal)
+  save()
+}
+
+pub action ask_to_start_over() {
+  skip if running
+
+  is_sure = await dialog.confirm(
+    "Start a new branch?",
+    detail: "Your plants and your frogs will be gone for good.",
+    accept: "Start a new branch",
+    is_destructive: true,
+  )
+
+  if is_sure { start_over() }
+}

@@ -1,0 +1,63 @@
+import test_tabs { css, open_blank_tab, open_tab, wait }
+import ./helpers { open_game, pool_title }
+
+with test_tabs
+
+test "a reload keeps the plants, the rain and the goals, and cheers for nothing twice" {
+  tab = open_game()
+  tab.type("Tilt", "15")
+  wait(3s)
+  tab.click("Pause")
+  wait(1s)
+  fallen = tab.texts(css("#fallen"))
+  tab.click("Plant Aechmea")
+  tab.reload()
+  expect tab.texts(css("#tilt")) == ["15° right"] and tab.is_visible("2 left")
+  expect tab.texts(css("#fallen")) == fallen and tab.is_visible("1 of 7 done")
+  expect tab.count(css(".toast")) == 0
+}
+
+test "starting over asks first, and then forgets everything" {
+  tab = open_game()
+  tab.click("Plant Aechmea")
+  tab.click("Start over")
+  tab.click("Cancel")
+  expect pool_title(tab) == "Pool E"
+  tab.click("Start over")
+  tab.click("Start a new branch")
+  expect pool_title(tab) == "Pool B" and tab.is_visible("3 left")
+  tab.reload()
+  expect tab.is_visible("3 left")
+}
+
+test "a save that's damaged, or whose water doesn't add up, is set aside" {
+  (from, to) = each((`"tick"`, "tick"), (`"fallen":`, `"fallen":1`), (`"id":0`, `"id":9`))
+  tab = open_game()
+  tab.click("Pause")
+  tab.click("Plant Aechmea")
+  damaged = (tab.stored(:local, "branch") else "").replace(from, to)
+  tab.close()
+  later = open_blank_tab()
+  later.store(:local, "branch", damaged)
+  later.visit("/")
+  expect later.is_visible("Your saved branch couldn’t be read, so this is a new one.")
+  expect later.is_visible("3 left")
+}
+
+test "with two tabs open, the one that was changed last plays and the other follows" {
+  first = open_game()
+  second = open_tab("/")
+  second.set_frame_rate(4)
+  second.click("Plant Aechmea")
+  wait(2s)
+  expect first.is_visible("2 left") and first.attribute("Pause", "aria-pressed") == "true"
+  first.click("Plant Aechmea")
+  wait(2s)
+  expect second.is_visible("1 left") and first.is_visible("1 left")
+
+  // The pool that one tab has selected can vanish when the other starts over.
+  second.click("Start over")
+  second.click("Start a new branch")
+  wait(2s)
+  expect pool_title(first) == "Pool B" and first.is_visible("3 left")
+}
