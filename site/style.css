@@ -55,9 +55,23 @@ body { background: var(--night); }
 .stage { grid-area: stage; position: relative; overflow: hidden; border-radius: 12px; }
 .stage canvas { display: block; width: 100%; height: auto; }
 #branch { position: absolute; inset: 0; border-radius: 12px; outline-offset: -2px; touch-action: none; }
+.news {
+  position: absolute;
+  top: 8px;
+  left: 58%;
+  width: max-content;
+  margin: 0;
+  padding: 3px 12px;
+  translate: -50%;
+  border-radius: 1em;
+  background: rgb(10 26 25 / 0.8);
+  font: italic 14px var(--font-heading);
+  pointer-events: none;
+}
 #branch.can-grab { cursor: grab; }
 #branch.holding { cursor: grabbing; }
 
+.tools { display: flex; }
 .segmented { background: #21403a; }
 
 .forecast { display: flex; gap: 16px; margin: 0; padding: 0; list-style: none; color: var(--soft); }
@@ -119,6 +133,14 @@ body { background: var(--night); }
 
 .game dialog { border: 1px solid var(--edge); background: var(--bark); color: var(--cream); }
 .game dialog h2 { font-size: 1.5rem; }
+.game dialog > header { display: flex; align-items: center; justify-content: space-between; gap: 12px; margin-bottom: 10px; }
+.game dialog h3 { margin: 14px 0 2px; color: #c9e59a; font-size: 1.1rem; }
+.help, .notebook { width: min(44rem, 100vw - 24px); max-width: none; }
+.help p { margin: 0 0 6px; }
+.notebook { height: min(38rem, 100dvh - 40px); }
+.journal { margin: 0; padding: 0; list-style: none; }
+.journal li { margin: 0; padding: 5px 0; border-bottom: 1px solid var(--edge); }
+.journal small { display: inline-block; width: 4rem; color: var(--soft); }
 .celebration { text-align: center; }
 
 .pups .kinds { display: flex; gap: 6px; margin-top: 6px; }

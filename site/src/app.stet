@@ -1,3 +1,4 @@
+// A game in which the player tends the bromeliad pools where poison frogs raise their tadpoles.
 import icons { Icon }
 import widgets/dialog
 import widgets/toasts
@@ -7,8 +8,10 @@ import ./keys
 import ./saving
 import ./views/clock { Forecast, SpeedButtons }
 import ./views/goal { Celebration, GoalPanel }
+import ./views/help { Help }
 import ./views/ledger { Ledger }
 import ./views/mothers { MotherPanel }
+import ./views/notebook { Notebook }
 import ./views/pool { PoolPanel }
 import ./views/pups { Pups }
 import ./views/stage { Stage }
@@ -22,18 +25,37 @@ view Page() {
       <h1>"A Nursery in Every Leaf"</h1>
       <Forecast/>
       <SpeedButtons/>
-      <div class="tools">
-        <button class="ghost icon" aria-label="Start over" data-tip="Start over" on.click={saving.ask_to_start_over()}>
-          <Icon name={icons.rotate_ccw}/>
-        </button>
-      </div>
+      <Tools/>
     </header>
     <Stage/>
     <aside><GoalPanel/><PoolPanel/><MotherPanel/></aside>
     <footer><Pups/><Ledger/></footer>
-    if game.sheet == :celebration { <Celebration/> }
+    match game.sheet {
+      some(:help) => <Help/>
+      some(:notebook) => <Notebook/>
+      some(:celebration) => <Celebration/>
+      none => {}
+    }
     <dialog.ConfirmDialog/>
     <toasts.ToastList/>
     <tooltips.Tooltips/>
   </main>
+}
+
+view Tools() {
+  <div class="tools">
+    <Tool label="Field notebook" on.click={game.open(:notebook)}>
+      <Icon name={icons.book_open}/>
+    </Tool>
+    <Tool label="How to play" on.click={game.open(:help)}>
+      <Icon name={icons.circle_question_mark}/>
+    </Tool>
+    <Tool label="Start over" on.click={saving.ask_to_start_over()}>
+      <Icon name={icons.rotate_ccw}/>
+    </Tool>
+  </div>
+}
+
+view Tool(label: Str, children: view(), ...button) {
+  <button class="ghost icon" aria-label={label} data-tip={label} ...>children()</button>
 }

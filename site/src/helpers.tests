@@ -1,5 +1,7 @@
 // What the page tests share. Points are in the picture's units, whatever size it's shown at.
+import json
 import test_tabs { BrowserTab, TestColor, css, open_blank_tab, wait }
+import ./rules/world { World }
 
 // Opens the page with few frames a second, so that a test can wait for minutes.
 pub fn open_game(has_touch: Bool = false) -> BrowserTab {
@@ -7,6 +9,15 @@ pub fn open_game(has_touch: Bool = false) -> BrowserTab {
   tab.resize(1280, 800)
   if has_touch { tab.add_touch_screen() }
   tab.set_frame_rate(4)
+  tab.visit("/")
+  tab
+}
+
+pub fn open_saved(world: World) -> BrowserTab {
+  tab = open_blank_tab()
+  tab.resize(1280, 800)
+  tab.set_frame_rate(4)
+  tab.store(:local, "branch", json.encode(world))
   tab.visit("/")
   tab
 }

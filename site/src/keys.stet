@@ -4,7 +4,7 @@ import ./game { Way }
 import ./hand
 import ./rules/plant
 
-pub type Action = nudge(Way) | lean(steps: Int) | select(step: Int) | pause | put_back
+pub type Action = nudge(Way) | lean(steps: Int) | select(step: Int) | pause | put_back | help
 
 // The arrows are only taken while the picture has the focus, so they still work a slider or scroll.
 pub const in_picture: List<Command<Action>> = [
@@ -21,6 +21,7 @@ pub const anywhere: List<Command<Action>> = [
   Command { id: Action.select(-1), label: "Select the one before", keys: "b" },
   Command { id: Action.pause, label: "Pause or play", keys: "p" },
   Command { id: Action.put_back, label: "Call off a drag", keys: "escape" },
+  Command { id: Action.help, label: "Show this help", keys: "?" },
 ]
 
 var listener = shortcuts.Listener()
@@ -34,5 +35,6 @@ pub fn press(event: KeyEvent, commands: [Command<Action>]) {
     :select(step) => game.select_next(step)
     :pause => game.toggle_pause()
     :put_back => hand.put_back()
+    :help => game.open(:help)
   }
 }

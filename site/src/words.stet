@@ -1,6 +1,7 @@
 // Names and figures, as the page says them.
-import ./rules/family { Frog, Taste, depth_leeway, height_leeway }
+import ./rules/family { Family, Frog, Taste, depth_leeway, height_leeway }
 import ./rules/garden { Garden }
+import ./rules/journal { Event }
 import ./rules/mother { Mother }
 import ./rules/plant { Plant }
 import ./rules/weather
@@ -72,6 +73,23 @@ pub fn errand(frog: Mother) -> Text {
     :feeding => "Taking an egg to pool {pool_letter(frog.memory.round[0].pool)}"
     :going_home => "Going home"
     :leaving => "Leaving for the forest"
+  }
+}
+
+pub fn event(happened: Event, family: Family) -> Text {
+  match happened {
+    :arrived(frog) if family.frogs[frog].mother is none => "{frog_name(frog)} has found the branch."
+    :arrived(frog) => "{frog_name(frog)} has come back to raise her own."
+    :retired(frog) => "{frog_name(frog)} is leaving, to make room for another."
+    :housed(mother, pool) => "{frog_name(mother)} left a tadpole in pool {pool_letter(pool)}."
+    :found_taken(mother, pool) =>
+      "{frog_name(mother)} found pool {pool_letter(pool)} already taken."
+    :emerged(froglet, pool) =>
+      "{frog_name(froglet)} has climbed out of pool {pool_letter(pool)}, a froglet!"
+    :died(mother, pool, fate) => {
+      cause = if fate is :starved { "starved" } else { "dried out" }
+      "{frog_name(mother)}’s tadpole in pool {pool_letter(pool)} has {cause}."
+    }
   }
 }
 

@@ -25,7 +25,11 @@ pub view GoalPanel() {
 pub view Celebration() {
   live family = game.world.colony.family
 
-  <dialog.Dialog class="dark celebration" aria-label="The branch is thriving" on.close={game.close_sheet()}>
+  <dialog.Dialog
+    class="dark celebration"
+    aria-label="The branch is thriving"
+    on.close={game.close_sheet()}
+  >
     <h2>"A nursery in every leaf"</h2>
     <p>"Red, green, gold and blue, they all know this branch as home."</p>
     <dl class="stats">

@@ -5,6 +5,7 @@ import ../game
 import ../hand
 import ../keys
 import ../rules/tree
+import ./notebook { News }
 
 // How many pixels wide the canvases are. That's enough to be sharp in this window, within reason.
 var pixels = sharp_width()
@@ -63,5 +64,6 @@ pub view Stage() {
       on.keydown={keys.press(event, keys.in_picture)}
       on.mount={await animate(element)}
     ></canvas>
+    <News/>
   </div>
 }

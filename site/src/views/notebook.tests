@@ -1,0 +1,53 @@
+import test_tabs { css, role, wait }
+import ../helpers { open_saved }
+import ../rules/world { World }
+
+with test_tabs
+
+// A branch that's left alone until Pumi has two daughters, and the first of them has come back.
+fn third_day() -> World {
+  var world = World()
+  for _ in 0..2300 { world.advance() }
+
+  world
+}
+
+test "the journal lists what has happened, the newest first, and the picture has the latest" {
+  tab = open_saved(third_day())
+  tab.click("Field notebook")
+  entries = tab.texts(css(".journal li")).reversed()
+  expect entries[..4] == [
+    "Day 1 Pumi has found the branch.",
+    "Day 1 Pumi left a tadpole in pool D.",
+    "Day 1 Pumi left a tadpole in pool B.",
+    "Day 2 Lluvia has climbed out of pool D, a froglet!",
+  ]
+
+  expect entries.has("Day 3 Lluvia has come back to raise her own.")
+  expect entries.last() == "Day 3 {tab.texts(css(".news"))[0]}"
+}
+
+test "the family has every frog, with her mother and her froglets" {
+  tab = open_saved(third_day())
+  tab.click("Field notebook")
+  tab.click(role(:tab, "Family"))
+  expect tab.texts(css("tbody td")).chunks(6).map(row => row.join(", ")) == [
+    "Pumi, Blue-jeans, Unknown, 1, 2, On the branch",
+    "Lluvia, Blue-jeans, Pumi, 2, 0, On the branch",
+    "Gota, Emerald, Unknown, 1, 0, On the branch",
+    "Mora, Blue-jeans, Pumi, 2, 0, Yet to come",
+  ]
+
+  expect tab.texts(css("#away")) == ["1 more to come"]
+}
+
+test "time stands still while the notebook or the help is open" {
+  tab = open_saved(World())
+  tab.click(each("Field notebook", "How to play"))
+  fallen = tab.texts(css("#fallen"))
+  wait(2s)
+  expect tab.texts(css("#fallen")) == fallen
+  tab.click("Close")
+  wait(2s)
+  expect tab.texts(css("#fallen")) != fallen
+}
