@@ -6,23 +6,23 @@ import ./garden { Garden }
 
 pub table Goal  | title: Str {
   three_linked  | "Link three pools"
-  three_housed  | "House three tadpoles at once"
+  three_housed  | "House three tadpoles"
   first_froglet | "Raise a froglet"
   four_linked   | "Link four pools"
   granddaughter | "Raise a granddaughter"
-  eight_housed  | "House eight tadpoles at once"
-  every_color   | "Raise a froglet of all four colors"
+  seven_housed  | "House seven tadpoles"
+  every_color   | "Raise all four colors"
 }
 
 pub Goal is Json
 
 pub table advice(goal: Goal) -> Str {
   :three_linked  => "Rain comes through the gaps in the leaves. Drag the round handle to tilt pool B, until it spills into C."
-  :three_housed  => "A mother puts one tadpole in each pool that she likes. Drag plants, or plant a pup, to give her enough."
+  :three_housed  => "A mother puts one tadpole in each pool that she likes. Drag plants, or plant a pup, until she has three."
   :first_froglet => "Tadpoles grow fastest when they’re fed often. Keep her pools wet, and close to her home by the trunk."
   :four_linked   => "Put a plant on every limb, each under the spout of the one above."
   :granddaughter => "Froglets come back wanting the pools that their mother liked, so make more of those."
-  :eight_housed  => "Each froglet earns you a pup. Wide plants catch more rain to pass on."
+  :seven_housed  => "They have to be in pools all at once. Each froglet earns you a pup, and wide plants catch more rain to pass on."
   :every_color   => "Strangers arrive as the branch gets busy. Choose one under Mothers to see what she likes."
 }
 
@@ -34,7 +34,7 @@ pub fn is_met(goal: Goal, garden: Garden, colony: Colony) -> Bool {
     :first_froglet => frogs.any(frog => frog.generation == 2)
     :four_linked => has_cascade(garden, 4)
     :granddaughter => frogs.any(frog => frog.generation == 3)
-    :eight_housed => colony.nursery.tadpoles.size >= 8
+    :seven_housed => colony.nursery.tadpoles.size >= 7
     :every_color =>
       Line.all.all(line => frogs.any(frog => frog.line == line and frog.generation == 2))
   }

@@ -12,7 +12,7 @@ test "following the first goal's advice meets it, and it stays met" {
   expect tab.is_visible("Done: Link three pools")
   tab.type("Tilt", "0")
   wait(1s)
-  expect tab.texts(css(".goal header > *")) == ["House three tadpoles at once", "1 of 7 done"]
+  expect tab.texts(css(".goal header > *")) == ["House three tadpoles", "1 of 7 done"]
   expect tab.count(css(".toast")) == 1
 }
 
