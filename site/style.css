@@ -18,6 +18,8 @@ body { background: var(--night); }
 /* The picture is as large as the window's height allows, and the rest is arranged round it. */
 .game {
   --background: var(--night);
+  --card: var(--bark);
+  --popover: var(--bark);
   --muted: var(--bark);
   --muted-foreground: var(--soft);
   --secondary: #21403a;
@@ -28,7 +30,7 @@ body { background: var(--night); }
     "header header" auto
     "stage aside" auto
     "footer aside" 1fr
-    / minmax(0, max(640px, (100dvh - 190px) * 1100 / 720)) 340px;
+    / minmax(0, max(640px, (100dvh - 194px) * 1100 / 720)) 340px;
   justify-content: center;
   gap: 12px 14px;
   min-height: 100dvh;
@@ -40,8 +42,10 @@ body { background: var(--night); }
 .game > header { grid-area: header; display: flex; flex-wrap: wrap; align-items: center; gap: 8px 18px; }
 .game > aside { grid-area: aside; display: flex; flex-direction: column; gap: 10px; }
 .game > footer { grid-area: footer; display: flex; align-self: start; gap: 10px; }
-.game h1 { margin: 0 auto 0 0; font-size: 1.65rem; font-style: italic; font-weight: 500; }
-.game h2 { margin: 0; font-size: 1.1rem; font-weight: 600; letter-spacing: 0; }
+.game hgroup { margin: 0 auto 0 0; }
+.game hgroup p { margin: 0; color: var(--soft); font-size: 13px; line-height: 1.2; }
+.game h1 { margin: 0; font-size: 1.65rem; font-style: italic; font-weight: 500; }
+.game h2 { margin: 0; font: 600 1.15rem/1.3 var(--font-heading); letter-spacing: 0; }
 
 .game > * > section {
   padding: 10px 14px 12px;
@@ -98,7 +102,7 @@ body { background: var(--night); }
 
 .pool .portrait { display: flex; gap: 12px; }
 .pool .portrait canvas { flex: none; width: 124px; height: 124px; border-radius: 10px; background: linear-gradient(#4f9480, #1f5a56); }
-.pool select { width: auto; }
+.pool select { width: auto; background-color: transparent; }
 .tenant { min-height: 62px; margin: 8px 0 4px; font-size: 13px; }
 .tenant label, .controls label { display: grid; grid-template-columns: 52px 1fr 68px; align-items: center; gap: 8px; font-size: 13px; font-weight: 400; }
 .tenant label > :last-child, .controls label > :last-child { text-align: end; font-variant-numeric: tabular-nums; }
@@ -136,12 +140,16 @@ body { background: var(--night); }
 .game dialog > header { display: flex; align-items: center; justify-content: space-between; gap: 12px; margin-bottom: 10px; }
 .game dialog h3 { margin: 14px 0 2px; color: #c9e59a; font-size: 1.1rem; }
 .help, .notebook { width: min(44rem, 100vw - 24px); max-width: none; }
+.notebook td { height: auto; padding-block: 5px; }
 .help p { margin: 0 0 6px; }
 .notebook { height: min(38rem, 100dvh - 40px); }
 .journal { margin: 0; padding: 0; list-style: none; }
 .journal li { margin: 0; padding: 5px 0; border-bottom: 1px solid var(--edge); }
 .journal small { display: inline-block; width: 4rem; color: var(--soft); }
 .celebration { text-align: center; }
+.celebration canvas { width: 100%; height: auto; }
+.celebration p { margin: 4px 0 16px; }
+.celebration .stats { display: grid; grid-template-columns: repeat(3, 1fr); margin-bottom: 16px; }
 
 .pups .kinds { display: flex; gap: 6px; margin-top: 6px; }
 .pups button { display: grid; gap: 0; height: auto; padding: 5px 9px; line-height: 1.25; }
@@ -149,7 +157,25 @@ body { background: var(--night); }
 .game h2 small { color: var(--soft); font: 12px var(--font-sans); }
 
 @media (max-width: 900px) {
-  .game { grid-template: "header" "stage" "aside" "footer" 1fr / minmax(0, 1fr); padding-inline: 8px; }
-  .game > footer { flex-direction: column; align-items: stretch; }
-  .ledger { flex: none; }
+  .game { display: flex; flex-direction: column; justify-content: start; gap: 8px; padding-inline: 8px; }
+  .game > aside, .game > footer { display: contents; }
+  .game > header { gap: 6px 12px; }
+  .game hgroup { width: 100%; }
+  .game h1 { font-size: 1.4rem; }
+  .forecast { flex: 1; }
+  .pool, .pups { order: 1; }
+  .mothers, .ledger { order: 2; flex: none; }
+  .pups button { flex: 1; }
+  .toasts { --toasts-inset: auto 8px 8px auto; }
+}
+
+/* On a phone, the picture stays in view while its controls scroll under it. */
+@media (max-width: 600px) and (orientation: portrait) {
+  .stage { position: sticky; top: 0; z-index: 1; }
+  .news { top: 3px; left: 50%; font-size: 12px; }
+  .game > header { display: grid; grid-template-columns: 1fr auto; gap: 4px; }
+  .game h1 { font-size: 1.25rem; }
+  .game hgroup p, .forecast li:last-child { display: none; }
+  .tools { grid-area: 1 / 2; justify-self: end; }
+  .forecast { gap: 8px; }
 }

@@ -22,7 +22,10 @@ claim before saving.start_over() { dialog.confirm returned true }
 view Page() {
   <main class="game dark" on.keydown={keys.press(event, keys.anywhere)}>
     <header>
-      <h1>"A Nursery in Every Leaf"</h1>
+      <hgroup>
+        <h1>"A Nursery in Every Leaf"</h1>
+        <p>"Arrange the bromeliads in which a mother frog raises her tadpoles."</p>
+      </hgroup>
       <Forecast/>
       <SpeedButtons/>
       <Tools/>

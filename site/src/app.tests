@@ -1,4 +1,4 @@
-import test_tabs { wait }
+import test_tabs { css, wait }
 import ./helpers { color_at, is_water, open_game }
 
 with test_tabs
@@ -17,4 +17,18 @@ test "the mother is drawn at home once she has climbed the trunk, and then she l
   expect at_home.r > 200 and at_home.b < 140
   wait(2s)
   expect color_at(tab, 153, 501).a < 255
+}
+
+test "the page fits a phone, a tablet and a laptop" {
+  (width, height) = each((360, 740), (820, 1100), (1024, 700))
+  tab = open_game()
+  tab.resize(width, height)
+  expect not tab.overflows_horizontally(css("html"))
+  picture = tab.bounding_box(css("#branch"))
+  expect picture.y + picture.height <= F64(height)
+}
+
+test "nothing that's pressed at random breaks the page" {
+  set_time_limit(2m)
+  open_game().run_random_steps(40)
 }

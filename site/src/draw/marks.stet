@@ -2,8 +2,8 @@
 import browser
 import math { pi }
 import ../rules/garden { Garden }
-import ../rules/nursery { Appetite }
-import ../rules/plant { Plant }
+import ../rules/nursery { Appetite, Hunger }
+import ../rules/plant { Plant, most_tilt }
 import ../rules/tree
 import ../rules/world { World }
 import ../words
@@ -12,6 +12,17 @@ import ./shapes { Point, at, disc, line, point }
 
 pub const cream = "#fff8dc"
 pub const ink = "#0a1a19"
+
+pub const origin = Point { x: 0.0, y: 0.0 }
+
+// Calls `paint` with the origin at `center`. In a small picture, it's enlarged to stay legible.
+pub fn stamp(pen: CanvasRenderingContext2D, center: Point, is_small: Bool, paint: fn()) {
+  pen.save()
+  pen.translate(center.x, center.y)
+  if is_small { pen.scale(1.9, 1.9) }
+  paint()
+  pen.restore()
+}
 
 // The handle that tilts a plant swings further than the plant does, so that it's easy to set.
 pub const handle_swing = 1.5
@@ -23,22 +34,22 @@ pub fn handle_at(plant: Plant) -> Point {
   bromeliad.base(plant) + point(angle.sin(), -angle.cos()) * handle_reach(plant)
 }
 
-pub fn paint_handle(pen: CanvasRenderingContext2D, plant: Plant) {
+pub fn paint_handle(pen: CanvasRenderingContext2D, plant: Plant, is_small: Bool) {
   base = bromeliad.base(plant)
-  widest = (30.0 * handle_swing).to_radians()
+  widest = (F64(most_tilt) * handle_swing).to_radians()
   pen.stroke_style = "rgb(255 248 220 / 0.55)"
   pen.line_width = 2
   pen.begin_path()
   pen.arc(base.x, base.y, handle_reach(plant), -pi / 2.0 - widest, -pi / 2.0 + widest)
   pen.stroke()
 
-  knob = handle_at(plant)
-  disc(pen, "rgb(10 26 25 / 0.4)", knob, 15.0)
-  disc(pen, cream, knob, 13.0)
-  for side in [-1.0, 1.0] {
-    arrow = [point(side * 3.5, -4.0), point(side * 7.5, 0.0), point(side * 3.5, 4.0)]
-    line(pen, ink, 2.0, arrow.map(corner => knob + corner))
-  }
+  stamp(pen, handle_at(plant), is_small, () => {
+    disc(pen, "rgb(10 26 25 / 0.4)", origin, 15.0)
+    disc(pen, cream, origin, 13.0)
+    for side in [-1.0, 1.0] {
+      line(pen, ink, 2.0, [point(side * 3.5, -4.0), point(side * 7.5, 0.0), point(side * 3.5, 4.0)])
+    }
+  })
 }
 
 // A dashed line from a pool's spout to wherever its overflow would land.
@@ -79,26 +90,33 @@ table hunger_color(appetite: Appetite) -> Str {
   :starving => "#ff5f4d"
 }
 
-// A pool's letter and depth, with a bar that fills as its tadpole gets hungry.
-pub fn paint_tag(pen: CanvasRenderingContext2D, world: World, pool: Size, is_selected: Bool) {
+// A pool's letter and depth, with a bar that fills as its tadpole gets hungry. A small picture has
+// room only for the letter.
+pub fn paint_tag(
+  pen: CanvasRenderingContext2D,
+  world: World,
+  pool: Size,
+  is_selected: Bool,
+  is_small: Bool,
+) {
   plant = world.garden.plants[pool]
   tadpole = world.colony.nursery.tadpoles.get(pool)
-  center = bromeliad.base(plant) + point(0.0, 21.0)
   is_stranded = plant.water == 0 and tadpole is not none
   depth = if plant.water == 0 { "dry" } else { "{plant.depth_mm()} mm" }
+  text = if is_small { words.pool_letter(pool) } else { "{words.pool_letter(pool)} · {depth}" }
+  width = if is_small { 30.0 } else { 80.0 }
   fill = if is_stranded { "#ff8f7d" } else if is_selected { cream } else { "rgb(10 26 25 / 0.8)" }
-  pill(pen, fill, center, 84.0, 21.0)
-  write(
-    pen,
-    "{words.pool_letter(pool)} · {depth}",
-    if is_stranded or is_selected { ink } else { cream },
-    center,
-  )
+  stamp(pen, bromeliad.base(plant) + point(0.0, 21.0), is_small, () => {
+    pill(pen, fill, origin, width, 20.0)
+    write(pen, text, if is_stranded or is_selected { ink } else { cream }, origin)
+    if tadpole is some(tenant) { paint_hunger(pen, tenant.hunger, width * 0.75) }
+  })
+}
 
-  hunger = tadpole?.hunger else return
-  left = center + point(-30.0, 15.0)
-  filled = 60.0 * F64(hunger) / F64(nursery.most_hunger)
-  line(pen, ink, 7.0, [left, left + point(60.0, 0.0)])
+fn paint_hunger(pen: CanvasRenderingContext2D, hunger: Hunger, width: F64) {
+  left = point(-width / 2.0, 14.0)
+  filled = width * F64(hunger) / F64(nursery.most_hunger)
+  line(pen, ink, 7.0, [left, left + point(width, 0.0)])
   line(pen, hunger_color(nursery.appetite(hunger)), 4.0, [left, left + point(filled, 0.0)])
 }
 

@@ -1,11 +1,13 @@
 // Puts the picture together, from back to front.
 import browser
+import ../rules/family { Line }
 import ../rules/mother { Mother }
 import ../rules/tree
 import ../rules/weather
 import ../rules/world { World }
 import ./bromeliad
 import ./forest
+import ./frogs
 import ./marks
 import ./shapes
 import ./sky
@@ -30,8 +32,8 @@ pub fn paint_backdrop(pen: CanvasRenderingContext2D) {
   marks.paint_height_scale(pen)
 }
 
-// What the player is attending to.
-pub data Focus { pool: Size, mother: Mother?, is_dragging: Bool }
+// What the player is attending to, and whether that's on a small screen.
+pub data Focus { pool: Size, mother: Mother?, is_dragging: Bool, is_small: Bool }
 
 // `fraction` is how much of the next tick has passed, by which moving things are carried on.
 pub fn paint(pen: CanvasRenderingContext2D, world: World, fraction: F64, focus: Focus) {
@@ -54,11 +56,19 @@ pub fn paint(pen: CanvasRenderingContext2D, world: World, fraction: F64, focus: 
   }
 
   sky.paint_drips(pen, world.garden, fraction)
-  for pool in 0..count { marks.paint_tag(pen, world, pool, pool == focus.pool) }
+  for pool in 0..count {
+    marks.paint_tag(pen, world, pool, pool == focus.pool, focus.is_small)
+  }
+
   wildlife.paint_froglets(pen, world, fraction)
   wildlife.paint_mothers(pen, world, fraction)
-  if focus.mother is some(frog) { wishes.paint(pen, world, frog, fraction) }
-  marks.paint_handle(pen, world.garden.plants[focus.pool])
+  if focus.mother is some(frog) {
+    feet = wildlife.pose(frog, world.garden.plants, fraction).feet
+    wishes.paint_badges(pen, world, frog, focus.is_small)
+    wishes.paint_name(pen, frog, feet, focus.is_small)
+  }
+
+  marks.paint_handle(pen, world.garden.plants[focus.pool], focus.is_small)
 }
 
 // How much of the picture, each way, is in a close-up.
@@ -74,4 +84,14 @@ pub fn paint_close_up(pen: CanvasRenderingContext2D, world: World, pool: Size, f
   sky.paint_drips(pen, world.garden, fraction)
   wildlife.paint_froglets(pen, world, fraction)
   wildlife.paint_mothers(pen, world, fraction)
+}
+
+// A frog of each color, sitting in a row.
+pub fn paint_portrait(pen: CanvasRenderingContext2D) {
+  clear(pen, 220)
+  shapes.line(pen, "#3f6a2e", 6.0, [shapes.at(6, 50), shapes.at(214, 50)])
+  for i, line in Line.all {
+    pose = frogs.Pose { feet: shapes.at(32 + 52 * i, 47), facing: if i < 2 { 1.0 } else { -1.0 } }
+    frogs.paint_frog(pen, frogs.skin(line), pose, 0.0)
+  }
 }

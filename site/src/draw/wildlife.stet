@@ -94,7 +94,10 @@ pub fn paint_swimmer(pen: CanvasRenderingContext2D, world: World, pool: Size, fr
 
   skin = frogs.skin(world.colony.family.frogs[tadpole.mother].line)
   center = point(middle + roam * phase.sin(), y)
-  frogs.paint_tadpole(pen, tadpole, skin, center, (phase.cos() * 5.0).clamp(-1.0, 1.0), seconds)
+
+  // It's foreshortened as it turns round.
+  facing = (phase.cos().abs() * 5.0).clamp(0.5, 1.0).copysign(phase.cos())
+  frogs.paint_tadpole(pen, tadpole, skin, center, facing, seconds)
 }
 
 const ticks_to_leave = 110.0

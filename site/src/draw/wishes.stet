@@ -7,9 +7,8 @@ import ../rules/world { World }
 import ../words
 import ./bromeliad
 import ./frogs
-import ./marks { cream, ink }
+import ./marks { cream, ink, origin }
 import ./shapes { Point, at, disc, point }
-import ./wildlife
 
 // A band across the picture. She likes the height of any plant whose base is in it.
 pub fn paint_heights(pen: CanvasRenderingContext2D, world: World, frog: Mother) {
@@ -44,30 +43,34 @@ pub fn paint_trail(pen: CanvasRenderingContext2D, world: World, frog: Mother) {
 }
 
 // A heart on each vacant pool that she likes, and a number on each stop of her round.
-pub fn paint(pen: CanvasRenderingContext2D, world: World, frog: Mother, fraction: F64) {
+pub fn paint_badges(pen: CanvasRenderingContext2D, world: World, frog: Mother, is_small: Bool) {
   kin = world.colony.family.frogs[frog.id]
   color = frogs.skin(kin.line).back
+  plan = frog.memory.plan()
   for pool, plant in world.garden.plants {
-    badge = bromeliad.base(plant) + point(46.0, 21.0)
-    if frog.memory.plan().find_where(note => note.pool == pool) is some(stop) {
-      disc(pen, ink, badge, 12.5)
-      disc(pen, color, badge, 11.0)
-      marks.write(pen, "{stop + 1}", ink, badge)
-    } else if kin.taste.likes(plant) and not world.colony.nursery.tadpoles.has(pool) {
-      disc(pen, ink, badge, 12.5)
-      paint_heart(pen, color, badge)
-    }
+    marks.stamp(pen, bromeliad.base(plant) + point(48.0, 21.0), is_small, () => {
+      if plan.find_where(note => note.pool == pool) is some(stop) {
+        disc(pen, ink, origin, 12.0)
+        disc(pen, color, origin, 10.5)
+        marks.write(pen, "{stop + 1}", ink, origin)
+      } else if kin.taste.likes(plant) and not world.colony.nursery.tadpoles.has(pool) {
+        disc(pen, ink, origin, 12.0)
+        paint_heart(pen, color)
+      }
+    })
   }
-
-  above = wildlife.pose(frog, world.garden.plants, fraction).feet + point(2.0, -54.0)
-  name = words.frog_name(frog.id)
-  marks.pill(pen, "rgb(10 26 25 / 0.6)", above, 18.0 + 7.0 * F64(name.char_count()), 17.0)
-  marks.write(pen, name, cream, above, size: 12)
 }
 
-fn paint_heart(pen: CanvasRenderingContext2D, color: Str, center: Point) {
-  for side in [-1.0, 1.0] { disc(pen, color, center + point(side * 3.4, -2.0), 4.0) }
+fn paint_heart(pen: CanvasRenderingContext2D, color: Str) {
+  for side in [-1.0, 1.0] { disc(pen, color, point(side * 3.4, -2.0), 4.0) }
 
-  corners = [point(-6.6, 0.5), point(0.0, -2.0), point(6.6, 0.5), point(0.0, 7.5)]
-  shapes.polygon(pen, color, corners.map(corner => center + corner))
+  shapes.polygon(pen, color, [point(-6.6, 0.5), point(0.0, -2.0), point(6.6, 0.5), point(0.0, 7.5)])
+}
+
+pub fn paint_name(pen: CanvasRenderingContext2D, frog: Mother, feet: Point, is_small: Bool) {
+  name = words.frog_name(frog.id)
+  marks.stamp(pen, feet + point(2.0, -56.0), is_small, () => {
+    marks.pill(pen, "rgb(10 26 25 / 0.6)", origin, 18.0 + 7.0 * F64(name.char_count()), 17.0)
+    marks.write(pen, name, cream, origin, size: 12)
+  })
 }

@@ -1,5 +1,7 @@
 // The next goal, and the celebration when there are none left.
+import browser
 import widgets/dialog
+import ../draw/scene
 import ../game
 import ../rules/goals { Goal }
 import ../rules/weather
@@ -22,14 +24,19 @@ pub view GoalPanel() {
   </section>
 }
 
+fn paint_portrait(canvas: HTMLCanvasElement) {
+  if canvas.get_context("2d") is some(pen) { scene.paint_portrait(pen) }
+}
+
 pub view Celebration() {
   live family = game.world.colony.family
 
   <dialog.Dialog
-    class="dark celebration"
+    class="celebration"
     aria-label="The branch is thriving"
     on.close={game.close_sheet()}
   >
+    <canvas width="800" height="200" aria-hidden="true" on.mount={paint_portrait(element)}></canvas>
     <h2>"A nursery in every leaf"</h2>
     <p>"Red, green, gold and blue, they all know this branch as home."</p>
     <dl class="stats">

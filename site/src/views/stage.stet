@@ -9,18 +9,20 @@ import ./notebook { News }
 
 // How many pixels wide the canvases are. That's enough to be sharp in this window, within reason.
 var pixels = sharp_width()
+var is_small = is_window_small()
 
 fn sharp_width() -> Int {
-  (F64(Window.size().0) * window.device_pixel_ratio * 0.8).to_int_clamped(
-    tree.width,
-    2 * tree.width,
-  )
+  wanted = F64(Window.size().0) * window.device_pixel_ratio * 0.8
+  wanted.to_int_clamped(tree.width, 2 * tree.width)
 }
+
+fn is_window_small() -> Bool { Window.size().0 < 600 }
 
 task follow_window {
   loop {
     await Window.wait_for(["resize"])
     @pixels = sharp_width()
+    @is_small = is_window_small()
   }
 }
 
@@ -31,7 +33,13 @@ fn paint_backdrop(canvas: HTMLCanvasElement) {
 fn animate(canvas: HTMLCanvasElement) {
   pen = canvas.get_context("2d") else return
   loop {
-    focus = scene.Focus { pool: game.selected, mother: game.followed, is_dragging: hand.is_holding }
+    focus = scene.Focus {
+      pool: game.selected,
+      mother: game.followed,
+      is_dragging: hand.is_holding,
+      is_small: @is_small,
+    }
+
     scene.paint(pen, game.world, game.fraction, focus)
     _ = await Window.next_frame()
   }
