@@ -18,6 +18,20 @@ var grip: Grip? = none
 pub live is_holding = @grip is not none
 pub var is_over_something = false
 
+// The picture may never hear that the pointer was lifted under a dialog, or in another window.
+task let_go_for_sheets {
+  run while game.sheet is not none
+
+  let_go()
+}
+
+task let_go_on_blur {
+  loop {
+    await Window.wait_for(["blur"])
+    let_go()
+  }
+}
+
 fn in_picture(event: PointerEvent) -> Point {
   point(event.x, event.y) * (F64(tree.width) / event.width)
 }

@@ -63,3 +63,14 @@ test "the keys select, move and tilt a plant while the picture has the focus" {
 
   expect pool_title(tab) == "Pool C" and pool_facts(tab)[1] == "6.9 m"
 }
+
+test "a dialog that opens during a drag ends it, and leaves the plant where it had got to" {
+  tab = open_game()
+  point_at(tab, 905, 480)
+  tab.pointer_down()
+  point_at(tab, 450, 635)
+  tab.press("?")
+  tab.press("escape")
+  point_at(tab, 800, 200)
+  expect pool_facts(tab)[1] == "6.9 m"
+}
