@@ -6,6 +6,7 @@ import widgets/tooltips
 import ./game
 import ./keys
 import ./saving
+import ./sound
 import ./views/clock { Forecast, SpeedButtons }
 import ./views/goal { Celebration, GoalPanel }
 import ./views/help { Help }
@@ -47,6 +48,9 @@ view Page() {
 
 view Tools() {
   <div class="tools">
+    <Tool label="Sound" aria-pressed={sound.is_on} on.click={sound.toggle()}>
+      if sound.is_on { <Icon name={icons.volume_2}/> } else { <Icon name={icons.volume_x}/> }
+    </Tool>
     <Tool label="Field notebook" on.click={game.open(:notebook)}>
       <Icon name={icons.book_open}/>
     </Tool>

@@ -1,0 +1,15 @@
+import test_tabs { wait }
+import ./helpers { open_game }
+import ./rules/world { World }
+
+test "at the start, only the pool under the first plant's spout is heard" {
+  expect Set.of(splashing_pools(World().garden)) == Set.of([Size(1)])
+}
+
+test "sound is off until it's asked for, and the game plays on with it" with test_tabs {
+  tab = open_game()
+  expect tab.attribute("Sound", "aria-pressed") == "false"
+  tab.click("Sound")
+  wait(2s)
+  expect tab.attribute("Sound", "aria-pressed") == "true" and tab.browser_messages().is_empty()
+}
