@@ -7,14 +7,14 @@ import ./rules/plant
 pub type Action = nudge(Way) | lean(steps: Int) | select(step: Int) | pause | put_back | help
 
 // The arrows are only taken while the picture has the focus, so they still work a slider or scroll.
-pub const in_picture: List<Command<Action>> = [
+pub live in_picture: List<Command<Action>> = [
   Command { id: Action.nudge(:left), label: "Move the plant left", keys: "left" },
   Command { id: Action.nudge(:right), label: "Move it right", keys: "right" },
   Command { id: Action.nudge(:up), label: "Move it up a limb", keys: "up" },
   Command { id: Action.nudge(:down), label: "Move it down a limb", keys: "down" },
 ]
 
-pub const anywhere: List<Command<Action>> = [
+pub live anywhere: List<Command<Action>> = [
   Command { id: Action.lean(-1), label: "Tilt it left", keys: "q" },
   Command { id: Action.lean(1), label: "Tilt it right", keys: "e" },
   Command { id: Action.select(1), label: "Select the next pool", keys: "n" },
@@ -23,6 +23,8 @@ pub const anywhere: List<Command<Action>> = [
   Command { id: Action.put_back, label: "Call off a drag", keys: "escape" },
   Command { id: Action.help, label: "Show this help", keys: "?" },
 ]
+
+pub live all = @in_picture + @anywhere
 
 var listener = shortcuts.Listener()
 

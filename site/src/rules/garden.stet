@@ -77,7 +77,7 @@ pub fn Garden.plant(edit self, kind: Kind, perch: Perch) -> Bool {
 // Moves a plant with its water, or returns false if there's no room for it.
 pub fn Garden.move(edit self, pool: Size, perch: Perch) -> Bool {
   require pool < @plants.size
-  claim @fallen == old @fallen and @held() == old @held()
+  claim @fallen == old @fallen and @plants[pool].water == old @plants[pool].water
 
   if not @has_room(perch, moving: pool) { return false }
   @plants[pool].perch = perch
@@ -161,10 +161,24 @@ pub fn catcher(plants: [Plant], x: Int, from_y: Int, to_y: Int) -> Size? {
     pool < plants.size and plants[pool].is_open_to(x) and from_y < plants[pool].rim_y() <= to_y
   }
 
+  // Water never falls through a pool.
+  claim every plant in plants {
+    if plant.is_open_to(x) and from_y < plant.rim_y() <= to_y {
+      result is some(pool) and plants[pool].rim_y() <= plant.rim_y()
+    }
+  }
+
   var first: Size? = none
   var lowest_y = to_y
   for pool, plant in plants {
     invariant lowest_y <= to_y
+    invariant every passed in plants[..pool] {
+      if passed.is_open_to(x) and from_y < passed.rim_y() <= to_y {
+        first is not none and lowest_y <= passed.rim_y()
+      }
+    }
+
+    invariant if first is none { lowest_y == to_y }
     invariant if first is some(found) { plants[found].rim_y() == lowest_y }
 
     if plant.is_open_to(x) and from_y < plant.rim_y() <= lowest_y {

@@ -3,7 +3,7 @@
 import json { Json }
 import ./family { Taste }
 import ./journal { Journal }
-import ./memory { Memory }
+import ./memory { Memory, Note }
 import ./nursery { Nursery }
 import ./plant { Plant }
 import ./tree { Spot }
@@ -91,6 +91,16 @@ pub fn Mother.act(
       or (tadpole.mother == @id
         and taste.likes(plants[pool])
         and @spot == plants[pool].perch.spot())
+  }
+
+  // The only tadpole that she can feed is the first of her round, and she has to be at its pool.
+  // She remembers just how hungry she found it.
+  claim every pool, before in old nursery.tadpoles {
+    if nursery.tadpoles[pool] != before {
+      pool == old @memory.round[0].pool
+        and @spot == plants[pool].perch.spot()
+        and @memory.visited.last() == Note { pool, hunger: before.hunger, seen_at: tick }
+    }
   }
 
   if @pause > 0 {

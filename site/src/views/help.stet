@@ -37,6 +37,6 @@ pub view Help() {
     </p>
     <h3>"Keys"</h3>
     <p>"The arrows work once you’ve clicked or tabbed to the picture."</p>
-    <shortcuts.Sheet commands={keys.in_picture + keys.anywhere}/>
+    <shortcuts.Sheet commands={keys.all}/>
   </dialog.Dialog>
 }
