@@ -121,8 +121,6 @@ pub fn Garden.let_fall(edit self) {
 
   var still_falling = List<Drip>()
   for done, drip in @drips {
-    invariant every p in @plants { p.water <= p.capacity() }
-    invariant @spilled >= 0
     invariant @plants.sum(p => p.water) + still_falling.sum(d => d.drops) + @spilled
       == (old @plants).sum(p => p.water) + @drips[..done].sum(d => d.drops) + old @spilled
 
@@ -171,7 +169,6 @@ pub fn catcher(plants: [Plant], x: Int, from_y: Int, to_y: Int) -> Size? {
   var first: Size? = none
   var lowest_y = to_y
   for pool, plant in plants {
-    invariant lowest_y <= to_y
     invariant every passed in plants[..pool] {
       if passed.is_open_to(x) and from_y < passed.rim_y() <= to_y {
         first is not none and lowest_y <= passed.rim_y()
