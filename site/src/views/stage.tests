@@ -1,0 +1,83 @@
+// These read the picture back, a pixel at a time.
+import json
+import test_tabs { BrowserTab, TestColor, css, wait }
+import ../helpers { color_at, drag, is_water, open_game, open_saved }
+import ../rules/garden { Garden }
+import ../rules/world { World }
+
+with test_tabs
+
+fn run(edit world: World, ticks: Int) {
+  for _ in 0..ticks { world.advance() }
+}
+
+fn open_paused(world: World) -> BrowserTab {
+  tab = open_saved(world)
+  tab.click("Pause")
+  wait(250ms)
+  tab
+}
+
+const yellow = TestColor { r: 242, g: 193, b: 75, a: 255 }
+const ink = TestColor { r: 10, g: 26, b: 25, a: 255 }
+
+test "a pool that's partly full is drawn to its depth" {
+  tab = open_game()
+  tab.click("Pause")
+
+  // Pool D's floor is at 502 and its brim at 455. As a Neoregelia it keeps 20 mm of its 32.
+  tab.click("Next pool")
+  tab.click("Next pool")
+  tab.type("Kind", "Neoregelia")
+  tab.type("Kind", "Guzmania")
+  wait(250ms)
+  expect is_water(color_at(tab, 918, 477)) and not is_water(color_at(tab, 918, 468))
+}
+
+test "a tadpole is drawn in its own pool, over a bar that's as long as it's hungry" {
+  // The tadpole in pool D was housed on tick 267, at 30%, so it's at 60% by now.
+  var world = World()
+  run(edit world, 567)
+  tab = open_paused(world)
+  expect color_at(tab, 907, 542) == yellow and color_at(tab, 918, 542) == ink
+  across = [895, 900, 905, 910, 915]
+  expect across.any(x => color_at(tab, x, 478).b < 60)
+  expect across.all(x => is_water(color_at(tab, x - 455, 349)))
+}
+
+test "the stops of her round are marked in her color, and other pools aren't" {
+  var world = World()
+  run(edit world, 900)
+  tab = open_paused(world)
+  red = TestColor { r: 255, g: 74, b: 50, a: 255 }
+  expect color_at(tab, 960, 528) == red and color_at(tab, 505, 399) == red
+  expect color_at(tab, 595, 548) != red
+}
+
+test "a tadpole whose pool has dried up is flagged, and its death is in the news" {
+  // The first shower is over and pool D has its tadpole, when every pool is emptied.
+  var wet = World(), dry = Garden()
+  run(edit wet, 330)
+  for plant in wet.garden.plants { _ = dry.plant(plant.kind, plant.perch) }
+
+  var world =
+    json.decode<World>(json.encode(wet).replace(json.encode(wet.garden), json.encode(dry)))
+  while world.colony.nursery.tadpoles[3].stranded_ticks < 380 { world.advance() }
+  tab = open_paused(world)
+  expect color_at(tab, 870, 528) == TestColor { r: 255, g: 143, b: 125, a: 255 }
+  tab.click("Previous pool")
+  tab.click("Previous pool")
+  expect tab.has_text(css(".tenant"), "stranded, and needs water")
+  tab.click("1×")
+  wait(1250ms)
+  expect tab.texts(css(".news")) == ["Pumi’s tadpole in pool D has dried out."]
+}
+
+test "clicking a frog follows her" {
+  var world = World()
+  while world.colony.mother(2)?.errand != :resting { world.advance() }
+  tab = open_paused(world)
+  home = world.colony.mother(2)?.home else panic("Gota has gone")
+  drag(tab, (home.x, home.y() - 15), (home.x, home.y() - 15))
+  expect tab.texts(css(".choices [aria-pressed=true]")) == ["Gota"]
+}
