@@ -23,3 +23,13 @@ test "the four shares add up to the rain that has fallen, during a shower and af
   // shaded one up to 13 of the few that reach it.
   expect 310 <= held <= 330 and falling == 0 and 60 <= evaporated <= 73 and spilled > 1400
 }
+
+test "tipping a full plant moves what it pours from Held to Passing down" {
+  tab = open_game()
+  tab.click("Pause")
+  before = figures(tab, ".ledger dd")
+  tab.type("Tilt", "30")
+
+  // It goes from 32 mm to 19, at four drops to the millimeter.
+  expect figures(tab, ".ledger dd") == [before[0] - 52, before[1] + 52, before[2], before[3]]
+}

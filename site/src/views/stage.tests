@@ -52,6 +52,25 @@ test "the stops of her round are marked in her color, and other pools aren't" {
   red = TestColor { r: 255, g: 74, b: 50, a: 255 }
   expect color_at(tab, 960, 528) == red and color_at(tab, 505, 399) == red
   expect color_at(tab, 595, 548) != red
+
+  // Pool D is first and pool B second, and a 2 takes more ink than a 1.
+  expect ink_near(tab, 953, 528) < ink_near(tab, 498, 399)
+}
+
+fn ink_near(tab: BrowserTab, x: Int, y: Int) -> Int {
+  [-3, -2, -1, 0, 1, 2, 3].sum(dx => [-4, 0, 4].sum(dy => 255 - color_at(tab, x + dx, y + dy).r))
+}
+
+test "an arrow marks where one pool's overflow would land in another" {
+  // The rain is over, so there's no real water at pool B's rim, under pool A's spout.
+  var world = World()
+  run(edit world, 567)
+  tab = open_paused(world)
+  expect color_at(tab, 445, 322).b > 150
+  tab.click("Previous pool")
+  tab.type("Tilt", "-10")
+  wait(250ms)
+  expect color_at(tab, 445, 322).b < 100
 }
 
 test "a tadpole whose pool has dried up is flagged, and its death is in the news" {
