@@ -41,7 +41,7 @@ body { background: var(--night); }
 
 .game > header { grid-area: header; display: flex; flex-wrap: wrap; align-items: center; gap: 8px 18px; }
 .game > aside { grid-area: aside; display: flex; flex-direction: column; gap: 10px; }
-.game > footer { grid-area: footer; display: flex; align-self: start; gap: 10px; }
+.game > footer { grid-area: footer; display: flex; flex-wrap: wrap; align-self: start; gap: 10px; }
 .game hgroup { margin: 0 auto 0 0; }
 .game hgroup p { margin: 0; color: var(--soft); font-size: 13px; line-height: 1.2; }
 .game h1 { margin: 0; font-size: 1.65rem; font-style: italic; font-weight: 500; }
