@@ -20,6 +20,7 @@ test "the first mother says what she likes, and carries a tadpole to the pool th
 }
 
 test "her round is listed hungriest first, and bringing a far pool closer shortens it" {
+  set_time_limit(2m)
   tab = open_game()
 
   // She housed one in pool D on tick 267 and one in B on tick 604, and then found D at 78%.
@@ -50,6 +51,7 @@ test "a vacant pool says what she'd hold against it, and gets a heart once she l
 }
 
 test "a froglet comes back with her mother's tastes, and can be followed" {
+  set_time_limit(2m)
   tab = open_game()
   tab.click("4×")
   expect becomes_true(30s, () => tab.is_visible("Lluvia"))

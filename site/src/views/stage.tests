@@ -53,8 +53,11 @@ test "the stops of her round are marked in her color, and other pools aren't" {
   expect color_at(tab, 960, 528) == red and color_at(tab, 505, 399) == red
   expect color_at(tab, 595, 548) != red
 
-  // Pool D is first and pool B second, and a 2 takes more ink than a 1.
-  expect ink_near(tab, 953, 528) < ink_near(tab, 498, 399)
+  // Pool B is second until she has fed pool D, and a 2 takes more ink than a 1.
+  as_second = ink_near(tab, 498, 399)
+  tab.close()
+  while world.colony.mothers[0].memory.round.map(note => Int(note.pool)) != [1] { world.advance() }
+  expect ink_near(open_paused(world), 498, 399) < as_second
 }
 
 fn ink_near(tab: BrowserTab, x: Int, y: Int) -> Int {
