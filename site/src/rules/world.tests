@@ -90,3 +90,15 @@ test "a plant that's pushed against another stops beside it" {
   world.move(2, Perch { limb: 2, x: 880 })
   expect world.garden.plants[2].perch == Perch { limb: 2, x: 801 }
 }
+
+// The first release saved this. A save that breaks a type's claim can't be read, so a new claim has
+// to be true of the games that people already have.
+const seventh_day: [u8] = embed "saves/seventh_day.json"
+
+test "a game from the first release still loads, and plays on" {
+  var world = json.decode<World>(seventh_day)
+  expect world.tick == 5753 and world.colony.mothers.size == 4
+  froglets = world.colony.family.froglet_count()
+  run(edit world, 2 * weather.ticks_per_day)
+  expect world.colony.family.froglet_count() > froglets
+}
