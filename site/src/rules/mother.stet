@@ -1,6 +1,7 @@
 // A mother's day. From home, she carries a tadpole to a pool if she can, makes a round of the rest,
 // and goes home again to eat.
 import json { Json }
+import ./conduct
 import ./family { Taste }
 import ./journal { Journal }
 import ./memory { Memory, Note }
@@ -34,10 +35,16 @@ pub type Mother {
   // She never sets out with a tadpole for a pool that she believes is occupied.
   claim if @errand is :carrying(pool) { not @memory.believes_occupied(pool) }
   claim if @errand is :feeding { not @memory.round.is_empty() }
+  // She keeps to the wood.
+  claim tree.is_on_wood(@spot) and tree.is_on_limb(@home)
 
 pub Mother is Json
 
-pub fn Mother.new(id: Size, home: Spot) -> Mother { Mother { id, home } }
+pub fn Mother.new(id: Size, home: Spot) -> Mother {
+  proved require tree.is_on_limb(home)
+
+  Mother { id, home }
+}
 
 // The pool that's closest to her taste, of those that she likes and doesn't believe are occupied.
 pub fn choose_pool(taste: Taste, memory: Memory, plants: [Plant]) -> Size? {
@@ -78,6 +85,8 @@ pub fn Mother.act(
   edit journal: Journal,
   tick: Int,
 ) {
+  claim conduct.keeps_pace(old self, self, plants)
+
   // No tadpole is ever displaced by another.
   claim every pool, before in old nursery.tadpoles {
     nursery.tadpoles.has(pool)

@@ -98,3 +98,17 @@ test "scattered pools make a longer round, and the estimate is within a second o
   expect (trial.tick - started - estimate).abs() <= 20
   expect estimate / 20 == seconds
 }
+
+test "each tadpole of a clutch is carried at the same pace, of 100 units a second" {
+  var trial = Trial { plants: [pool(2, 320, 24), pool(2, 520, 28), pool(2, 920, 32)] }
+  var journeys = List<Int>()
+  for _ in 0..clutch_size {
+    while not trial.mothers[0].has_rider { trial.step() }
+    started = trial.tick
+    while trial.mothers[0].has_rider { trial.step() }
+    journeys.push(trial.tick - started)
+  }
+
+  // The pools are 200, 400 and 800 units from home, and it takes her a tick to let go.
+  expect journeys == [41, 81, 161]
+}

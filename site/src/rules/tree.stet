@@ -29,6 +29,22 @@ pub Perch is Json
 pub data Spot { x: Int, climbed: Int } where 0 <= x <= width and 0 <= climbed <= top_limb * storey
 pub Spot is Json
 
+pub spec fn is_on_limb(spot: Spot) -> Bool { spot.climbed % storey == 0 }
+
+pub spec fn is_on_wood(spot: Spot) -> Bool {
+  is_on_limb(spot) or spot.x == trunk_x or spot.x == liana_x
+}
+
+// Whether a frog can get from one spot to the other by going at most `pace` along a limb, or up or
+// down the trunk or the liana.
+pub spec fn is_hop(from: Spot, to: Spot, pace: Int) -> Bool {
+  from == to
+    or (from.climbed == to.climbed and is_on_limb(from) and (from.x - to.x).abs() <= pace)
+    or (from.x == to.x
+      and (from.x == trunk_x or from.x == liana_x)
+      and (from.climbed - to.climbed).abs() <= pace)
+}
+
 // The upper edge of a limb, which rises gently away from the trunk and wanders a little.
 pub fn limb_y(limb: Int, x: Int) -> Int {
   wander = (F64(x) / 165.0 + F64(limb) * 2.1).sin() * 11.0
@@ -75,6 +91,7 @@ fn ladder_between(from: Spot, to: Spot) -> Int {
 // How far a frog has to go, keeping to the wood.
 pub fn distance(from: Spot, to: Spot) -> Int {
   claim result >= 0 and (result == 0) == (from == to)
+  claim result >= (from.x - to.x).abs() + (from.climbed - to.climbed).abs()
 
   if from.climbed == to.climbed { return (from.x - to.x).abs() }
   walk_by(ladder_between(from, to), from, to) + (from.climbed - to.climbed).abs()
@@ -85,6 +102,9 @@ pub fn Spot.toward(self, goal: Spot, pace: Size) -> Spot {
   // She always gets closer, and there are no short cuts.
   claim self == goal or pace == 0 or distance(result, goal) < distance(self, goal)
   claim distance(result, goal) >= distance(self, goal) - pace
+  claim if is_on_wood(self) and is_on_limb(goal) {
+    is_hop(self, result, pace) and is_on_wood(result)
+  }
 
   if @climbed == goal.climbed { return Spot { ..self, x: approach(@x, goal.x, pace) } }
   ladder_x = ladder_between(self, goal)
