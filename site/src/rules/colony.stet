@@ -18,6 +18,16 @@ pub type Colony {
   pub readonly nursery: Nursery = Nursery(),
   pub readonly journal: Journal = Journal(),
 }
+  // Each mother is a frog who has been called to the branch, and none is there twice.
+  // allow(slow-guard): there are only four mothers.
+  claim every seat, frog in @mothers {
+    frog.id < @family.returned and every earlier in 0..seat { @mothers[earlier].id != frog.id }
+  }
+  // No tadpole is orphaned or forgotten: its mother is on the branch, and it's on her rounds.
+  // allow(slow-guard): there are only sixteen pools.
+  claim every pool, tadpole in @nursery.tadpoles {
+    any frog in @mothers { frog.id == tadpole.mother and frog.memory.has_note_on(pool) }
+  }
 
 pub Colony is Json
 
@@ -30,15 +40,21 @@ pub fn Colony.new() -> Colony {
 
 // Moves the frogs on by a tick.
 pub fn Colony.live(edit self, plants: [Plant], tick: Int) {
-  for departure in @nursery.age(plants) { @see_off(departure, tick) }
-
-  for edit mother in @mothers {
-    mother.act(@family.frogs[mother.id].taste, plants, edit @nursery, edit @journal, tick)
-  }
+  @raise_tadpoles(plants, tick)
+  for seat in 0..@mothers.size { @move_mother(seat, plants, tick) }
 
   @start_new_broods(tick)
   @mothers.retain(mother => not mother.has_left())
   @admit_next(tick)
+}
+
+fn Colony.raise_tadpoles(edit self, plants: [Plant], tick: Int) {
+  for departure in @nursery.age(plants) { @see_off(departure, tick) }
+}
+
+fn Colony.move_mother(edit self, seat: Size, plants: [Plant], tick: Int) {
+  taste = @family.frogs[@mothers[seat].id].taste
+  @mothers[seat].act(taste, plants, edit @nursery, edit @journal, tick)
 }
 
 fn Colony.see_off(edit self, departure: Departure, tick: Int) {

@@ -32,10 +32,20 @@ pub fn Memory.new() -> Memory { Memory {} }
 // Her notes on all of her tadpoles, starting with those that she has still to visit.
 pub fn Memory.brood(self) -> List<Note> { @round + @visited }
 
+pub spec fn Memory.notes(self) -> [Note] { @round + @visited }
+
+pub fn Memory.has_brood(self) -> Bool { not @round.is_empty() or not @visited.is_empty() }
+
+pub fn Memory.has_note_on(self, pool: Size) -> Bool {
+  claim result == any note in @notes() { note.pool == pool }
+
+  @round.any(note => note.pool == pool) or @visited.any(note => note.pool == pool)
+}
+
 pub fn Memory.believes_occupied(self, pool: Size) -> Bool {
-  @round.any(note => note.pool == pool)
-    or @visited.any(note => note.pool == pool)
-    or @sightings.any(sighting => sighting.pool == pool)
+  claim result == (@has_note_on(pool) or any sighting in @sightings { sighting.pool == pool })
+
+  @has_note_on(pool) or @sightings.any(sighting => sighting.pool == pool)
 }
 
 // The order in which she'd visit her brood if she set out now. Of two that seemed equally hungry,

@@ -35,6 +35,8 @@ pub type Mother {
   // She never sets out with a tadpole for a pool that she believes is occupied.
   claim if @errand is :carrying(pool) { not @memory.believes_occupied(pool) }
   claim if @errand is :feeding { not @memory.round.is_empty() }
+  // She never leaves while she has a tadpole to feed.
+  claim if @errand is :leaving { not @memory.has_brood() }
   // She keeps to the wood.
   claim tree.is_on_wood(@spot) and tree.is_on_limb(@home)
 
@@ -85,7 +87,15 @@ pub fn Mother.act(
   edit journal: Journal,
   tick: Int,
 ) {
+  proved require conduct.remembers_her_own(self, nursery)
+  claim conduct.remembers_her_own(self, nursery)
+  claim @id == old @id and @home == old @home
   claim conduct.keeps_pace(old self, self, plants)
+  claim conduct.learns_only_by_looking(old self, self, plants)
+  claim conduct.forgets_nothing(old self, self, plants, tick)
+  claim if conduct.pool_in_sight(old self, plants) is some(pool) {
+    conduct.notes_what_she_saw(old self, self, pool, old nursery, nursery, tick)
+  }
 
   // No tadpole is ever displaced by another.
   claim every pool, before in old nursery.tadpoles {
@@ -138,7 +148,7 @@ fn Mother.set_out(edit self, taste: Taste, plants: [Plant], tick: Int) {
   if @clutch > 0 and choose_pool(taste, @memory, plants) is some(pool) {
     @errand = :carrying(pool)
     @has_rider = true
-  } else if not @memory.brood().is_empty() {
+  } else if @memory.has_brood() {
     @memory.begin_round()
     @errand = next_errand(@memory)
   }
@@ -190,11 +200,17 @@ fn next_errand(memory: Memory) -> Errand {
 
 // Whether she's at home with no tadpole left to house or to feed.
 pub fn Mother.is_between_broods(self) -> Bool {
-  @errand is :resting and @clutch == 0 and @memory.brood().is_empty()
+  @errand is :resting and @clutch == 0 and not @memory.has_brood()
 }
 
 pub fn Mother.lay_clutch(edit self) { @clutch = clutch_size }
-pub fn Mother.retire(edit self) { @errand = :leaving }
+
+pub fn Mother.retire(edit self) {
+  proved require @is_between_broods()
+
+  @errand = :leaving
+}
+
 pub fn Mother.has_left(self) -> Bool { @errand is :leaving and @spot == forest_floor }
 
 // About how many ticks her next round will take, from home to home, if nothing moves.

@@ -112,3 +112,29 @@ test "each tadpole of a clutch is carried at the same pace, of 100 units a secon
   // The pools are 200, 400 and 800 units from home, and it takes her a tick to let go.
   expect journeys == [41, 81, 161]
 }
+
+test "she doesn't know of another mother's tadpole until she has been to its pool" {
+  var trial = Trial { plants: [pool(2, 300, 24), pool(4, 900, 24)] }
+  trial.nursery.house(1, 9)
+  for _ in 0..each(0, 10) {
+    for _ in 0..100 { _ = trial.nursery.age(trial.plants) }
+    _ = trial.nursery.feed(1, 9, 0)
+  }
+
+  // She doesn't like pool 1, so she has no reason to go there.
+  trial.run(1000)
+  expect trial.nursery.tadpoles.size == 2 and not trial.mothers[0].memory.believes_occupied(1)
+}
+
+test "if she finds a stranger in the pool that was hers, she doesn't bring it her next tadpole" {
+  var trial = Trial { plants: [pool(2, 300, 24)] }
+  trial.run(500)
+  trial.nursery = Nursery()
+  trial.nursery.house(0, 9)
+  trial.run(1100)
+  expect trial.events() == [:housed(0, 0)] and trial.nursery.tadpoles[0].fed_at is none
+
+  // After a minute, she goes to see whether it's still there.
+  trial.run(400)
+  expect trial.events() == [:housed(0, 0), :found_taken(0, 0)]
+}

@@ -83,6 +83,8 @@ pub data Departure { pool: Size, mother: Size, fate: Fate }
 
 // Ages every tadpole by a tick, and returns those that have left their pools or died.
 pub fn Nursery.age(edit self, plants: [Plant]) -> List<Departure> {
+  claim every pool, tadpole in @tadpoles { old @tadpoles.get(pool)?.mother == tadpole.mother }
+
   var departures = List<Departure>()
   for pool, plant in plants {
     edit tadpole = @tadpoles.get(pool) else continue

@@ -53,7 +53,7 @@ view Details(frog: Mother) {
         <span class="warning">", but no free pool suits"</span>
       }
     </dd>
-    if not frog.memory.brood().is_empty() {
+    if frog.memory.has_brood() {
       <dt>"Round"</dt>
       <dd>
         "about {words.seconds(@ticks)}"
