@@ -1,13 +1,14 @@
-// What a mother may do in one tick, said by comparing her `before` it and `after` it. Only claims
-// use this, and none of it is built.
-import ./memory { Note, Sighting }
+// What a mother may do in one tick, said by comparing her `before` it and `after` it. Only proofs
+// use this, and the game never runs it.
+import ./family { Taste }
+import ./journal { Journal }
+import ./memory { Memory, Note, Sighting }
 import ./mother { Mother }
-import ./nursery { Nursery }
+import ./nursery { Nursery, Tadpole }
 import ./plant { Plant }
 import ./tree
 
-// She sits out each pause. Then she hops toward her destination at her pace, keeping to the wood,
-// and she starts on nothing else until she's there.
+// She sits out each pause, and then hops toward her destination at her pace, keeping to the wood.
 pub spec fn keeps_pace(before: Mother, after: Mother, plants: [Plant]) -> Bool {
   if before.pause > 0 {
     return after.spot == before.spot and after.pause == before.pause - 1
@@ -18,8 +19,22 @@ pub spec fn keeps_pace(before: Mother, after: Mother, plants: [Plant]) -> Bool {
   after.spot == before.spot.toward(goal, mother.pace)
     and tree.is_hop(before.spot, after.spot, mother.pace)
     and tree.distance(after.spot, goal) < tree.distance(before.spot, goal)
-    and after.errand == before.errand
     and after.pause == before.pause
+}
+
+// She keeps to an errand until she arrives, and then stops for a set time before the next.
+pub spec fn gets_on(before: Mother, after: Mother, plants: [Plant]) -> Bool {
+  if before.pause > 0 or before.spot != before.destination(plants) {
+    return after.errand == before.errand
+  }
+
+  match before.errand {
+    :carrying(_) | :feeding =>
+      after.pause == mother.ticks_at_pool and after.errand is :feeding | :going_home
+    :going_home => after.pause == mother.ticks_at_home and after.errand is :resting
+    :resting => after.pause == before.pause and after.errand is :resting | :carrying(_) | :feeding
+    :leaving => after.errand is :leaving
+  }
 }
 
 // The pool that she looks into on this tick. It's the one that she set out for, once she's there.
@@ -58,12 +73,12 @@ pub spec fn notes_what_she_saw(
   before: Mother,
   after: Mother,
   pool: Size,
-  found: Nursery,
-  left: Nursery,
+  found: Tadpole?,
+  left: Tadpole?,
   tick: Int,
 ) -> Bool {
-  if left.tadpoles.get(pool)?.mother == before.id {
-    hunger = found.tadpoles.get(pool)?.hunger else left.tadpoles[pool].hunger
+  if left is some(own) and own.mother == before.id {
+    hunger = found?.hunger else own.hunger
     return after.memory.visited.last() == Note { pool, hunger, seen_at: tick }
       and after.memory.sightings == before.memory.sightings
   }
@@ -71,12 +86,94 @@ pub spec fn notes_what_she_saw(
   not after.memory.has_note_on(pool)
     and after.memory.sightings
       == before.memory.sightings
-        + if left.tadpoles.has(pool) { [Sighting { pool, seen_at: tick }] } else { [] }
+        + if left is not none { [Sighting { pool, seen_at: tick }] } else { [] }
 }
 
 // Every tadpole of hers is on her rounds.
 pub spec fn remembers_her_own(frog: Mother, nursery: Nursery) -> Bool {
   every pool, tadpole in nursery.tadpoles {
     tadpole.mother != frog.id or frog.memory.has_note_on(pool)
+  }
+}
+
+// Whatever is in the pools that she isn't looking into, and whatever the journal says, she does the
+// same. So she can't act on something that she hasn't seen, even without making a note of it.
+pub fn ignores_the_unseen(
+  frog: Mother,
+  taste: Taste,
+  plants: [Plant],
+  take one: (Nursery, Journal),
+  take other: (Nursery, Journal),
+  tick: Int,
+) -> Bool {
+  proved require frog.keeps_within(plants.size)
+  proved require remembers_her_own(frog, one.0) and remembers_her_own(frog, other.0)
+  proved require if pool_in_sight(frog, plants) is some(pool) {
+    one.0.tadpoles.get(pool) == other.0.tadpoles.get(pool)
+  }
+
+  claim result
+
+  var in_one = copy frog, in_other = copy frog
+  in_one.act(taste, plants, edit one.0, edit one.1, tick)
+  in_other.act(taste, plants, edit other.0, edit other.1, tick)
+  in_one == in_other
+}
+
+// She sets out with a tadpole whenever she's ready and knows of a pool that will do, and at no
+// other time. The pool is the one that's closest to `taste`.
+pub spec fn chooses_by(taste: Taste, before: Mother, after: Mother, plants: [Plant]) -> Bool {
+  if after.errand is :carrying(pool) {
+    return before.errand == after.errand
+      or (is_ready_to_carry(before) and is_best(pool, taste, after.memory, plants))
+  }
+
+  not is_ready_to_carry(before)
+    or every pool in 0..plants.size { not will_do(pool, taste, after.memory, plants) }
+}
+
+spec fn is_ready_to_carry(frog: Mother) -> Bool { is_ready_to_set_out(frog) and frog.clutch > 0 }
+
+spec fn is_ready_to_set_out(frog: Mother) -> Bool { frog.errand is :resting and frog.pause <= 0 }
+
+pub spec fn will_do(pool: Size, taste: Taste, known: Memory, plants: [Plant]) -> Bool {
+  pool < plants.size and taste.likes(plants[pool]) and not known.believes_occupied(pool)
+}
+
+pub spec fn is_best(pool: Size, taste: Taste, known: Memory, plants: [Plant]) -> Bool {
+  will_do(pool, taste, known, plants) and every other in 0..plants.size {
+    if will_do(other, taste, known, plants) {
+      taste.misfit(plants[pool]) <= taste.misfit(plants[other])
+    }
+  }
+}
+
+// After any errand with a tadpole, and from home if she has none to carry, she starts a round of
+// all the tadpoles that she knew of. She then takes its stops in turn, and doesn't break it off.
+pub spec fn keeps_her_rounds(before: Mother, after: Mother, plants: [Plant]) -> Bool {
+  is_looking = pool_in_sight(before, plants) is not none
+  starts_round = (is_looking and before.errand is :carrying(_))
+    or (is_ready_to_set_out(before) and after.errand is not :carrying(_))
+  if starts_round {
+    return is_permutation(after.memory.round, before.memory.notes())
+  }
+
+  after.memory.round == if is_looking { before.memory.round[1..] } else { before.memory.round[..] }
+}
+
+// She feeds her own tadpole if she finds it, and houses the one on her back if the pool is vacant
+// and she still likes it. Any other tadpole is left just as it was.
+pub spec fn tends(
+  frog: Mother,
+  is_liked: Bool,
+  found: Tadpole?,
+  left: Tadpole?,
+  tick: Int,
+) -> Bool {
+  match found {
+    some(own) if own.mother == frog.id => left
+      == Tadpole { ..own, hunger: max(own.hunger - nursery.egg_worth, 0), fed_at: tick }
+    none if frog.errand is :carrying(_) and is_liked => left == Tadpole { mother: frog.id }
+    else => left == found
   }
 }

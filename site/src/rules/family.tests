@@ -32,3 +32,17 @@ test "every line has a limb that suits it from end to end" {
     })
   })
 }
+
+test "a frog likes heights up to 2.2 m from her ideal, either way" {
+  taste = Taste { depth_mm: 24, height: 108 }
+  expect [85, 86, 130, 131].map(height => taste.likes_height(height)) == [false, true, true, false]
+}
+
+test "a misfit counts the whole of either leeway the same, on either side of her ideal" {
+  pool = Plant { kind: :vase, perch: Perch { limb: 2, x: 500 }, water: 24 * 4 }
+  misfits = [(0, 0), (8, 0), (-8, 0), (0, 22), (0, -22), (4, -11)].map(((deeper, higher)) => {
+    Taste { depth_mm: 24 + deeper, height: pool.height() + higher }.misfit(pool)
+  })
+
+  expect misfits == [0, 176, 176, 176, 176, 176]
+}

@@ -20,6 +20,10 @@ pub type Memory {
 }
   // Her round is always in order of the hunger that she last observed, the hungriest first.
   claim every i in 1..@round.size { @round[i - 1].hunger >= @round[i].hunger }
+  // In a tie, the one that has waited longer goes first.
+  claim every i in 1..@round.size {
+    @round[i - 1].hunger > @round[i].hunger or @round[i - 1].seen_at <= @round[i].seen_at
+  }
   // She has at most one note on a pool, so it's never an older one that she goes by.
   claim every note in @round + @visited {
     (@round + @visited).count(other => other.pool == note.pool) == 1

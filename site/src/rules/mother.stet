@@ -34,11 +34,14 @@ pub type Mother {
 }
   // She never sets out with a tadpole for a pool that she believes is occupied.
   claim if @errand is :carrying(pool) { not @memory.believes_occupied(pool) }
-  claim if @errand is :feeding { not @memory.round.is_empty() }
+  // She's out feeding for just as long as her round has stops left.
+  claim (@errand is :feeding) == not @memory.round.is_empty()
+  claim 0 <= @clutch <= clutch_size and if @errand is :carrying(_) { @clutch > 0 and @has_rider }
   // She never leaves while she has a tadpole to feed.
   claim if @errand is :leaving { not @memory.has_brood() }
   // She keeps to the wood.
   claim tree.is_on_wood(@spot) and tree.is_on_limb(@home)
+  claim if @errand is :resting { @spot == @home }
 
 pub Mother is Json
 
@@ -51,8 +54,8 @@ pub fn Mother.new(id: Size, home: Spot) -> Mother {
 // The pool that's closest to her taste, of those that she likes and doesn't believe are occupied.
 pub fn choose_pool(taste: Taste, memory: Memory, plants: [Plant]) -> Size? {
   claim match result {
-    some(pool) => pool < plants.size and will_do(taste, memory, plants, pool)
-    none => every pool in 0..plants.size { not will_do(taste, memory, plants, pool) }
+    some(pool) => conduct.is_best(pool, taste, memory, plants)
+    none => every pool in 0..plants.size { not conduct.will_do(pool, taste, memory, plants) }
   }
 
   var best: Size? = none
@@ -65,10 +68,6 @@ pub fn choose_pool(taste: Taste, memory: Memory, plants: [Plant]) -> Size? {
   best
 }
 
-spec fn will_do(taste: Taste, memory: Memory, plants: [Plant], pool: Size) -> Bool {
-  taste.likes(plants[pool]) and not memory.believes_occupied(pool)
-}
-
 pub fn Mother.destination(self, plants: [Plant]) -> Spot {
   match @errand {
     :resting | :going_home => @home
@@ -76,6 +75,13 @@ pub fn Mother.destination(self, plants: [Plant]) -> Spot {
     :feeding => plants[@memory.round[0].pool].perch.spot()
     :leaving => forest_floor
   }
+}
+
+// Whether every pool that she means to visit is among the first `pool_count`.
+pub fn Mother.keeps_within(self, pool_count: Int) -> Bool {
+  @memory.round.all(note => note.pool < pool_count)
+    and @memory.visited.all(note => note.pool < pool_count)
+    and not (@errand is :carrying(pool) and pool >= pool_count)
 }
 
 // Lives one tick of her life.
@@ -91,11 +97,25 @@ pub fn Mother.act(
   claim conduct.remembers_her_own(self, nursery)
   claim @id == old @id and @home == old @home
   claim conduct.keeps_pace(old self, self, plants)
+  claim conduct.gets_on(old self, self, plants)
+  claim conduct.chooses_by(taste, old self, self, plants)
+  claim conduct.keeps_her_rounds(old self, self, plants)
   claim conduct.learns_only_by_looking(old self, self, plants)
   claim conduct.forgets_nothing(old self, self, plants, tick)
-  claim if conduct.pool_in_sight(old self, plants) is some(pool) {
-    conduct.notes_what_she_saw(old self, self, pool, old nursery, nursery, tick)
+
+  spec seen = conduct.pool_in_sight(old self, plants)
+  claim if seen is some(pool) {
+    (found, left) = (old nursery.tadpoles.get(pool), nursery.tadpoles.get(pool))
+    conduct.tends(old self, taste.likes(plants[pool]), found, left, tick)
+      and conduct.notes_what_she_saw(old self, self, pool, found, left, tick)
   }
+
+  claim every pool: Size {
+    seen == pool or nursery.tadpoles.get(pool) == old nursery.tadpoles.get(pool)
+  }
+
+  // No tadpole is lost on the way from her clutch to a pool.
+  claim @clutch + nursery.tadpoles.size == old @clutch + old nursery.tadpoles.size
 
   // No tadpole is ever displaced by another.
   claim every pool, before in old nursery.tadpoles {
@@ -138,12 +158,16 @@ pub fn Mother.act(
 }
 
 fn Mother.rest(edit self) {
+  proved require @errand is :going_home and @spot == @home
+
   @errand = :resting
   @pause = ticks_at_home
   @has_rider = false
 }
 
 fn Mother.set_out(edit self, taste: Taste, plants: [Plant], tick: Int) {
+  proved require @errand is :resting
+
   @memory.forget_old_sightings(tick)
   if @clutch > 0 and choose_pool(taste, @memory, plants) is some(pool) {
     @errand = :carrying(pool)
