@@ -1,5 +1,4 @@
 // Keeps the game in the browser's storage, so that it lasts from one visit to the next.
-import json
 import storage
 import widgets/dialog
 import widgets/toasts
@@ -7,12 +6,7 @@ import ./game
 import ./hand
 import ./rules/world { World }
 
-live saved = storage.slot("branch", World(), from_text: read_world, on.outside_change: give_way())
-
-fn read_world(text: Str) -> World? {
-  world = try json.try_decode<World>(text)
-  if world.is_whole() { world } else { none }
-}
+live saved = storage.slot("branch", World(), on.outside_change: give_way())
 
 task keep_saving {
   game.load(@saved.value)

@@ -28,28 +28,55 @@ pub type Colony {
   claim every pool, tadpole in @nursery.tadpoles {
     any frog in @mothers { frog.id == tadpole.mother and frog.memory.has_note_on(pool) }
   }
+  // The journal only tells of frogs that there are.
+  claim every entry in @journal.entries {
+    if entry.event is :arrived(id) | :emerged(id, _) { id < @family.frogs.size }
+  }
 
 pub Colony is Json
 
 pub fn Colony.new() -> Colony {
+  claim result.keeps_within(0)
+
   var colony = Colony {}
   colony.admit_founders(0)
   colony.admit_next(0)
   colony
 }
 
+// Whether every pool that anyone lives in, means to visit or has climbed out of is among the first
+// `pool_count`.
+pub fn Colony.keeps_within(self, pool_count: Int) -> Bool {
+  @nursery.tadpoles.all((pool, _) => pool < pool_count)
+    and @mothers.all(mother => mother.keeps_within(pool_count))
+    and @journal.entries.all(entry => not (entry.event is :emerged(_, pool) and pool >= pool_count))
+}
+
 // Moves the frogs on by a tick.
 pub fn Colony.live(edit self, plants: [Plant], tick: Int) {
-  @raise_tadpoles(plants, tick)
-  for seat in 0..@mothers.size { @move_mother(seat, plants, tick) }
+  proved require @keeps_within(plants.size)
+  claim @keeps_within(plants.size)
+  claim @family.froglet_count() >= old @family.froglet_count()
 
+  @raise_tadpoles(plants, tick)
+  @move_mothers(plants, tick)
   @start_new_broods(tick)
   @mothers.retain(mother => not mother.has_left())
   @admit_next(tick)
 }
 
 fn Colony.raise_tadpoles(edit self, plants: [Plant], tick: Int) {
+  proved require @keeps_within(plants.size)
+  claim @keeps_within(plants.size)
+
   for departure in @nursery.age(plants) { @see_off(departure, tick) }
+}
+
+fn Colony.move_mothers(edit self, plants: [Plant], tick: Int) {
+  proved require @keeps_within(plants.size)
+  claim @keeps_within(plants.size) and @family == old @family
+
+  for seat in 0..@mothers.size { @move_mother(seat, plants, tick) }
 }
 
 fn Colony.move_mother(edit self, seat: Size, plants: [Plant], tick: Int) {
@@ -76,7 +103,19 @@ fn Colony.admit_founders(edit self, tick: Int) {
 // A mother who has finished a brood lays another, unless a frog is waiting for her place. She stays
 // until she has a daughter, so no line dies out.
 fn Colony.start_new_broods(edit self, tick: Int) {
+  claim @family == old @family and identical(@nursery, old @nursery)
+  claim @mothers.size == old @mothers.size
+  claim every seat, was in old @mothers { mother.goes_on(was, @mothers[seat]) }
+  claim every entry in @journal.entries {
+    old @journal.entries.has(entry) or entry.event is :retired(_)
+  }
+
   for seat in 0..@mothers.size {
+    invariant @mothers.size == old @mothers.size
+    invariant every other, was in old @mothers {
+      if other < seat { mother.goes_on(was, @mothers[other]) } else { @mothers[other] == was }
+    }
+
     if not @mothers[seat].is_between_broods() { continue }
     id = @mothers[seat].id
     if @is_place_wanted(tick) and @family.daughter_count(id) > 0 {

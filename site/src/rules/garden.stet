@@ -32,6 +32,10 @@ pub type Garden {
 
 pub Garden is Json
 
+spec fn are_apart(a: Perch, b: Perch) -> Bool {
+  a.limb != b.limb or (a.x - b.x).abs() >= elbow_room
+}
+
 pub fn Garden.new() -> Garden { Garden {} }
 
 pub fn Garden.held(self) -> Int { @plants.sum(p => p.water) }
@@ -39,6 +43,8 @@ pub fn Garden.in_the_air(self) -> Int { @drips.sum(d => d.drops) }
 
 // Whether a plant would fit at `perch`, leaving out the one that's `moving` there.
 pub fn Garden.has_room(self, perch: Perch, moving: Int? = none) -> Bool {
+  claim result == every pool, other in @plants { moving == pool or are_apart(other.perch, perch) }
+
   for pool, other in @plants {
     is_close = other.perch.limb == perch.limb and (other.perch.x - perch.x).abs() < elbow_room
     if is_close and moving != pool { return false }
@@ -68,6 +74,8 @@ pub fn Garden.free_perch(self) -> Perch? {
 // Plants an empty bromeliad, or returns false if there's no room for it.
 pub fn Garden.plant(edit self, kind: Kind, perch: Perch) -> Bool {
   claim @fallen == old @fallen
+  claim result == (old self).has_room(perch)
+  claim @plants == if result { old @plants + [Plant { kind, perch }] } else { old @plants }
 
   if not @has_room(perch) { return false }
   @plants.push(Plant { kind, perch })

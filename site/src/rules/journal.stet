@@ -23,6 +23,9 @@ pub fn Journal.new() -> Journal { Journal {} }
 pub fn Journal.latest_number(self) -> Int { @entries.first()?.number else 0 }
 
 pub fn Journal.add(edit self, tick: Int, event: Event) {
+  claim @entries[0].tick == tick and @entries[0].event == event
+  claim every entry in @entries { entry.event == event or old @entries.has(entry) }
+
   @entries.insert(0, Entry { number: @latest_number() + 1, tick, event })
   @entries.truncate(most_entries)
 }

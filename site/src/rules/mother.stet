@@ -95,6 +95,11 @@ pub fn Mother.act(
 ) {
   proved require conduct.remembers_her_own(self, nursery)
   claim conduct.remembers_her_own(self, nursery)
+  claim if (old self).keeps_within(plants.size) { @keeps_within(plants.size) }
+  claim every entry in journal.entries {
+    old journal.entries.has(entry) or entry.event is :housed(_, _) | :found_taken(_, _)
+  }
+
   claim @id == old @id and @home == old @home
   claim conduct.keeps_pace(old self, self, plants)
   claim conduct.gets_on(old self, self, plants)
@@ -225,6 +230,13 @@ fn next_errand(memory: Memory) -> Errand {
 // Whether she's at home with no tadpole left to house or to feed.
 pub fn Mother.is_between_broods(self) -> Bool {
   @errand is :resting and @clutch == 0 and not @memory.has_brood()
+}
+
+// Between broods she lays another or retires, and at any other time she's left as she is.
+pub spec fn goes_on(before: Mother, after: Mother) -> Bool {
+  if not before.is_between_broods() { return after == before }
+  after == Mother { ..before, clutch: clutch_size }
+    or after == Mother { ..before, errand: :leaving }
 }
 
 pub fn Mother.lay_clutch(edit self) { @clutch = clutch_size }

@@ -18,6 +18,11 @@ pub type World {
   pub readonly colony: Colony = Colony(),
   pub readonly goals_met: List<Goal> = [],
 }
+  // A save that breaks a claim isn't loaded, whether it's one of these or one of a part's.
+  claim first_pools <= @garden.plants.size <= most_plants
+  // Every plant was there at the start, or has been earned.
+  claim @garden.plants.size <= first_pools + first_pups + @colony.family.froglet_count()
+  claim @colony.keeps_within(@garden.plants.size)
 
 pub World is Json
 
@@ -47,25 +52,9 @@ pub fn World.advance(edit self) {
 
 pub fn World.next_goal(self) -> Goal? { Goal.all.first_where(goal => not @goals_met.has(goal)) }
 
-// Whether every pool and frog that's mentioned is really there, which a damaged save may not have.
-pub fn World.is_whole(self) -> Bool {
-  pools = @garden.plants.size
-  frogs = @colony.family.frogs.size
-  first_pools <= pools <= most_plants
-    and @colony.nursery.tadpoles.all((pool, tadpole) => pool < pools and tadpole.mother < frogs)
-    and @colony.mothers.all(mother => {
-      mother.id < frogs
-        and mother.memory.brood().all(note => note.pool < pools)
-        and not (mother.errand is :carrying(pool) and pool >= pools)
-    })
-    and @colony.journal.entries.all(entry => match entry.event {
-      :emerged(froglet, pool) => froglet < frogs and pool < pools
-      :arrived(frog) => frog < frogs
-      else => true
-    })
-}
-
 pub fn World.pups(self) -> Int {
+  claim result >= 0
+
   min(first_pools + first_pups + @colony.family.froglet_count(), most_plants) - @garden.plants.size
 }
 

@@ -47,7 +47,7 @@ test "whatever a player does, nobody is forgotten or crowded, and a save reads b
     expect is_every_tadpole_remembered(world) and has_elbow_room(world) and world.pups() >= 0
   }
 
-  expect json.try_decode<World>(json.encode(world)) == world and world.is_whole()
+  expect json.try_decode<World>(json.encode(world)) == world
 }
 
 test "a froglet earns a pup, and comes back to house tadpoles of her own" {
@@ -73,7 +73,7 @@ test "through a long game, every frog gets her turn and no tadpole is forgotten"
   }
 
   expect world.colony.family.returned > 4
-  expect json.try_decode<World>(json.encode(world)) == world and world.is_whole()
+  expect json.try_decode<World>(json.encode(world)) == world
 }
 
 test "a plant with a tadpole in it can't be swapped, and there's no planting without a pup" {
@@ -101,4 +101,37 @@ test "a game from the first release still loads, and plays on" {
   froglets = world.colony.family.froglet_count()
   run(edit world, 2 * weather.ticks_per_day)
   expect world.colony.family.froglet_count() > froglets
+}
+
+test "a save that mentions what isn't there, or that breaks a rule, isn't read" {
+  (from, to) = each(
+    // There are 11 pools and 14 frogs, of whom 6 have been called to the branch.
+    (`"carrying":6`, `"carrying":11`),
+    (`"pool":2,"hunger":221`, `"pool":11,"hunger":221`),
+    (`"emerged":[13,2]`, `"emerged":[13,11]`),
+    (`"emerged":[13,2]`, `"emerged":[14,2]`),
+    (`"arrived":5`, `"arrived":14`),
+    (`"id":3`, `"id":6`),
+    (`"id":3`, `"id":0`),
+    // A tadpole is in no pool, or its mother has retired, or she has forgotten it.
+    (`[4,{"mother":5`, `[11,{"mother":5`),
+    (`[4,{"mother":5`, `[4,{"mother":1`),
+    (`"pool":4,"hunger":300`, `"pool":5,"hunger":300`),
+    // A mother is in midair, or her round is out of order, or she knows that her pool is taken.
+    (`"x":70,"climbed":485`, `"x":75,"climbed":485`),
+    (`"pool":2,"hunger":221`, `"pool":2,"hunger":660`),
+    (`"carrying":6`, `"carrying":2`),
+  )
+
+  saved = seventh_day.utf8_lossy()
+  expect saved.contains(from) and json.try_decode<World>(saved.replace(from, to)) is none
+}
+
+test "a save with too few plants, or with more than have been earned, isn't read" {
+  var garden = Garden()
+  for count in 1..=8 {
+    _ = garden.plant(:cup, garden.free_perch() else panic("no room"))
+    saved = `{"garden":` + json.encode(garden) + "}"
+    expect (json.try_decode<World>(saved) is not none) == (4 <= count <= 7)
+  }
 }
