@@ -1,5 +1,7 @@
 // All the frogs together: who is on the branch, who is growing up, and whose turn is next.
 import json { Json }
+import ./colony_rules
+import ./conduct
 import ./family { Family, Line }
 import ./journal { Journal }
 import ./mother { Mother }
@@ -57,6 +59,7 @@ pub fn Colony.live(edit self, plants: [Plant], tick: Int) {
   proved require @keeps_within(plants.size)
   claim @keeps_within(plants.size)
   claim @family.froglet_count() >= old @family.froglet_count()
+  claim colony_rules.mothers_behave(old self, self, plants, tick)
 
   @raise_tadpoles(plants, tick)
   @move_mothers(plants, tick)
@@ -68,6 +71,8 @@ pub fn Colony.live(edit self, plants: [Plant], tick: Int) {
 fn Colony.raise_tadpoles(edit self, plants: [Plant], tick: Int) {
   proved require @keeps_within(plants.size)
   claim @keeps_within(plants.size)
+  claim @mothers == old @mothers and @family.returned == old @family.returned
+  claim @family.frogs.starts_with(old @family.frogs)
 
   for departure in @nursery.age(plants) { @see_off(departure, tick) }
 }
@@ -75,8 +80,23 @@ fn Colony.raise_tadpoles(edit self, plants: [Plant], tick: Int) {
 fn Colony.move_mothers(edit self, plants: [Plant], tick: Int) {
   proved require @keeps_within(plants.size)
   claim @keeps_within(plants.size) and @family == old @family
+  claim @mothers.size == old @mothers.size
+  claim every seat, was in old @mothers {
+    conduct.behaves(was, @mothers[seat], @family.frogs[was.id].taste, plants, tick)
+  }
 
-  for seat in 0..@mothers.size { @move_mother(seat, plants, tick) }
+  for seat in 0..@mothers.size {
+    invariant @family == old @family and @mothers.size == old @mothers.size
+    invariant every other, was in old @mothers {
+      if other < seat {
+        conduct.behaves(was, @mothers[other], @family.frogs[was.id].taste, plants, tick)
+      } else {
+        @mothers[other] == was
+      }
+    }
+
+    @move_mother(seat, plants, tick)
+  }
 }
 
 fn Colony.move_mother(edit self, seat: Size, plants: [Plant], tick: Int) {

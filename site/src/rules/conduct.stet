@@ -8,6 +8,23 @@ import ./nursery { Nursery, Tadpole }
 import ./plant { Plant }
 import ./tree
 
+// The rules below that can be judged from the mother alone.
+pub spec fn behaves(
+  before: Mother,
+  after: Mother,
+  taste: Taste,
+  plants: [Plant],
+  tick: Int,
+) -> Bool {
+  after.id == before.id
+    and after.home == before.home
+    and keeps_pace(before, after, plants)
+    and chooses_by(taste, before, after, plants)
+    and keeps_her_rounds(before, after, plants)
+    and learns_only_by_looking(before, after, plants)
+    and forgets_nothing(before, after, plants, tick)
+}
+
 // She sits out each pause, and then hops toward her destination at her pace, keeping to the wood.
 pub spec fn keeps_pace(before: Mother, after: Mother, plants: [Plant]) -> Bool {
   if before.pause > 0 {

@@ -100,13 +100,8 @@ pub fn Mother.act(
     old journal.entries.has(entry) or entry.event is :housed(_, _) | :found_taken(_, _)
   }
 
-  claim @id == old @id and @home == old @home
-  claim conduct.keeps_pace(old self, self, plants)
+  claim conduct.behaves(old self, self, taste, plants, tick)
   claim conduct.gets_on(old self, self, plants)
-  claim conduct.chooses_by(taste, old self, self, plants)
-  claim conduct.keeps_her_rounds(old self, self, plants)
-  claim conduct.learns_only_by_looking(old self, self, plants)
-  claim conduct.forgets_nothing(old self, self, plants, tick)
 
   spec seen = conduct.pool_in_sight(old self, plants)
   claim if seen is some(pool) {
