@@ -60,6 +60,8 @@ pub fn Colony.live(edit self, plants: [Plant], tick: Int) {
   claim @keeps_within(plants.size)
   claim @family.froglet_count() >= old @family.froglet_count()
   claim colony_rules.mothers_behave(old self, self, plants, tick)
+  claim colony_rules.tadpoles_fare(old self, self, plants)
+  claim colony_rules.froglets_are_recorded(old self, self, plants)
 
   @raise_tadpoles(plants, tick)
   @move_mothers(plants, tick)
@@ -72,9 +74,16 @@ fn Colony.raise_tadpoles(edit self, plants: [Plant], tick: Int) {
   proved require @keeps_within(plants.size)
   claim @keeps_within(plants.size)
   claim @mothers == old @mothers and @family.returned == old @family.returned
-  claim @family.frogs.starts_with(old @family.frogs)
+  claim colony_rules.froglets_are_recorded(old self, self, plants)
+  claim every pool in 0..plants.size { nursery.has_aged(old @nursery, @nursery, pool, plants) }
 
-  for departure in @nursery.age(plants) { @see_off(departure, tick) }
+  departures = @nursery.age(plants)
+  for done, departure in departures {
+    invariant @family.births()
+      == old @family.births() + colony_rules.births_among(departures[..done])
+
+    @see_off(departure, tick)
+  }
 }
 
 fn Colony.move_mothers(edit self, plants: [Plant], tick: Int) {
@@ -85,7 +94,10 @@ fn Colony.move_mothers(edit self, plants: [Plant], tick: Int) {
     conduct.behaves(was, @mothers[seat], @family.frogs[was.id].taste, plants, tick)
   }
 
+  claim every pool in 0..plants.size { is_tended(old self, self, pool, @mothers.size, plants) }
+
   for seat in 0..@mothers.size {
+    invariant every pool in 0..plants.size { is_tended(old self, self, pool, seat, plants) }
     invariant @family == old @family and @mothers.size == old @mothers.size
     invariant every other, was in old @mothers {
       if other < seat {
@@ -97,6 +109,27 @@ fn Colony.move_mothers(edit self, plants: [Plant], tick: Int) {
 
     @move_mother(seat, plants, tick)
   }
+}
+
+// What's in a pool once the first `moved` mothers have had their turns.
+spec fn is_tended(before: Colony, after: Colony, pool: Size, moved: Int, plants: [Plant]) -> Bool {
+  now = after.nursery.tadpoles.get(pool)
+  was = before.nursery.tadpoles.get(pool) else {
+    return if now is some(hatchling) {
+      colony_rules.is_newly_housed(hatchling, pool, before, plants)
+        and any seat in 0..moved { before.mothers[seat].id == hatchling.mother }
+    }
+  }
+
+  is_fed = any seat in 0..moved {
+    frog = before.mothers[seat]
+    frog.id == was.mother and conduct.pool_in_sight(frog, plants) == pool
+  }
+
+  now is some(tadpole)
+    and tadpole.mother == was.mother
+    and tadpole.growth == was.growth
+    and tadpole.hunger == if is_fed { max(was.hunger - nursery.egg_worth, 0) } else { was.hunger }
 }
 
 fn Colony.move_mother(edit self, seat: Size, plants: [Plant], tick: Int) {

@@ -2,6 +2,7 @@
 // use this, and the game never runs it.
 import ./colony { Colony }
 import ./conduct
+import ./nursery { Departure, Tadpole }
 import ./plant { Plant }
 
 // Each mother lives exactly one tick, by the taste that the family records for her.
@@ -13,4 +14,46 @@ pub spec fn mothers_behave(before: Colony, after: Colony, plants: [Plant], tick:
       }
     }
   }
+}
+
+// Each tadpole that isn't due to leave stays in its pool and grows. Its hunger rises, unless its
+// own mother is there to feed it. A new one is there only if its mother brought it, and likes the
+// pool.
+pub spec fn tadpoles_fare(before: Colony, after: Colony, plants: [Plant]) -> Bool {
+  every pool in 0..plants.size {
+    (was, now) = (before.nursery.tadpoles.get(pool), after.nursery.tadpoles.get(pool))
+    if was is some(tadpole) and before.nursery.next_departure(pool, plants) is none {
+      egg = if is_visited_by(tadpole.mother, pool, before, plants) { nursery.egg_worth } else { 0 }
+      now is some(older)
+        and older.mother == tadpole.mother
+        and older.growth == tadpole.growth + nursery.next_growth(tadpole, plants[pool].depth_mm())
+        and older.hunger == max(tadpole.hunger + 1 - egg, 0)
+    } else {
+      if now is some(hatchling) { is_newly_housed(hatchling, pool, before, plants) }
+    }
+  }
+}
+
+pub spec fn is_visited_by(id: Size, pool: Size, colony: Colony, plants: [Plant]) -> Bool {
+  any frog in colony.mothers {
+    frog.id == id and conduct.pool_in_sight(frog, plants) == pool
+  }
+}
+
+pub spec fn is_newly_housed(tadpole: Tadpole, pool: Size, before: Colony, plants: [Plant]) -> Bool {
+  tadpole == Tadpole { mother: tadpole.mother }
+    and is_visited_by(tadpole.mother, pool, before, plants)
+    and before.family.frogs[tadpole.mother].taste.likes(plants[pool])
+}
+
+// Each tadpole that becomes a froglet is added to the family once, as its own mother's daughter.
+// No other daughter is added, and no frog's record changes.
+pub spec fn froglets_are_recorded(before: Colony, after: Colony, plants: [Plant]) -> Bool {
+  departures = before.nursery.next_departures(plants.size, plants)
+  after.family.frogs.starts_with(before.family.frogs)
+    and after.family.births() == before.family.births() + births_among(departures)
+}
+
+pub spec fn births_among(departures: [Departure]) -> [Size] {
+  departures.filter(departure => departure.fate is :froglet).map(departure => departure.mother)
 }

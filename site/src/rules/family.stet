@@ -95,3 +95,6 @@ pub fn Family.call_next(edit self, tick: Int) -> Size? {
 
 pub fn Family.froglet_count(self) -> Int { @frogs.count(frog => frog.mother is not none) }
 pub fn Family.daughter_count(self, id: Size) -> Int { @frogs.count(frog => frog.mother == id) }
+
+// The mother of each froglet so far, in order.
+pub spec fn Family.births(self) -> [Size] { @frogs.filter_map(frog => frog.mother) }

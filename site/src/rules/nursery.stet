@@ -39,7 +39,7 @@ pub type Fate = froglet | starved | dried_out
 pub Fate is Json
 
 // How much a tadpole grows on its next tick.
-spec fn next_growth(tadpole: Tadpole, depth_mm: Int) -> Int {
+pub spec fn next_growth(tadpole: Tadpole, depth_mm: Int) -> Int {
   if depth_mm == 0 or tadpole.hunger + 1 >= 800 { return 0 }
   if depth_mm < cramped_mm or tadpole.hunger + 1 >= 500 { 1 } else { 2 }
 }
