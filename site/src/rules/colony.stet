@@ -25,6 +25,13 @@ pub type Colony {
   claim every seat, frog in @mothers {
     frog.id < @family.returned and every earlier in 0..seat { @mothers[earlier].id != frog.id }
   }
+  // Each has one of the four homes to herself.
+  // allow(slow-guard): there are only four mothers.
+  claim every seat, frog in @mothers {
+    frog.home.x == home_x
+      and frog.home.climbed > 0
+      and every earlier in 0..seat { @mothers[earlier].home != frog.home }
+  }
   // No tadpole is orphaned or forgotten: its mother is on the branch, and it's on her rounds.
   // allow(slow-guard): there are only sixteen pools.
   claim every pool, tadpole in @nursery.tadpoles {
@@ -62,6 +69,9 @@ pub fn Colony.live(edit self, plants: [Plant], tick: Int) {
   claim colony_rules.mothers_behave(old self, self, plants, tick)
   claim colony_rules.tadpoles_fare(old self, self, plants)
   claim colony_rules.froglets_are_recorded(old self, self, plants)
+  claim colony_rules.lines_go_on(old self, self)
+  claim colony_rules.frogs_come_in_turn(old self, self, tick)
+  claim every frog in @mothers { not frog.is_between_broods() }
 
   @raise_tadpoles(plants, tick)
   @move_mothers(plants, tick)
@@ -92,6 +102,7 @@ fn Colony.move_mothers(edit self, plants: [Plant], tick: Int) {
   claim @mothers.size == old @mothers.size
   claim every seat, was in old @mothers {
     conduct.behaves(was, @mothers[seat], @family.frogs[was.id].taste, plants, tick)
+      and conduct.gets_on(was, @mothers[seat], plants)
   }
 
   claim every pool in 0..plants.size { is_tended(old self, self, pool, @mothers.size, plants) }
@@ -102,6 +113,7 @@ fn Colony.move_mothers(edit self, plants: [Plant], tick: Int) {
     invariant every other, was in old @mothers {
       if other < seat {
         conduct.behaves(was, @mothers[other], @family.frogs[was.id].taste, plants, tick)
+          and conduct.gets_on(was, @mothers[other], plants)
       } else {
         @mothers[other] == was
       }
@@ -158,7 +170,19 @@ fn Colony.admit_founders(edit self, tick: Int) {
 fn Colony.start_new_broods(edit self, tick: Int) {
   claim @family == old @family and identical(@nursery, old @nursery)
   claim @mothers.size == old @mothers.size
-  claim every seat, was in old @mothers { mother.goes_on(was, @mothers[seat]) }
+  claim every seat, was in old @mothers { goes_on(was, @mothers[seat], @family) }
+
+  // If a frog is waiting and every place is taken, someone who can make way for her does.
+  claim if (old self).is_place_wanted(tick) {
+    every was in old @mothers {
+      if was.is_between_broods() and @family.daughter_count(was.id) > 0 {
+        any now in @mothers { now.errand is :leaving }
+      }
+    }
+  } else {
+    every seat, was in old @mothers { @mothers[seat].errand == was.errand }
+  }
+
   claim every entry in @journal.entries {
     old @journal.entries.has(entry) or entry.event is :retired(_)
   }
@@ -166,7 +190,7 @@ fn Colony.start_new_broods(edit self, tick: Int) {
   for seat in 0..@mothers.size {
     invariant @mothers.size == old @mothers.size
     invariant every other, was in old @mothers {
-      if other < seat { mother.goes_on(was, @mothers[other]) } else { @mothers[other] == was }
+      if other < seat { goes_on(was, @mothers[other], @family) } else { @mothers[other] == was }
     }
 
     if not @mothers[seat].is_between_broods() { continue }
@@ -180,12 +204,35 @@ fn Colony.start_new_broods(edit self, tick: Int) {
   }
 }
 
+spec fn goes_on(before: Mother, after: Mother, family: Family) -> Bool {
+  if not before.is_between_broods() { return after == before }
+  mother.has_laid(before, after)
+    or (mother.has_retired(before, after) and family.daughter_count(before.id) > 0)
+}
+
 fn Colony.is_place_wanted(self, tick: Int) -> Bool {
+  claim result
+    == (@mothers.size == most_mothers
+      and @family.is_ready(@family.returned, tick)
+      and every frog in @mothers { frog.errand is not :leaving })
+
+  proof homes_limit_mothers(self)
   @mothers.count(mother => mother.errand is not :leaving) == most_mothers
     and @family.is_anyone_ready(tick)
 }
 
+// There are never more than four mothers, and with fewer, one of the homes is free.
+pub proof fn homes_limit_mothers(colony: Colony) {
+  claim colony.mothers.size <= most_mothers
+  claim colony.mothers.size == most_mothers or any limb in home_limbs {
+    every frog in colony.mothers { frog.home != home_on(limb) }
+  }
+
+  pigeonhole_in_range(colony.mothers, frog => frog.home.climbed / tree.storey, 1, tree.top_limb + 1)
+}
+
 fn Colony.admit_next(edit self, tick: Int) {
+  proof homes_limit_mothers(self)
   limb =
     home_limbs.first_where(limb => @mothers.all(mother => mother.home != home_on(limb))) else return
   id = @family.call_next(tick) else return

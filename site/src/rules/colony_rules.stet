@@ -2,6 +2,7 @@
 // use this, and the game never runs it.
 import ./colony { Colony }
 import ./conduct
+import ./mother
 import ./nursery { Departure, Tadpole }
 import ./plant { Plant }
 
@@ -56,4 +57,34 @@ pub spec fn froglets_are_recorded(before: Colony, after: Colony, plants: [Plant]
 
 pub spec fn births_among(departures: [Departure]) -> [Size] {
   departures.filter(departure => departure.fate is :froglet).map(departure => departure.mother)
+}
+
+// A mother leaves only once she has a daughter, so no line dies out. Nobody just vanishes.
+pub spec fn lines_go_on(before: Colony, after: Colony) -> Bool {
+  every was in before.mothers {
+    was.errand is :leaving or any now in after.mothers {
+      now.id == was.id and (now.errand is not :leaving or after.family.daughter_count(was.id) > 0)
+    }
+  }
+}
+
+// The only newcomer is the frog whose turn it is. She comes as soon as she's ready and a home is
+// free, with a whole clutch, and knowing nothing.
+pub spec fn frogs_come_in_turn(before: Colony, after: Colony, tick: Int) -> Bool {
+  next = before.family.returned
+  is_called = after.family.returned != next
+  (every now in after.mothers {
+    (any was in before.mothers { was.id == now.id })
+      or (now.id == next
+        and now.spot == mother.forest_floor
+        and now.clutch == mother.clutch_size
+        and every pool: Size { not now.memory.believes_occupied(pool) })
+  })
+    and if is_called {
+      after.family.returned == next + 1
+        and after.family.is_ready(next, tick)
+        and any now in after.mothers { now.id == next }
+    } else {
+      not after.family.is_ready(next, tick) or after.mothers.size == colony.most_mothers
+    }
 }

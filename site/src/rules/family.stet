@@ -65,6 +65,7 @@ pub fn Family.found(edit self, line: Line, tick: Int) {
 pub fn Family.add_daughter(edit self, mother: Size, tick: Int) -> Size {
   require mother < @frogs.size
   claim result == old @frogs.size and @frogs[result].mother == mother
+  claim @frogs[result].since == tick
   claim @frogs[..result] == old @frogs and @returned == old @returned
 
   parent = @frogs[mother]
@@ -75,7 +76,13 @@ pub fn Family.add_daughter(edit self, mother: Size, tick: Int) -> Size {
 // How many ticks a frog spends in the forest before she's ready to breed.
 pub const ticks_to_grow_up = 500
 
+pub spec fn Family.is_ready(self, id: Size, tick: Int) -> Bool {
+  id < @frogs.size and (@frogs[id].mother is none or @frogs[id].since + ticks_to_grow_up <= tick)
+}
+
 pub fn Family.is_anyone_ready(self, tick: Int) -> Bool {
+  claim result == @is_ready(@returned, tick)
+
   next = @frogs.get(@returned) else return false
   next.mother is none or tick - next.since >= ticks_to_grow_up
 }
@@ -84,7 +91,7 @@ pub fn Family.is_anyone_ready(self, tick: Int) -> Bool {
 pub fn Family.call_next(edit self, tick: Int) -> Size? {
   claim @frogs == old @frogs
   claim match result {
-    some(id) => id == old @returned and @returned == id + 1
+    some(id) => id == old @returned and @returned == id + 1 and @is_ready(id, tick)
     none => @returned == old @returned and not @is_anyone_ready(tick)
   }
 
@@ -94,7 +101,12 @@ pub fn Family.call_next(edit self, tick: Int) -> Size? {
 }
 
 pub fn Family.froglet_count(self) -> Int { @frogs.count(frog => frog.mother is not none) }
-pub fn Family.daughter_count(self, id: Size) -> Int { @frogs.count(frog => frog.mother == id) }
+
+pub fn Family.daughter_count(self, id: Size) -> Int {
+  claim (result > 0) == any frog in @frogs { frog.mother == id }
+
+  @frogs.count(frog => frog.mother == id)
+}
 
 // The mother of each froglet so far, in order.
 pub spec fn Family.births(self) -> [Size] { @frogs.filter_map(frog => frog.mother) }

@@ -227,11 +227,12 @@ pub fn Mother.is_between_broods(self) -> Bool {
   @errand is :resting and @clutch == 0 and not @memory.has_brood()
 }
 
-// Between broods she lays another or retires, and at any other time she's left as she is.
-pub spec fn goes_on(before: Mother, after: Mother) -> Bool {
-  if not before.is_between_broods() { return after == before }
+pub spec fn has_laid(before: Mother, after: Mother) -> Bool {
   after == Mother { ..before, clutch: clutch_size }
-    or after == Mother { ..before, errand: :leaving }
+}
+
+pub spec fn has_retired(before: Mother, after: Mother) -> Bool {
+  after == Mother { ..before, errand: :leaving }
 }
 
 pub fn Mother.lay_clutch(edit self) { @clutch = clutch_size }
