@@ -1,5 +1,9 @@
 // The plants, and the account of every drop that has fallen on them.
 import json { Json }
+import ./garden_rules {
+  are_arranged_alike, changes_only, drops_landing_in, drops_lost, has_come_down, is_at_spout,
+  lands_in, meets, one_more_drip, share_of,
+}
 import ./plant { Kind, Plant, Tilt }
 import ./tree { Perch }
 
@@ -29,6 +33,11 @@ pub type Garden {
   claim @spilled >= 0 and @evaporated >= 0
   // No pool holds more than its leaves can.
   claim every p in @plants { p.water <= p.capacity() }
+  // No two plants are crowded together.
+  // allow(slow-guard): there are only sixteen plants.
+  claim every pool, p in @plants {
+    every earlier in 0..pool { are_apart(@plants[earlier].perch, p.perch) }
+  }
 
 pub Garden is Json
 
@@ -86,6 +95,10 @@ pub fn Garden.plant(edit self, kind: Kind, perch: Perch) -> Bool {
 pub fn Garden.move(edit self, pool: Size, perch: Perch) -> Bool {
   require pool < @plants.size
   claim @fallen == old @fallen and @plants[pool].water == old @plants[pool].water
+  claim result == (old self).has_room(perch, moving: pool)
+  claim @plants[pool]
+    == if result { Plant { ..old @plants[pool], perch } } else { old @plants[pool] }
+  claim changes_only(pool, old @plants, @plants) and @drips == old @drips
 
   if not @has_room(perch, moving: pool) { return false }
   @plants[pool].perch = perch
@@ -97,6 +110,9 @@ pub fn Garden.reshape(edit self, pool: Size, kind: Kind, tilt: Tilt) {
   require pool < @plants.size
   claim @fallen == old @fallen and @spilled == old @spilled and @evaporated == old @evaporated
   claim @plants[pool].water == min(old @plants[pool].water, @plants[pool].capacity())
+  claim @plants[pool] == Plant { ..old @plants[pool], kind, tilt, water: @plants[pool].water }
+  claim changes_only(pool, old @plants, @plants)
+  claim every drip in @drips { old @drips.has(drip) or is_at_spout(drip, @plants[pool]) }
 
   var reshaped = Plant { ..@plants[pool], kind, tilt, water: 0 }
   overflow = pour(edit reshaped, @plants[pool].water)
@@ -106,7 +122,8 @@ pub fn Garden.reshape(edit self, pool: Size, kind: Kind, tilt: Tilt) {
 
 // Lets one drop of rain fall from a point of the picture.
 pub fn Garden.rain(edit self, x: Int, y: Int) {
-  claim @fallen == old @fallen + 1
+  claim @fallen == old @fallen + 1 and @plants == old @plants
+  claim @drips == old @drips + [Drip { source: :sky, x, y, drops: 1 }]
 
   @drips.push(Drip { source: :sky, x, y, drops: 1 })
   @fallen += 1
@@ -115,7 +132,9 @@ pub fn Garden.rain(edit self, x: Int, y: Int) {
 // Takes one drop from a pool, if it has any.
 pub fn Garden.evaporate(edit self, pool: Size) {
   require pool < @plants.size
-  claim @fallen == old @fallen and @spilled == old @spilled
+  claim @fallen == old @fallen and @spilled == old @spilled and @drips == old @drips
+  claim @plants[pool] == Plant { ..old @plants[pool], water: max(old @plants[pool].water - 1, 0) }
+  claim changes_only(pool, old @plants, @plants)
 
   if @plants[pool].water == 0 { return }
   @plants[pool].water -= 1
@@ -126,14 +145,40 @@ pub fn Garden.evaporate(edit self, pool: Size) {
 // picture.
 pub fn Garden.let_fall(edit self) {
   claim @fallen == old @fallen and @evaporated == old @evaporated
+  claim are_arranged_alike(old @plants, @plants)
+  claim every pool, p in old @plants {
+    @plants[pool].water
+      == min(p.water + drops_landing_in(pool, old @drips, old @plants), p.capacity())
+  }
+
+  claim @spilled == old @spilled + drops_lost(old @drips, old @plants)
+  claim every drip in @drips { has_come_down(drip, old @drips, @plants) }
 
   var still_falling = List<Drip>()
   for done, drip in @drips {
     invariant @plants.sum(p => p.water) + still_falling.sum(d => d.drops) + @spilled
       == (old @plants).sum(p => p.water) + @drips[..done].sum(d => d.drops) + old @spilled
+    invariant are_arranged_alike(old @plants, @plants)
+    invariant every pool, p in old @plants {
+      @plants[pool].water
+        == min(p.water + drops_landing_in(pool, @drips[..done], old @plants), p.capacity())
+    }
+
+    invariant @spilled == old @spilled + drops_lost(@drips[..done], old @plants)
+    invariant every falling in still_falling { has_come_down(falling, @drips, @plants) }
 
     next_y = drip.y + drip.source.speed
-    if catcher(@plants, drip.x, drip.y, next_y) is some(pool) {
+    caught_by = catcher(@plants, drip.x, drip.y, next_y)
+    prove every pool, p in old @plants { meets(drip, p) == meets(drip, @plants[pool]) }
+    prove every pool in 0..@plants.size { lands_in(pool, drip, old @plants) == (caught_by == pool) }
+    prove every pool in 0..@plants.size {
+      drops_landing_in(pool, @drips[..done + 1], old @plants)
+        == drops_landing_in(pool, @drips[..done], old @plants) + share_of(pool, drip, old @plants)
+    } by {
+      one_more_drip(pool, @drips, done, old @plants)
+    }
+
+    if caught_by is some(pool) {
       if pour(edit @plants[pool], drip.drops) is some(overflow) { still_falling.push(overflow) }
     } else if next_y > tree.height {
       @spilled += drip.drops
@@ -153,7 +198,8 @@ fn pour(edit plant: Plant, drops: Size) -> Drip? {
   claim plant.water + (result?.drops else 0) == old plant.water + drops
 
   // Overflow is only ever passed downward.
-  claim if result is some(drip) { drip.y > plant.rim_y() }
+  claim if result is some(drip) { drip.y > plant.rim_y() and is_at_spout(drip, plant) }
+  claim (result is none) == (old plant.water + drops <= plant.capacity())
 
   kept = min(drops, plant.capacity() - plant.water)
   plant.water += kept
@@ -168,18 +214,18 @@ pub fn catcher(plants: [Plant], x: Int, from_y: Int, to_y: Int) -> Size? {
   }
 
   // Water never falls through a pool.
-  claim every plant in plants {
+  claim every other, plant in plants {
     if plant.is_open_to(x) and from_y < plant.rim_y() <= to_y {
-      result is some(pool) and plants[pool].rim_y() <= plant.rim_y()
+      result is some(pool) and (plants[pool].rim_y(), other) <= (plant.rim_y(), pool)
     }
   }
 
   var first: Size? = none
   var lowest_y = to_y
   for pool, plant in plants {
-    invariant every passed in plants[..pool] {
+    invariant every other, passed in plants[..pool] {
       if passed.is_open_to(x) and from_y < passed.rim_y() <= to_y {
-        first is not none and lowest_y <= passed.rim_y()
+        first is some(found) and (lowest_y, other) <= (passed.rim_y(), found)
       }
     }
 

@@ -1,5 +1,6 @@
 // The clock, the rain and the sun. Nothing here is random, so a game plays the same way each time.
 import ./garden { Garden, catcher }
+import ./garden_rules { are_arranged_alike }
 import ./plant { Plant }
 import ./tree
 
@@ -57,7 +58,14 @@ pub fn evaporation(plant: Plant, today: Weather) -> Int {
 
 // Gives the garden one tick of weather.
 pub fn pass(edit garden: Garden, tick: Int) {
-  claim garden.plants.size == old garden.plants.size
+  claim are_arranged_alike(old garden.plants, garden.plants)
+  claim garden.evaporated - old garden.evaporated <= garden.plants.size
+
+  // It rains what the forecast says, and at most one stray drop besides.
+  claim 0 <= garden.fallen - old garden.fallen - rain_at(tick) <= min(rain_at(tick), 1)
+
+  // Water that's in the air falls once a tick.
+  claim Garden.let_fall.calls.size == 1
 
   for _ in 0..rain_at(tick) {
     garden.rain(gap_x(scatter(garden.fallen)), -scatter(garden.fallen + 1) % 32)
@@ -68,6 +76,8 @@ pub fn pass(edit garden: Garden, tick: Int) {
 
   today = on_day(day_of(tick))
   for pool in 0..garden.plants.size {
+    invariant garden.evaporated - old garden.evaporated <= pool
+
     if is_due(tick, evaporation(garden.plants[pool], today)) { garden.evaporate(pool) }
   }
 
