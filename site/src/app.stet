@@ -19,6 +19,7 @@ import ./views/stage { Stage }
 
 // A player's branch is never started over without their say-so.
 claim before saving.start_over() { dialog.confirm returned true }
+claim never uses game.load except [saving.start_over, saving.load_saved]
 
 view Page() {
   <main class="game dark" on.keydown={keys.press(event, keys.anywhere)}>

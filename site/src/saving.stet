@@ -8,8 +8,10 @@ import ./rules/world { World }
 
 live saved = storage.slot("branch", World(), on.outside_change: give_way())
 
+pub fn load_saved() { game.load(@saved.value) }
+
 task keep_saving {
-  game.load(@saved.value)
+  load_saved()
   if @saved.is_unreadable {
     toasts.show(
       "Your saved branch couldn’t be read, so this is a new one.",
@@ -42,7 +44,7 @@ fn give_way() {
   }
 
   hand.let_go()
-  game.load(@saved.value)
+  load_saved()
 }
 
 pub fn start_over() {

@@ -66,12 +66,7 @@ pub fn Colony.live(edit self, plants: [Plant], tick: Int) {
   proved require @keeps_within(plants.size)
   claim @keeps_within(plants.size)
   claim @family.froglet_count() >= old @family.froglet_count()
-  claim colony_rules.mothers_behave(old self, self, plants, tick)
-  claim colony_rules.tadpoles_fare(old self, self, plants)
-  claim colony_rules.froglets_are_recorded(old self, self, plants)
-  claim colony_rules.lines_go_on(old self, self)
-  claim colony_rules.frogs_come_in_turn(old self, self, tick)
-  claim every frog in @mothers { not frog.is_between_broods() }
+  claim colony_rules.is_a_tick_on(old self, self, plants, tick)
 
   @raise_tadpoles(plants, tick)
   @move_mothers(plants, tick)

@@ -6,6 +6,15 @@ import ./mother
 import ./nursery { Departure, Tadpole }
 import ./plant { Plant }
 
+pub spec fn is_a_tick_on(before: Colony, after: Colony, plants: [Plant], tick: Int) -> Bool {
+  mothers_behave(before, after, plants, tick)
+    and tadpoles_fare(before, after, plants)
+    and froglets_are_recorded(before, after, plants)
+    and lines_go_on(before, after)
+    and frogs_come_in_turn(before, after, tick)
+    and every frog in after.mothers { not frog.is_between_broods() }
+}
+
 // Each mother lives exactly one tick, by the taste that the family records for her.
 pub spec fn mothers_behave(before: Colony, after: Colony, plants: [Plant], tick: Int) -> Bool {
   every was in before.mothers {

@@ -56,13 +56,16 @@ pub fn evaporation(plant: Plant, today: Weather) -> Int {
   drops
 }
 
+// It rains what the forecast says, and at most one stray drop besides.
+pub spec fn has_rained(before: Garden, after: Garden, tick: Int) -> Bool {
+  0 <= after.fallen - before.fallen - rain_at(tick) <= min(rain_at(tick), 1)
+}
+
 // Gives the garden one tick of weather.
 pub fn pass(edit garden: Garden, tick: Int) {
   claim are_arranged_alike(old garden.plants, garden.plants)
   claim garden.evaporated - old garden.evaporated <= garden.plants.size
-
-  // It rains what the forecast says, and at most one stray drop besides.
-  claim 0 <= garden.fallen - old garden.fallen - rain_at(tick) <= min(rain_at(tick), 1)
+  claim has_rained(old garden, garden, tick)
 
   // Water that's in the air falls once a tick.
   claim Garden.let_fall.calls.size == 1

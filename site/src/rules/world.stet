@@ -1,9 +1,11 @@
 // The whole game, and the things that a player can do to it.
 import json { Json }
 import ./colony { Colony }
+import ./colony_rules
 import ./garden { Garden }
+import ./garden_rules
 import ./goals { Goal }
-import ./plant { Kind, Tilt }
+import ./plant { Kind, Plant, Tilt }
 import ./tree { Perch }
 import ./weather
 
@@ -23,6 +25,23 @@ pub type World {
   // Every plant was there at the start, or has been earned.
   claim @garden.plants.size <= first_pools + first_pups + @colony.family.froglet_count()
   claim @colony.keeps_within(@garden.plants.size)
+  // A player can't touch the frogs or the clock, and can only move water from a pool into the air.
+  claim every method except [advance] {
+    identical(@colony, old @colony)
+      and @tick == old @tick
+      and @goals_met == old @goals_met
+      and @garden.fallen == old @garden.fallen
+      and @garden.spilled == old @garden.spilled
+      and @garden.evaporated == old @garden.evaporated
+      and every pool, plant in old @garden.plants { @garden.plants[pool].water <= plant.water }
+  }
+  // No plant is taken away, and none is swapped while a tadpole lives in it.
+  claim every method {
+    @garden.plants.size >= old @garden.plants.size
+      and every pool, _ in old @colony.nursery.tadpoles {
+        @garden.plants[pool].kind == old @garden.plants[pool].kind
+      }
+  }
 
 pub World is Json
 
@@ -42,6 +61,13 @@ pub fn World.new() -> World {
 }
 
 pub fn World.advance(edit self) {
+  claim @tick == old @tick + 1
+  claim colony_rules.is_a_tick_on(old @colony, @colony, @garden.plants, old @tick)
+  claim garden_rules.are_arranged_alike(old @garden.plants, @garden.plants)
+  claim weather.pass.calls.size == 1
+  claim weather.has_rained(old @garden, @garden, old @tick)
+  claim @goals_met.starts_with(old @goals_met)
+
   weather.pass(edit @garden, @tick)
   @colony.live(@garden.plants, @tick)
   @tick += 1
@@ -60,6 +86,12 @@ pub fn World.pups(self) -> Int {
 
 // Plants a pup and returns its pool, unless there's no pup or no room.
 pub fn World.plant(edit self, kind: Kind, perch: Perch) -> Size? {
+  claim (result is not none) == ((old self).pups() > 0 and old @garden.has_room(perch))
+  claim if result is some(pool) {
+    pool == old @garden.plants.size
+      and @garden.plants == old @garden.plants + [Plant { kind, perch }]
+  }
+
   if @pups() <= 0 or not @garden.plant(kind, perch) { return none }
   @garden.plants.size - 1
 }
@@ -70,11 +102,15 @@ pub fn World.move(edit self, pool: Size, perch: Perch) {
 }
 
 pub fn World.tilt(edit self, pool: Size, tilt: Tilt) {
+  claim @garden.plants[pool].tilt == tilt
+
   @garden.reshape(pool, @garden.plants[pool].kind, tilt)
 }
 
 // Swaps a plant for another kind, unless a tadpole lives in it.
 pub fn World.replant(edit self, pool: Size, kind: Kind) {
+  claim @colony.nursery.tadpoles.has(pool) or @garden.plants[pool].kind == kind
+
   if @colony.nursery.tadpoles.has(pool) { return }
   @garden.reshape(pool, kind, @garden.plants[pool].tilt)
 }
