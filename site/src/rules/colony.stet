@@ -71,6 +71,7 @@ pub fn Colony.live(edit self, plants: [Plant], tick: Int) {
   @raise_tadpoles(plants, tick)
   @move_mothers(plants, tick)
   @start_new_broods(tick)
+  prove @keeps_within(plants.size)  // Without this step, the claim above takes a long search.
   @mothers.retain(mother => not mother.has_left())
   @admit_next(tick)
 }
@@ -79,7 +80,7 @@ fn Colony.raise_tadpoles(edit self, plants: [Plant], tick: Int) {
   proved require @keeps_within(plants.size)
   claim @keeps_within(plants.size)
   claim @mothers == old @mothers and @family.returned == old @family.returned
-  claim colony_rules.froglets_are_recorded(old self, self, plants)
+  claim colony_rules.froglets_are_recorded(old self, self, plants, tick)
   claim every pool in 0..plants.size { nursery.has_aged(old @nursery, @nursery, pool, plants) }
 
   departures = @nursery.age(plants)
@@ -239,6 +240,11 @@ fn home_on(limb: tree.Limb) -> Spot { Spot { x: home_x, climbed: limb * tree.sto
 
 // Whether a mother has a tadpole to house, and really has nowhere to put it.
 pub fn Colony.lacks_pool(self, frog: Mother, plants: [Plant]) -> Bool {
+  claim result
+    == (frog.clutch > 0 and every pool, plant in plants {
+      @nursery.tadpoles.has(pool) or not @family.frogs[frog.id].taste.likes(plant)
+    })
+
   for pool, plant in plants {
     if @family.frogs[frog.id].taste.likes(plant) and not @nursery.tadpoles.has(pool) {
       return false

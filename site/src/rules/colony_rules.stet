@@ -9,7 +9,7 @@ import ./plant { Plant }
 pub spec fn is_a_tick_on(before: Colony, after: Colony, plants: [Plant], tick: Int) -> Bool {
   mothers_behave(before, after, plants, tick)
     and tadpoles_fare(before, after, plants)
-    and froglets_are_recorded(before, after, plants)
+    and froglets_are_recorded(before, after, plants, tick)
     and lines_go_on(before, after)
     and frogs_come_in_turn(before, after, tick)
     and every frog in after.mothers { not frog.is_between_broods() }
@@ -58,10 +58,18 @@ pub spec fn is_newly_housed(tadpole: Tadpole, pool: Size, before: Colony, plants
 
 // Each tadpole that becomes a froglet is added to the family once, as its own mother's daughter.
 // No other daughter is added, and no frog's record changes.
-pub spec fn froglets_are_recorded(before: Colony, after: Colony, plants: [Plant]) -> Bool {
+pub spec fn froglets_are_recorded(
+  before: Colony,
+  after: Colony,
+  plants: [Plant],
+  tick: Int,
+) -> Bool {
   departures = before.nursery.next_departures(plants.size, plants)
   after.family.frogs.starts_with(before.family.frogs)
     and after.family.births() == before.family.births() + births_among(departures)
+    and every id in before.family.frogs.size..after.family.frogs.size {
+      after.family.frogs[id].since == tick
+    }
 }
 
 pub spec fn births_among(departures: [Departure]) -> [Size] {

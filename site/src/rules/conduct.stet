@@ -23,6 +23,7 @@ pub spec fn behaves(
     and keeps_her_rounds(before, after, plants)
     and learns_only_by_looking(before, after, plants)
     and forgets_nothing(before, after, plants, tick)
+    and gives_up_old_sightings(before, after, tick)
 }
 
 // She sits out each pause, and then hops toward her destination at her pace, keeping to the wood.
@@ -83,6 +84,13 @@ pub spec fn forgets_nothing(before: Mother, after: Mother, plants: [Plant], tick
     and every sighting in before.memory.sightings {
       tick - sighting.seen_at >= memory.sighting_lasts or after.memory.sightings.has(sighting)
     }
+}
+
+// When she chooses a pool, she isn't put off by a sighting that has run out.
+pub spec fn gives_up_old_sightings(before: Mother, after: Mother, tick: Int) -> Bool {
+  if is_ready_to_set_out(before) {
+    every sighting in after.memory.sightings { tick - sighting.seen_at < memory.sighting_lasts }
+  }
 }
 
 // What she remembers of the pool that she has just looked into is what's in it.

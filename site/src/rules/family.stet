@@ -25,6 +25,10 @@ pub fn Taste.likes_depth(self, depth_mm: Int) -> Bool {
 pub fn Taste.likes_height(self, height: Int) -> Bool { (height - @height).abs() <= height_leeway }
 
 pub fn Taste.likes(self, plant: Plant) -> Bool {
+  claim result
+    == (@depth_mm - 8 <= plant.depth_mm() <= @depth_mm + 8
+      and @height - 22 <= plant.height() <= @height + 22)
+
   @likes_depth(plant.depth_mm()) and @likes_height(plant.height())
 }
 

@@ -224,6 +224,8 @@ fn next_errand(memory: Memory) -> Errand {
 
 // Whether she's at home with no tadpole left to house or to feed.
 pub fn Mother.is_between_broods(self) -> Bool {
+  claim result == (@errand is :resting and @clutch == 0 and @memory.notes().is_empty())
+
   @errand is :resting and @clutch == 0 and not @memory.has_brood()
 }
 
@@ -235,10 +237,15 @@ pub spec fn has_retired(before: Mother, after: Mother) -> Bool {
   after == Mother { ..before, errand: :leaving }
 }
 
-pub fn Mother.lay_clutch(edit self) { @clutch = clutch_size }
+pub fn Mother.lay_clutch(edit self) {
+  proved require @clutch == 0
+
+  @clutch = clutch_size
+}
 
 pub fn Mother.retire(edit self) {
-  proved require @is_between_broods()
+  // She leaves no tadpole behind, whether in her clutch or in a pool.
+  proved require @errand is :resting and @clutch == 0 and not @memory.has_brood()
 
   @errand = :leaving
 }

@@ -30,7 +30,11 @@ pub fn Plant.capacity(self) -> Size {
 }
 
 // Rounded up, so that only a pool with no water at all is 0 mm deep.
-pub fn Plant.depth_mm(self) -> Int { @water.ceil_div(drops_per_mm) }
+pub fn Plant.depth_mm(self) -> Int {
+  claim (result - 1) * drops_per_mm < @water <= result * drops_per_mm
+
+  @water.ceil_div(drops_per_mm)
+}
 
 pub fn Plant.height(self) -> Int { tree.height_at(@perch.y()) }
 
