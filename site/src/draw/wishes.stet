@@ -31,12 +31,7 @@ pub fn paint_trail(pen: CanvasRenderingContext2D, world: World, frog: Mother) {
   ahead = if frog.errand is :carrying(_) { frog.memory.next_round() } else { frog.memory.round }
   var stop = frog.spot
   for next in [frog.destination(plants)] + ahead.map(note => plants[note.pool].perch.spot()) {
-    // The dots are spaced from the far end, so that they keep still as she hops along them.
-    var dot = next
-    while dot != stop {
-      disc(pen, color, at(dot.x, dot.y() + 9), 2.0)
-      dot = dot.toward(stop, 16)
-    }
+    for dot in tree.trail(stop, next, 16) { disc(pen, color, at(dot.x, dot.y() + 9), 2.0) }
 
     stop = next
   }

@@ -112,4 +112,22 @@ pub fn Spot.toward(self, goal: Spot, pace: Size) -> Spot {
   Spot { ..self, climbed: approach(@climbed, goal.climbed, pace) }
 }
 
+// Spots along the way that a frog would take, ending at `to`. They're spaced from that end, so they
+// keep still as she hops along them. The way has to be followed from her end, though, since the way
+// back may be by the other ladder.
+pub fn trail(from: Spot, to: Spot, spacing: Size) -> List<Spot> {
+  require spacing > 0
+  claim if is_on_wood(from) and is_on_limb(to) {
+    every dot in result { is_on_wood(dot) }
+  }
+
+  var dots = List<Spot>(), dot = from
+  while dot != to {
+    dot = dot.toward(to, (distance(dot, to) - 1) % spacing + 1)
+    dots.push(dot)
+  }
+
+  dots
+}
+
 fn approach(from: Int, to: Int, pace: Size) -> Int { to.clamp(from - pace, from + pace) }

@@ -27,3 +27,16 @@ test "a perch is the nearest one to itself, and a frog on it is at its height" (
 
 expect perch_near(-50, 5000) == Perch { limb: 1, x: first_perch_x }
 expect perch_near(5000, -50) == Perch { limb: 4, x: last_perch_x }
+
+test "from halfway up the trunk, her trail goes on up it, even to a pool beyond the liana" {
+  dots = trail(Spot { x: trunk_x, climbed: 350 }, Perch { limb: 4, x: 900 }.spot(), 16)
+  expect dots.all(dot => dot.x == trunk_x or dot.climbed == 4 * storey)
+  expect dots.last() == Perch { limb: 4, x: 900 }.spot()
+}
+
+test "the dots of her trail keep still as she hops along it" {
+  goal = Perch { limb: 1, x: 340 }.spot()
+  expect trail(Spot { x: each(292, 297, 307), climbed: storey }, goal, 16).map(dot => dot.x)
+    == [308, 324, 340]
+  expect trail(goal, goal, 16).is_empty()
+}
