@@ -1,4 +1,6 @@
 import ./gardener
+import ./journal { Event }
+import ./tree { Perch }
 
 test "a mother who loses every tadpole keeps her place, though others are waiting for it" {
   world = gardener.play_until(it => it.colony.family.returned == 6)
@@ -43,4 +45,77 @@ test "granddaughters of two lines house tadpoles only in pools that their own fo
       lines.add(frog.line)
     }
   }
+}
+
+// What someone who saw the colony before and after a tick would say had happened.
+fn witnessed(before: Colony, after: Colony, plants: [Plant], tick: Int) -> List<Event> {
+  var events = List<Event>(), froglet = before.family.frogs.size
+  for pool, plant in plants {
+    was = before.nursery.tadpoles.get(pool) else continue
+    if after.nursery.tadpoles.get(pool) is some(now) and not is_just_housed(now) { continue }
+    if was.hunger == 1000 {
+      events.push(:died(was.mother, pool, :starved))
+    } else if plant.water == 0 {
+      events.push(:died(was.mother, pool, :dried_out))
+    } else {
+      if after.family.frogs[froglet].mother is none { froglet += 1 }
+      events.push(:emerged(froglet, pool))
+      froglet += 1
+    }
+  }
+
+  for pool, now in after.nursery.tadpoles {
+    if is_just_housed(now) { events.push(:housed(now.mother, pool)) }
+  }
+
+  for now in after.mothers {
+    was = before.mother(now.id) else {
+      events.push(:arrived(now.id))
+      continue
+    }
+
+    if was.errand is not :leaving and now.errand is :leaving { events.push(:retired(now.id)) }
+    if was.errand is :carrying(pool) and now.memory.sightings.last()?.seen_at == tick {
+      events.push(:found_taken(now.id, pool))
+    }
+  }
+
+  events
+}
+
+fn is_just_housed(tadpole: nursery.Tadpole) -> Bool {
+  tadpole == nursery.Tadpole { mother: tadpole.mother }
+}
+
+// The pools are left alone, then drained, and then dragged about so that nobody can reach them.
+fn meddled_with(plant: Plant, tick: Int) -> Plant {
+  match tick % 6000 {
+    3500..=3999 => Plant { ..plant, water: 0 }
+    5000..=5999 => Plant {
+      ..plant,
+      perch: Perch { ..plant.perch, x: if tick % 40 < 20 { 280 } else { 1000 } },
+    }
+    else => plant
+  }
+}
+
+test "the journal tells just what happened, through good times, drought and famine" {
+  world = gardener.play_until(it => it.colony.family.returned == 5)
+  var colony = copy world.colony, all_told = List<Event>()
+  for tick in world.tick..world.tick + 9000 {
+    plants = world.garden.plants.map(plant => meddled_with(plant, tick))
+    before = copy colony
+    colony.live(plants, tick)
+    told = colony.journal.entries.filter(entry => entry.tick == tick).map(entry => entry.event)
+    happened = witnessed(before, colony, plants, tick)
+    expect told.size == happened.size and happened.all(event => told.has(event))
+    all_told.extend(told)
+  }
+
+  expect all_told.any(event => event is :died(_, _, :starved))
+  expect all_told.any(event => event is :died(_, _, :dried_out))
+  expect all_told.any(event => event is :emerged(_, _))
+  expect all_told.any(event => event is :found_taken(_, _))
+  expect all_told.any(event => event is :retired(_))
+  expect all_told.any(event => event is :arrived(_))
 }

@@ -29,3 +29,10 @@ pub fn Journal.add(edit self, tick: Int, event: Event) {
   @entries.insert(0, Entry { number: @latest_number() + 1, tick, event })
   @entries.truncate(most_entries)
 }
+
+test "the journal keeps the latest forty entries, and goes on counting" {
+  var journal = Journal()
+  for tick in 1..=45 { journal.add(tick, :arrived(0)) }
+
+  expect journal.entries.map(entry => entry.number) == List.filled_by(40, i => 45 - i)
+}
