@@ -32,3 +32,29 @@ test "a pool dries faster if it's wider, higher or sunnier" {
 
 expect day_of(899) == 1 and day_of(900) == 2
 expect on_day(6) == :dry and on_day(7) == :showers
+
+test "each day of the week has its own rain, and a third of a stray drop with each tick of it" {
+  var garden = Garden(), totals = List<Int>()
+  for day in 1..=7 {
+    before = garden.fallen
+    after_a_day(day, edit garden)
+    totals.push(garden.fallen - before)
+  }
+
+  showers = 320 * 3 + 107
+  expect totals == [showers, showers, 420 + 140, 460 * 5 + 154, showers, 0, showers]
+}
+
+test "on a full branch, every pool dries at its own rate" {
+  var garden = Garden()
+  for pool in 0..16 {
+    _ = garden.plant(plant.Kind.all[pool % 3], garden.free_perch() else panic("no room"))
+    for _ in 0..80 {
+      garden.rain(garden.plants[pool].mouth_x(), garden.plants[pool].rim_y() - 1)
+    }
+  }
+
+  garden.let_fall()
+  after_a_day(6, edit garden)
+  expect garden.plants.all(p => p.water == 80 - evaporation(p, :dry))
+}

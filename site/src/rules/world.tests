@@ -135,3 +135,15 @@ test "a save with too few plants, or with more than have been earned, isn't read
     expect (json.try_decode<World>(saved) is not none) == (4 <= count <= 7)
   }
 }
+
+test "whatever a player does to a busy branch, a save reads back and plays on in the same way" (
+  deeds: List<Deed>,
+) {
+  var world = json.decode<World>(seventh_day)
+  for deed in deeds { perform(edit world, deed) }
+
+  var reloaded = json.decode<World>(json.encode(world))
+  run(edit world, 200)
+  run(edit reloaded, 200)
+  expect reloaded == world
+}

@@ -1,5 +1,6 @@
-import test_tabs { BrowserTab, becomes_true, css, wait }
-import ../helpers { color_at, drag, open_game }
+import test_tabs { BrowserTab, TestColor, becomes_true, css, wait }
+import ../helpers { color_at, drag, open_game, open_saved }
+import ../rules/gardener
 
 with test_tabs
 
@@ -59,4 +60,18 @@ test "a froglet comes back with her mother's tastes, and can be followed" {
   expect facts(tab)[..2] == ["Blue-jeans, daughter of Pumi", "16–32 mm deep, 8.6–13.0 m up"]
   tab.click("Gota")
   expect facts(tab)[..2] == ["Emerald, first of her line", "30–46 mm deep, 5.8–10.2 m up"]
+}
+
+test "the verdict on a pool and its heart go by the taste of the mother who's followed" {
+  // Gota likes the deep pool E on the lowest limb, and hasn't yet put a tadpole in it.
+  tab = open_saved(gardener.play_until(it => it.colony.mother(2) is not none))
+  tab.click("Pause")
+  for _ in 0..3 { tab.click("Next pool") }
+  expect tab.has_text(css(".tenant"), "It’s too deep and too low for Pumi.")
+  wait(250ms)
+  expect color_at(tab, 586, 675).r < 200
+  tab.click("Gota")
+  expect tab.has_text(css(".tenant"), "Gota likes it.")
+  wait(250ms)
+  expect color_at(tab, 586, 675) == TestColor { r: 63, g: 220, b: 122, a: 255 }
 }
