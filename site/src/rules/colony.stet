@@ -66,12 +66,17 @@ pub fn Colony.live(edit self, plants: [Plant], tick: Int) {
   proved require @keeps_within(plants.size)
   claim @keeps_within(plants.size)
   claim @family.froglet_count() >= old @family.froglet_count()
-  claim colony_rules.is_a_tick_on(old self, self, plants, tick)
+  claim colony_rules.mothers_behave(old self, self, plants, tick)
+  claim colony_rules.tadpoles_fare(old self, self, plants)
+  claim colony_rules.froglets_are_recorded(old self, self, plants, tick)
+  claim colony_rules.lines_go_on(old self, self)
+  claim colony_rules.frogs_come_in_turn(old self, self, tick)
+  claim colony_rules.nobody_lingers(self)
 
   @raise_tadpoles(plants, tick)
   @move_mothers(plants, tick)
   @start_new_broods(tick)
-  prove @keeps_within(plants.size)  // Without this step, the claim above takes a long search.
+  prove @keeps_within(plants.size)  // Without this step, the first claim takes a long search.
   @mothers.retain(mother => not mother.has_left())
   @admit_next(tick)
 }
@@ -184,7 +189,6 @@ fn Colony.start_new_broods(edit self, tick: Int) {
   }
 
   for seat in 0..@mothers.size {
-    invariant @mothers.size == old @mothers.size
     invariant every other, was in old @mothers {
       if other < seat { goes_on(was, @mothers[other], @family) } else { @mothers[other] == was }
     }
@@ -224,6 +228,7 @@ pub proof fn homes_limit_mothers(colony: Colony) {
     every frog in colony.mothers { frog.home != home_on(limb) }
   }
 
+  // No two mothers live on the same limb.
   pigeonhole_in_range(colony.mothers, frog => frog.home.climbed / tree.storey, 1, tree.top_limb + 1)
 }
 

@@ -6,13 +6,14 @@ import ./mother
 import ./nursery { Departure, Tadpole }
 import ./plant { Plant }
 
+// All that Colony.live claims, for World.advance to claim in turn.
 pub spec fn is_a_tick_on(before: Colony, after: Colony, plants: [Plant], tick: Int) -> Bool {
   mothers_behave(before, after, plants, tick)
     and tadpoles_fare(before, after, plants)
     and froglets_are_recorded(before, after, plants, tick)
     and lines_go_on(before, after)
     and frogs_come_in_turn(before, after, tick)
-    and every frog in after.mothers { not frog.is_between_broods() }
+    and nobody_lingers(after)
 }
 
 // Each mother lives exactly one tick, by the taste that the family records for her.
@@ -104,4 +105,13 @@ pub spec fn frogs_come_in_turn(before: Colony, after: Colony, tick: Int) -> Bool
     } else {
       not after.family.is_ready(next, tick) or after.mothers.size == colony.most_mothers
     }
+}
+
+// A mother who has finished a brood has laid another or retired, and one who has retired gives up
+// her home when she reaches the ground.
+pub spec fn nobody_lingers(colony: Colony) -> Bool {
+  every frog in colony.mothers {
+    not frog.is_between_broods()
+      and not (frog.errand is :leaving and frog.spot == mother.forest_floor)
+  }
 }

@@ -2,7 +2,7 @@
 import json { Json }
 import ./garden_rules {
   are_arranged_alike, changes_only, drops_landing_in, drops_lost, has_come_down, is_at_spout,
-  lands_in, meets, one_more_drip, share_of,
+  lands_in, meets,
 }
 import ./plant { Kind, Plant, Tilt }
 import ./tree { Perch }
@@ -165,18 +165,11 @@ pub fn Garden.let_fall(edit self) {
     }
 
     invariant @spilled == old @spilled + drops_lost(@drips[..done], old @plants)
-    invariant every falling in still_falling { has_come_down(falling, @drips, @plants) }
 
     next_y = drip.y + drip.source.speed
     caught_by = catcher(@plants, drip.x, drip.y, next_y)
     prove every pool, p in old @plants { meets(drip, p) == meets(drip, @plants[pool]) }
     prove every pool in 0..@plants.size { lands_in(pool, drip, old @plants) == (caught_by == pool) }
-    prove every pool in 0..@plants.size {
-      drops_landing_in(pool, @drips[..done + 1], old @plants)
-        == drops_landing_in(pool, @drips[..done], old @plants) + share_of(pool, drip, old @plants)
-    } by {
-      one_more_drip(pool, @drips, done, old @plants)
-    }
 
     if caught_by is some(pool) {
       if pour(edit @plants[pool], drip.drops) is some(overflow) { still_falling.push(overflow) }

@@ -30,16 +30,8 @@ pub spec fn drops_landing_in(pool: Int, drips: [Drip], plants: [Plant]) -> Int {
   drips.sum(drip => share_of(pool, drip, plants))
 }
 
-pub spec fn share_of(pool: Int, drip: Drip, plants: [Plant]) -> Int {
+spec fn share_of(pool: Int, drip: Drip, plants: [Plant]) -> Int {
   if lands_in(pool, drip, plants) { drip.drops } else { 0 }
-}
-
-pub proof fn one_more_drip(pool: Int, drips: [Drip], done: Int, plants: [Plant]) {
-  require 0 <= done < drips.size
-  claim drops_landing_in(pool, drips[..done + 1], plants)
-    == drops_landing_in(pool, drips[..done], plants) + share_of(pool, drips[done], plants)
-
-  prove drips[..done + 1] == drips[..done] + [drips[done]]
 }
 
 // The water that falls out of the picture, having met no pool.

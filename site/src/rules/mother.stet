@@ -100,9 +100,11 @@ pub fn Mother.act(
     old journal.entries.has(entry) or entry.event is :housed(_, _) | :found_taken(_, _)
   }
 
+  // How she moves, chooses, learns and remembers.
   claim conduct.behaves(old self, self, taste, plants, tick)
   claim conduct.gets_on(old self, self, plants)
 
+  // What she does at the pool that she's looking into. She touches no other.
   spec seen = conduct.pool_in_sight(old self, plants)
   claim if seen is some(pool) {
     (found, left) = (old nursery.tadpoles.get(pool), nursery.tadpoles.get(pool))
