@@ -20,42 +20,69 @@ tried only in Chromium.
 
 ## The rules that it keeps
 
-The proofs are about calls that return. None of them covers what's drawn.
+The proofs cover one tick of the world and each thing that a player can do to it, in any state. They
+are about calls that return, so it's only tested that nothing panics. None covers what's drawn, or
+how many ticks the page plays in a second. Most take the game's figures, such as a frog's pace or an
+egg's worth, from its own constants, so only the tests would notice if one of those changed.
 
-**Every drop is counted once** (rules/garden.stet).
+**Every drop is counted once** (rules/garden.stet, rules/garden_rules.stet).
 - Proved: the rain that has fallen always equals what's held, on its way down, spilled and
   evaporated, whatever the player or the weather does. No pool holds more than it can.
-- Proved: a pool keeps what fits, and its overflow starts below its rim. The pool that's picked to
-  catch falling water is the first one in its way.
-- Only tested: that overflow then lands where the dashed line says, how much it rains, and how fast
-  pools dry.
+- Proved: water falls straight down, into the first pool in its way. That keeps what fits, and the
+  rest leaves by its spout, below its rim. Water is spilled only when it falls out of the picture.
+- Proved: each tick has the rain that's forecast, and at most one stray drop besides. A player can
+  pour water out of a pool, but can't add any or take any away.
+- Only tested: where a plant's mouth and spout are, that overflow ends up where the dashed line says,
+  the forecast itself, and how fast pools dry.
 
-**A mother never knowingly puts a second tadpole in a pool** (rules/mother.stet, rules/nursery.stet).
+**A mother never knowingly puts a second tadpole in a pool** (rules/mother.stet, rules/conduct.stet).
 - Proved: she's never on her way with a tadpole to a pool that she remembers as occupied. Nor does
   she put one in an occupied pool unknowingly, or displace another.
-- Proved: she leaves a tadpole only in a pool that she likes and has gone to. When she chooses, she
-  finds a pool whenever there's one that she likes and doesn't remember as occupied.
-- Only tested: that she prefers the one that's closest to her taste, and what counts as liking.
+- Proved: she learns what's in a pool only by going there and looking, and nothing in any other pool
+  changes what she does. She always notes what she finds. She remembers her own tadpole until she
+  next looks, and another's until that sighting runs out.
+- Proved: when she's ready to set out, she takes a tadpole whenever there's a pool that she likes and
+  doesn't remember as occupied, and she picks the closest to her taste. She leaves it there just if
+  the pool is vacant and she still likes it, which means within 8 mm and 2.2 m of her ideal.
+- Only tested: how depth is weighed against height in "closest", and how high a plant is.
 
-**She orders her rounds by the hunger that she last observed** (rules/memory.stet).
-- Proved: her round is always sorted by that hunger, hungriest first, and a new round has every
-  tadpole that she remembers, once each. She can feed only the first of the round, at its pool, and
-  she remembers exactly the hunger that she found there.
-- Only tested: that she remembers all of her tadpoles, and that she finishes her rounds.
+**She orders her rounds by the hunger that she last observed** (rules/memory.stet, rules/colony.stet).
+- Proved: her round is always sorted by that hunger, hungriest first, and then by who has waited
+  longest. She remembers exactly the hunger that she found.
+- Proved: every tadpole's mother is on the branch and remembers it. A new round has each tadpole that
+  she remembers, once. She takes its stops in turn, feeds each tadpole of hers that she finds, and
+  never breaks the round off.
+- Nothing says that she comes in time, since a player can keep dragging a pool away from her.
 
-**Scattered nurseries cost her time** (rules/tree.stet).
-- Proved: each step brings her closer to her goal, by no more than her pace.
-- Only tested: that she keeps to the wood, the estimate of a round's length, and how hunger slows a
-  tadpole's growth.
+**Scattered nurseries cost her time** (rules/tree.stet, rules/nursery.stet).
+- Proved: on each tick she pauses, acts where she has arrived, or makes one hop of at most her pace,
+  which brings her closer. She keeps to the limbs, the trunk and the liana, and stops for a set time
+  at each pool and at home.
+- Proved: a tadpole's hunger rises on every tick, and only its mother's visit lowers it. Hunger and
+  shallow water slow its growth. It leaves its pool just when it's grown, starved or dried out.
+- Only tested: that her way is the shortest, and the estimate of a round's length.
 
-**Froglets inherit their mother's preferences, and come back** (rules/family.stet).
-- Proved: every daughter in the family has exactly her mother's taste in depth and height, and
-  frogs are called to the branch in order, with none skipped.
-- Only tested: that a froglet is recorded under the right mother, and that a place comes free.
+**Froglets inherit their mother's preferences, and come back** (rules/family.stet,
+rules/colony_rules.stet).
+- Proved: each froglet is recorded once, as her own mother's daughter, with exactly her mother's
+  taste in depth and height. That record never changes, and it's the taste that she chooses pools by.
+- Proved: frogs come to the branch in order, with none skipped, as soon as the next is ready and one
+  of the four homes is free. A mother retires only when she has a daughter and no tadpoles left.
+- Only tested: that a home does come free in the end, which takes a mother who can finish a brood,
+  and when the three strangers come and what they like.
 
-It's also proved that Start over only goes ahead after a yes. Page tests cover dragging, the keys,
-the figures in the panels, parts of the picture, saving and two tabs. The sound is only tested to
-play without errors, and nobody has listened to it.
+**A branch isn't lost or spoiled** (rules/world.stet, app.stet).
+- Proved: plants are never crowded, taken away, planted unearned, or swapped with a tadpole in them.
+  Nothing that a player does to a plant directly changes a frog or a tadpole.
+- Proved: Start over only goes ahead after a yes, and only that or loading the save calls
+  `game.load` to replace the game.
+- Checked as a save is read: the claims on the saved types, such as that the water adds up and no
+  tadpole is orphaned. One that breaks them is set aside. It's proved that play never breaks them.
+- Only tested: that a save reads back the same, including one from the first release.
+
+The goals and what the journal says are only tested. Page tests cover dragging, the keys, the figures
+in the panels, parts of the picture, saving and two tabs. The sound is only tested to play without
+errors, and nobody has listened to it.
 
 ## Where the brief was silent
 
@@ -77,6 +104,10 @@ play without errors, and nobody has listened to it.
 
 It's all in site/src. rules/ is the game, with no vars or views. draw/ paints it, and views/ has the
 panels. game.stet holds the state, and hand.stet, keys.stet, saving.stet and sound.stet work on that.
+
+In rules/, conduct.stet, colony_rules.stet and garden_rules.stet say what a tick may do, and only the
+proofs use them. Keep them apart from the code that they check. A new claim on a saved type has to be
+true of the games that people already have, or those won't load.
 
 The page uses Stet's look, icons, dialog, toasts, tabs, tooltips, shortcuts and data_table. It
 leaves extra/zoomable and extra/gestures, since a drag here moves a plant and not the picture, and
