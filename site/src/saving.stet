@@ -8,7 +8,7 @@ import ./rules/world { World }
 
 live saved = storage.slot("branch", World(), on.outside_change: give_way())
 
-pub fn load_saved() { game.load(@saved.value) }
+fn load_saved() { game.load(@saved.value) }
 
 task keep_saving {
   load_saved()
