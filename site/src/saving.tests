@@ -1,5 +1,7 @@
+import json
 import test_tabs { css, open_blank_tab, open_tab, wait }
 import ./helpers { open_game, pool_title }
+import ./rules/gardener
 
 with test_tabs
 
@@ -60,4 +62,16 @@ test "with two tabs open, the one that was changed last plays and the other foll
   second.click("Start a new branch")
   wait(2s)
   expect pool_title(first) == "Pool B" and first.is_visible("3 left")
+}
+
+test "a tab that slept through another's play doesn't save over it" {
+  tab = open_game()
+  tab.hide()
+  wait(2s)
+  further_on = gardener.play_until(it => it.goals_met.size == 4)
+  tab.store(:local, "branch", json.encode(further_on), is_heard: false)
+  tab.show()
+  wait(2s)
+  tab.reload()
+  expect tab.is_visible("4 of 7 done")
 }
