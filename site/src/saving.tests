@@ -1,7 +1,8 @@
 import json
-import test_tabs { css, open_blank_tab, open_tab, wait }
+import test_tabs { BrowserTab, css, open_blank_tab, open_tab, wait }
 import ./helpers { open_game, pool_title }
 import ./rules/gardener
+import ./rules/world { World }
 
 with test_tabs
 
@@ -74,4 +75,36 @@ test "a tab that slept through another's play doesn't save over it" {
   wait(2s)
   tab.reload()
   expect tab.is_visible("4 of 7 done")
+}
+
+type Doing = playing | paused | hidden
+
+// A game that has been saved once, and is then left in one of the ways that a tab can be.
+fn open_and_leave(doing: Doing) -> BrowserTab {
+  tab = open_game()
+  tab.click("Plant Aechmea")
+  match doing {
+    :playing => {}
+    :paused => tab.click("Pause")
+    :hidden => tab.hide()
+  }
+
+  wait(1500ms)
+  tab
+}
+
+fn stored_world(tab: BrowserTab) -> World? {
+  json.try_decode<World>(try tab.stored(:local, "branch"))
+}
+
+test "whatever this tab is doing, it takes up another's save, whether or not it heard of it" {
+  (doing, is_heard, is_touched) = (each(Doing.all), each(true, false), each(true, false))
+  tab = open_and_leave(doing)
+  theirs = gardener.play_until(it => it.pups() == 0)
+  tab.store(:local, "branch", json.encode(theirs), is_heard: is_heard)
+  tab.show()
+  if is_touched { tab.click("Move right") }
+  wait(1500ms)
+  expect stored_world(tab)?.garden.plants.size == 7 and tab.is_disabled("Plant Aechmea")
+  expect tab.attribute("Pause", "aria-pressed") == "true"
 }
