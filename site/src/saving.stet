@@ -33,6 +33,8 @@ task save_each_change {
 }
 
 fn save() {
+  // A tab that was frozen has missed what others saved meanwhile, and has to give way to that.
+  @saved.read_again()
   if game.world != @saved.value { @saved.set(game.world) }
 }
 
