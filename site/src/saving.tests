@@ -108,3 +108,11 @@ test "whatever this tab is doing, it takes up another's save, whether or not it 
   expect stored_world(tab)?.garden.plants.size == 7 and tab.is_disabled("Plant Aechmea")
   expect tab.attribute("Pause", "aria-pressed") == "true"
 }
+
+test "a game in play isn't started over when its save is erased" {
+  tab = open_game()
+  tab.click("Plant Aechmea")
+  tab.store(:local, "branch", none)
+  wait(1500ms)
+  expect tab.is_visible("2 left")
+}
