@@ -8,7 +8,12 @@ import ./rules/world { World }
 
 live saved = storage.slot("branch", World(), on.outside_change: give_way())
 
-fn load_saved() { game.load(@saved.value) }
+fn load_saved() {
+  // Only a game that was really saved is loaded, and never the new one that stands in for none.
+  claim before game.load(loaded) { @saved.found == loaded }
+
+  game.load(@saved.value)
+}
 
 task keep_saving {
   load_saved()
