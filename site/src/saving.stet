@@ -12,7 +12,7 @@ fn load_saved() {
   // Only a game that was really saved is loaded, and never the new one that stands in for none.
   claim before game.load(loaded) { @saved.found == loaded }
 
-  game.load(@saved.value)
+  if @saved.found is some(world) { game.load(world) }
 }
 
 task keep_saving {
@@ -43,8 +43,10 @@ fn save() {
   if game.world != @saved.value { @saved.set(game.world) }
 }
 
-// Only one tab can play a branch at a time, so this one pauses and follows the one that saved.
+// Only one tab can play a branch at a time, so this one pauses and follows the one that saved. If
+// the save was only erased, this one plays on, and saves again.
 fn give_way() {
+  if @saved.found is none { return }
   if not game.is_paused {
     game.toggle_pause()
     toasts.show("Paused, since this branch is being tended in another tab.")

@@ -114,5 +114,7 @@ test "a game in play isn't started over when its save is erased" {
   tab.click("Plant Aechmea")
   tab.store(:local, "branch", none)
   wait(1500ms)
+  expect tab.is_visible("2 left") and tab.attribute("Pause", "aria-pressed") == "false"
+  tab.reload()
   expect tab.is_visible("2 left")
 }
