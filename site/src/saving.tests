@@ -118,3 +118,14 @@ test "a game in play isn't started over when its save is erased" {
   tab.reload()
   expect tab.is_visible("2 left")
 }
+
+test "a plant that couldn't be saved while the game was paused is saved once there's room" {
+  tab = open_and_leave(:paused)
+  tab.set_storage_full(true)
+  tab.click("Plant Aechmea")
+  expect tab.is_visible("Your changes couldn't be saved on this device.")
+  tab.set_storage_full(false)
+  wait(1500ms)
+  tab.reload()
+  expect tab.is_visible("1 left")
+}
