@@ -129,3 +129,17 @@ test "a plant that couldn't be saved while the game was paused is saved once the
   tab.reload()
   expect tab.is_visible("1 left")
 }
+
+type Mishap = full_for_a_while | erased | erased_while_full
+
+test "whatever goes wrong with storage, it has the game on the screen soon after it's put right" {
+  (doing, mishap) = (each(Doing.all), each(Mishap.all))
+  tab = open_and_leave(doing)
+  tab.set_storage_full(mishap is not :erased)
+  if doing is not :hidden { tab.click("Plant Aechmea") }
+  if mishap is not :full_for_a_while { tab.store(:local, "branch", none) }
+  wait(1s)
+  tab.set_storage_full(false)
+  wait(1s)
+  expect stored_world(tab)?.garden.plants.size == if doing is :hidden { 5 } else { 6 }
+}
