@@ -40,7 +40,7 @@ task save_each_change {
 fn save() {
   // A tab that was frozen has missed what others saved meanwhile, and has to give way to that.
   @saved.read_again()
-  if game.world != @saved.value { @saved.set(game.world) }
+  if @saved.has_failed or game.world != @saved.value { @saved.set(game.world) }
 }
 
 // Only one tab can play a branch at a time, so this one pauses and follows the one that saved. If

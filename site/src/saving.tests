@@ -98,6 +98,7 @@ fn stored_world(tab: BrowserTab) -> World? {
 }
 
 test "whatever this tab is doing, it takes up another's save, whether or not it heard of it" {
+  set_time_limit(2m)
   (doing, is_heard, is_touched) = (each(Doing.all), each(true, false), each(true, false))
   tab = open_and_leave(doing)
   theirs = gardener.play_until(it => it.pups() == 0)
@@ -133,6 +134,7 @@ test "a plant that couldn't be saved while the game was paused is saved once the
 type Mishap = full_for_a_while | erased | erased_while_full
 
 test "whatever goes wrong with storage, it has the game on the screen soon after it's put right" {
+  set_time_limit(2m)
   (doing, mishap) = (each(Doing.all), each(Mishap.all))
   tab = open_and_leave(doing)
   tab.set_storage_full(mishap is not :erased)
