@@ -75,3 +75,15 @@ test "the verdict on a pool and its heart go by the taste of the mother who's fo
   wait(250ms)
   expect color_at(tab, 586, 675) == TestColor { r: 63, g: 220, b: 122, a: 255 }
 }
+
+test "a mother whose tadpole is about to starve has a warning, though her round is a short one" {
+  // Lluvia's tadpole in pool D starves on tick 3237, ten seconds from now.
+  expect gardener.play_until(it => it.tick == 3238).colony.journal.entries[0].event
+    == :died(1, 3, :starved)
+  tab = open_saved(gardener.play_until(it => it.tick == 3037))
+  tab.click("Pause")
+  tab.click("Lluvia")
+  expect facts(tab)[4].ends_with("may starve")
+  tab.click("Pumi")
+  expect not facts(tab)[4].ends_with("may starve")
+}
