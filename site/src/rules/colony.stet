@@ -259,6 +259,11 @@ pub fn Colony.lacks_pool(self, frog: Mother, plants: [Plant]) -> Bool {
   frog.clutch > 0
 }
 
+// Whether the player should be warned that one of a mother's tadpoles may starve.
+pub fn Colony.risks_starving(self, frog: Mother, plants: [Plant], _tick: Int) -> Bool {
+  frog.round_ticks(plants) > nursery.egg_worth
+}
+
 pub fn Colony.mother(self, id: Size) -> read Mother? {
   @mothers.first_where(mother => mother.id == id)
 }

@@ -1,6 +1,8 @@
+import json
 import ./gardener
 import ./journal { Event }
 import ./tree { Perch }
+import ./world { World }
 
 test "a mother who loses every tadpole keeps her place, though others are waiting for it" {
   world = gardener.play_until(it => it.colony.family.returned == 6)
@@ -118,4 +120,29 @@ test "the journal tells just what happened, through good times, drought and fami
   expect all_told.any(event => event is :found_taken(_, _))
   expect all_told.any(event => event is :retired(_))
   expect all_told.any(event => event is :arrived(_))
+}
+
+const seventh_day: [u8] = embed "saves/seventh_day.json"
+
+test "wherever the plants are put, no tadpole starves without ten seconds' warning" (
+  moves: List<(u8, Perch)>,
+) {
+  var world = json.decode<World>(seventh_day)
+  for (pool, perch) in moves { world.move(Int(pool) % world.garden.plants.size, perch) }
+
+  plants = world.garden.plants
+  var colony = copy world.colony, unwarned_at = Map<Size, Int>()
+  for tick in world.tick..world.tick + 1500 {
+    if tick % 50 == 0 {
+      for frog in colony.mothers {
+        if not colony.risks_starving(frog, plants, tick) { unwarned_at[frog.id] = tick }
+      }
+    }
+
+    colony.live(plants, tick)
+    for entry in colony.journal.entries.filter(entry => entry.tick == tick) {
+      :died(mother, _, :starved) = entry.event else continue
+      if unwarned_at.get(mother) is some(last) { expect tick - last >= 200 }
+    }
+  }
 }

@@ -57,7 +57,7 @@ view Details(frog: Mother) {
       <dt>"Round"</dt>
       <dd>
         "about {words.seconds(@ticks)}"
-        if @ticks > nursery.egg_worth { <span class="danger">", so they may starve"</span> }
+        if game.world.colony.risks_starving(frog, game.world.garden.plants, game.world.tick) { <span class="danger">", so they may starve"</span> }
       </dd>
     }
   </dl>
