@@ -259,9 +259,22 @@ pub fn Colony.lacks_pool(self, frog: Mother, plants: [Plant]) -> Bool {
   frog.clutch > 0
 }
 
-// Whether the player should be warned that one of a mother's tadpoles may starve.
-pub fn Colony.risks_starving(self, frog: Mother, plants: [Plant], _tick: Int) -> Bool {
-  frog.round_ticks(plants) > nursery.egg_worth
+// How many ticks before a tadpole starves the player is warned.
+const ticks_of_warning = 300
+
+// Whether a mother's round is longer than an egg lasts, or one of her tadpoles will soon starve if
+// the pools stay as they are. A short round is no proof against that, since she may make a trip
+// with a tadpole first, and a pool can be first in one round and last in the next.
+pub fn Colony.risks_starving(self, frog: Mother, plants: [Plant], tick: Int) -> Bool {
+  proved require @keeps_within(plants.size)
+
+  if frog.round_ticks(plants) > nursery.egg_worth { return true }
+  var future = copy self
+  for later in tick..tick + ticks_of_warning { future.live(plants, later) }
+
+  future.journal.entries.any(entry => {
+    entry.tick >= tick and entry.event is :died(id, _, :starved) and id == frog.id
+  })
 }
 
 pub fn Colony.mother(self, id: Size) -> read Mother? {

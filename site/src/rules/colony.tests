@@ -146,3 +146,14 @@ test "wherever the plants are put, no tadpole starves without ten seconds' warni
     }
   }
 }
+
+test "a mother with a short round has no warning on account of another's tadpole, or an old loss" {
+  // Lluvia, who is frog 1, loses tadpoles on ticks 3237 and 3688, and Gota loses one on tick 3262.
+  (tick, warned) = each((3037, "1 2"), (3270, ""))
+  world = gardener.play_until(it => it.tick == tick)
+  at_risk = world.colony.mothers.filter(frog => {
+    world.colony.risks_starving(frog, world.garden.plants, tick)
+  })
+
+  expect at_risk.map(frog => "{frog.id}").join(" ") == warned
+}

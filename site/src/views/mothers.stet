@@ -38,6 +38,8 @@ view Choice(frog: Mother) {
 view Details(frog: Mother) {
   live kin = game.world.colony.family.frogs[frog.id]
   live ticks = frog.round_ticks(game.world.garden.plants)
+  live is_at_risk =
+    game.world.colony.risks_starving(frog, game.world.garden.plants, game.world.tick)
 
   <dl class="facts">
     <dt>"Family"</dt>
@@ -57,7 +59,7 @@ view Details(frog: Mother) {
       <dt>"Round"</dt>
       <dd>
         "about {words.seconds(@ticks)}"
-        if game.world.colony.risks_starving(frog, game.world.garden.plants, game.world.tick) { <span class="danger">", so they may starve"</span> }
+        if @is_at_risk { <span class="danger">", and a tadpole may starve"</span> }
       </dd>
     }
   </dl>

@@ -83,7 +83,5 @@ test "a mother whose tadpole is about to starve has a warning, though her round 
   tab = open_saved(gardener.play_until(it => it.tick == 3037))
   tab.click("Pause")
   tab.click("Lluvia")
-  expect facts(tab)[4].ends_with("may starve")
-  tab.click("Pumi")
-  expect not facts(tab)[4].ends_with("may starve")
+  expect facts(tab)[4] == "about 29 s, and a tadpole may starve"
 }
