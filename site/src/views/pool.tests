@@ -1,5 +1,7 @@
 import test_tabs { css, wait }
-import ../helpers { color_at, is_water, open_game, pool_facts, pool_title }
+import ../helpers { color_at, is_water, open_game, open_saved, pool_facts, pool_title }
+import ../rules/tree { Perch }
+import ../rules/world { World }
 
 with test_tabs
 
@@ -35,6 +37,17 @@ test "the buttons move a plant, and stop at the top limb" {
   expect pool_facts(tab)[1] == "15.6 m" and pool_facts(tab)[2] == "rain"
   for _ in 0..5 { tab.click("Move right") }
   expect pool_facts(tab)[2] == "stray drops"
+}
+
+test "the buttons take a plant past a limb that has no room for it, as a drag can" {
+  // Four plants are enough to fill the second limb, if they're spread out.
+  var world = World()
+  for x in [370, 720] { _ = world.plant(:cup, Perch { limb: 2, x }) }
+  tab = open_saved(world)
+  tab.click("Plant Aechmea")
+  expect pool_facts(tab)[1] == "6.8 m"
+  tab.click("Move up")
+  expect pool_facts(tab)[1] == "12.2 m"
 }
 
 test "a plant can be swapped for another kind until a tadpole moves in" {
