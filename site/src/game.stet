@@ -1,5 +1,6 @@
 // The game that's being played, and its clock.
 import widgets/toasts
+import ./rules/garden { Way }
 import ./rules/mother { Mother }
 import ./rules/plant { Kind }
 import ./rules/tree { Perch }
@@ -83,21 +84,7 @@ pub fn select_next(step: Int) {
   @selected = (@selected + step).floor_mod(@world.garden.plants.size)
 }
 
-pub table Way | arrow: Str | along: Int | upward: Int {
-  left        | "←"        | -15        | 0
-  down        | "↓"        | 0          | -1
-  up          | "↑"        | 0          | 1
-  right       | "→"        | 15         | 0
-}
-
-// Moves the selected plant a little along its limb, or to the next limb.
-pub fn nudge(way: Way) {
-  perch = @selected_plant.perch
-  move(@selected, Perch {
-    limb: (perch.limb + way.upward).clamp(1, tree.top_limb),
-    x: (perch.x + way.along).clamp(tree.first_perch_x, tree.last_perch_x),
-  })
-}
+pub fn nudge(way: Way) { move(@selected, @world.garden.step_from(@selected, way)) }
 
 pub fn move(pool: Size, perch: Perch) {
   @world.move(pool, perch)

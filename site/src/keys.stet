@@ -1,7 +1,8 @@
 // The keyboard's shortcuts.
 import widgets/shortcuts { Command }
-import ./game { Way }
+import ./game
 import ./hand
+import ./rules/garden { Way }
 import ./rules/plant
 
 pub type Action = nudge(Way) | lean(steps: Int) | select(step: Int) | pause | put_back | help

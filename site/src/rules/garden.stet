@@ -71,6 +71,22 @@ pub fn Garden.room_near(self, wanted: Perch, moving: Int? = none) -> Perch? {
     .min_by(perch => (perch.x - wanted.x).abs())
 }
 
+pub table Way | arrow: Str | along: Int | upward: Int {
+  left        | "←"        | -15        | 0
+  down        | "↓"        | 0          | -1
+  up          | "↑"        | 0          | 1
+  right       | "→"        | 15         | 0
+}
+
+// Where a key or a button sends a plant: a little along its limb, or to the next limb.
+pub fn Garden.step_from(self, pool: Size, way: Way) -> Perch {
+  perch = @plants[pool].perch
+  Perch {
+    limb: (perch.limb + way.upward).clamp(1, tree.top_limb),
+    x: (perch.x + way.along).clamp(tree.first_perch_x, tree.last_perch_x),
+  }
+}
+
 // Somewhere with room for a plant, as low down as there is.
 pub fn Garden.free_perch(self) -> Perch? {
   for limb in 1..=tree.top_limb {

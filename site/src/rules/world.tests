@@ -1,4 +1,5 @@
 import json
+import ./garden { Way }
 
 // What a player can do. A pool's number is taken modulo the number of plants.
 type Deed =
@@ -146,4 +147,23 @@ test "whatever a player does to a busy branch, a save reads back and plays on in
   run(edit world, 200)
   run(edit reloaded, 200)
   expect reloaded == world
+}
+
+test "the arrows can take a plant to every limb that a drag can" (deeds: List<Deed>, chosen: u8) {
+  var world = json.decode<World>(seventh_day)
+  for deed in deeds { perform(edit world, deed) }
+
+  pool = Int(chosen) % world.garden.plants.size
+  var dragged = copy world, by_drag = Set<Int>(), by_arrows = Set<Int>()
+  for limb in 1..=4 {
+    dragged.move(pool, Perch { limb, x: 600 })
+    by_drag.add(dragged.garden.plants[pool].perch.limb)
+  }
+
+  for way in [Way.down, :down, :down, :up, :up, :up] {
+    world.move(pool, world.garden.step_from(pool, way))
+    by_arrows.add(world.garden.plants[pool].perch.limb)
+  }
+
+  expect by_drag.all(limb => by_arrows.has(limb))
 }

@@ -2,7 +2,8 @@
 import browser
 import icons { Icon }
 import ../draw/scene
-import ../game { Way }
+import ../game
+import ../rules/garden { Way }
 import ../rules/nursery { Tadpole }
 import ../rules/plant { Kind }
 import ../rules/weather
