@@ -78,13 +78,19 @@ pub table Way | arrow: Str | along: Int | upward: Int {
   right       | "→"        | 15         | 0
 }
 
-// Where a key or a button sends a plant: a little along its limb, or to the next limb.
+// Where a key or a button sends a plant: a little along its limb, or to the next limb with room.
 pub fn Garden.step_from(self, pool: Size, way: Way) -> Perch {
   perch = @plants[pool].perch
-  Perch {
-    limb: (perch.limb + way.upward).clamp(1, tree.top_limb),
-    x: (perch.x + way.along).clamp(tree.first_perch_x, tree.last_perch_x),
+  if way.upward == 0 {
+    return Perch { ..perch, x: (perch.x + way.along).clamp(tree.first_perch_x, tree.last_perch_x) }
   }
+
+  for storeys in 1..tree.top_limb {
+    limb = tree.Limb.of(perch.limb + storeys * way.upward) else break
+    if @room_near(Perch { ..perch, limb }) is some(free) { return free }
+  }
+
+  perch
 }
 
 // Somewhere with room for a plant, as low down as there is.
