@@ -28,6 +28,14 @@ test "the handle tilts the selected plant, no further than it can go" {
   expect tab.texts(css("#tilt")) == ["30° left"]
 }
 
+test "on a phone, a finger that lands beside the handle and trembles doesn't tilt the plant" {
+  tab = open_game()
+  tab.resize(390, 800)
+  tab.click("Pause")
+  drag(tab, (485, 280), (485, 283))
+  expect tab.texts(css("#tilt")) == ["upright"] and pool_facts(tab)[0] == "32 of 32 mm"
+}
+
 test "Escape puts a dragged plant back, and it then stays put" {
   tab = open_game()
   point_at(tab, 905, 480)
