@@ -1,7 +1,9 @@
+import json
 import test_tabs { css }
 import ./helpers {
   color_at, drag, in_pixels, is_water, open_game, point_at, pool_facts, pool_title,
 }
+import ./rules/world { World }
 
 with test_tabs
 
@@ -34,6 +36,25 @@ test "on a phone, a finger that lands beside the handle and trembles doesn't til
   tab.click("Pause")
   drag(tab, (485, 280), (485, 283))
   expect tab.texts(css("#tilt")) == ["upright"] and pool_facts(tab)[0] == "32 of 32 mm"
+}
+
+test "wherever a plant or its handle is grabbed, it's as it was if the pointer ends where it began" {
+  set_time_limit(2m)
+  tab = open_game()
+  tab.resize(each(390, 1280), 800)
+  tab.click("Pause")
+  for y in 250..=340 by 30 {
+    for x in [420, 450, 466] {
+      point_at(tab, x, y)
+      tab.pointer_down()
+      point_at(tab, x, y + 3)
+      point_at(tab, x, y)
+      tab.pointer_up()
+    }
+  }
+
+  saved = json.decode<World>(tab.stored(:local, "branch") else panic("nothing was grabbed"))
+  expect saved.garden.plants == World().garden.plants
 }
 
 test "Escape puts a dragged plant back, and it then stays put" {
