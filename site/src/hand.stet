@@ -7,11 +7,11 @@ import ./game
 import ./rules/plant { Plant }
 import ./rules/tree
 
-// `offset` goes from the pointer to the plant's base, so that the plant doesn't jump when grabbed.
-type Part = leaves(offset: Point) | handle
+type Part = leaves | handle
 
-// `before` is the plant as it was when it was grabbed, in case the drag is called off.
-data Grip { pointer: Int, pool: Size, part: Part, before: Plant }
+// `offset` goes from the pointer to the plant's base or its handle, so that neither jumps when it's
+// grabbed. `before` is the plant as it was then, in case the drag is called off.
+data Grip { pointer: Int, pool: Size, part: Part, offset: Point, before: Plant }
 
 var grip: Grip? = none
 
@@ -42,11 +42,13 @@ fn grip_under(event: PointerEvent) -> Grip? {
 
   // On a small screen, the handle can be grabbed from further off than it's drawn.
   reach = max(20.0, 14.0 * F64(tree.width) / event.width)
-  if spot.distance_to(marks.handle_at(game.selected_plant)) <= reach {
+  handle = marks.handle_at(game.selected_plant)
+  if spot.distance_to(handle) <= reach {
     return Grip {
       pointer: event.id,
       pool: game.selected,
       part: :handle,
+      offset: handle - spot,
       before: game.selected_plant,
     }
   }
@@ -54,7 +56,7 @@ fn grip_under(event: PointerEvent) -> Grip? {
   nearest = try plants.min_by(plant => gap(plant, spot))
   if gap(nearest, spot) > 64 { return none }
   offset = bromeliad.base(nearest) - spot
-  Grip { pointer: event.id, pool: try plants.find(nearest), part: :leaves(offset), before: nearest }
+  Grip { pointer: event.id, pool: try plants.find(nearest), part: :leaves, offset, before: nearest }
 }
 
 fn gap(plant: Plant, spot: Point) -> Int {
@@ -82,13 +84,11 @@ pub fn follow(event: PointerEvent) {
   }
 
   if held.pointer != event.id { return }
+  target = in_picture(event) + held.offset
   match held.part {
-    :leaves(offset) => {
-      base = in_picture(event) + offset
-      game.move(held.pool, tree.perch_near(pixel(base.x), pixel(base.y)))
-    }
+    :leaves => game.move(held.pool, tree.perch_near(pixel(target.x), pixel(target.y)))
     :handle => {
-      arm = in_picture(event) - bromeliad.base(held.before)
+      arm = target - bromeliad.base(held.before)
       game.tilt(held.pool, arm.x.atan2(max(-arm.y, 20.0)).to_degrees() / marks.handle_swing)
     }
   }

@@ -1,9 +1,7 @@
-import json
-import test_tabs { css }
+import test_tabs { css, wait }
 import ./helpers {
   color_at, drag, in_pixels, is_water, open_game, point_at, pool_facts, pool_title,
 }
-import ./rules/world { World }
 
 with test_tabs
 
@@ -42,7 +40,10 @@ test "wherever a plant or its handle is grabbed, it's as it was if the pointer e
   set_time_limit(2m)
   tab = open_game()
   tab.resize(each(390, 1280), 800)
+  wait(500ms)
   tab.click("Pause")
+  wait(1s)
+  before = tab.stored(:local, "branch")
   for y in 250..=340 by 30 {
     for x in [420, 450, 466] {
       point_at(tab, x, y)
@@ -53,8 +54,7 @@ test "wherever a plant or its handle is grabbed, it's as it was if the pointer e
     }
   }
 
-  saved = json.decode<World>(tab.stored(:local, "branch") else panic("nothing was grabbed"))
-  expect saved.garden.plants == World().garden.plants
+  expect before is not none and tab.stored(:local, "branch") == before
 }
 
 test "Escape puts a dragged plant back, and it then stays put" {
