@@ -28,6 +28,12 @@ test "the page fits a phone, a tablet and a laptop" {
   expect picture.y + picture.height <= F64(height)
 }
 
+test "on a phone that's held sideways, the picture isn't taller than the screen" {
+  tab = open_game(has_touch: true)
+  tab.resize(844, 390)
+  expect tab.bounding_box(css("#branch")).height <= 390.0
+}
+
 test "nothing that's pressed at random breaks the page" {
   set_time_limit(2m)
   open_game().run_random_steps(40)
