@@ -34,6 +34,19 @@ test "on a phone that's held sideways, the picture isn't taller than the screen"
   expect tab.bounding_box(css("#branch")).height <= 390.0
 }
 
+test "in a window of any shape, there's a finger's width beside the picture to scroll by" {
+  tab = open_game()
+  tab.click("Pause")
+  for width in [320, 568, 667, 844, 900, 932, 1280] {
+    for height in [320, 390, 600, 900] {
+      tab.resize(width, height)
+      picture = tab.bounding_box(css("#branch"))
+      beside = max(picture.x, F64(width) - picture.x - picture.width)
+      expect max(beside, F64(height) - picture.height) >= 44.0
+    }
+  }
+}
+
 test "nothing that's pressed at random breaks the page" {
   set_time_limit(2m)
   open_game().run_random_steps(40)
