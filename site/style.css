@@ -169,6 +169,11 @@ body { background: var(--night); }
   .toasts { --toasts-inset: auto 8px 8px auto; }
 }
 
+/* A finger can't scroll the page by the picture, so that never fills the screen. */
+@media (max-width: 900px) and (orientation: landscape) {
+  .stage { align-self: center; width: min(100svh * 1100 / 720, 100vw - 96px); }
+}
+
 /* On a phone, the picture stays in view while its controls scroll under it. */
 @media (max-width: 600px) and (orientation: portrait) {
   .stage { position: sticky; top: 0; z-index: 1; }
