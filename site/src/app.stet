@@ -17,6 +17,8 @@ import ./views/pool { PoolPanel }
 import ./views/pups { Pups }
 import ./views/stage { Stage }
 
+with sound.Speaker = sound.WebAudio {}
+
 // A player's branch is never started over without their say-so.
 claim before saving.start_over() { dialog.confirm returned true }
 claim never uses game.load except [saving.start_over, saving.load_saved]

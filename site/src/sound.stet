@@ -21,7 +21,7 @@ task plink {
     pools = splashing_pools(game.world.garden)
     if pools.is_empty() { continue }
     pool = pools[Random.below(pools.size)]
-    play(pitch(game.world.garden.plants[pool].depth_mm()), 1.12, 0.35, 0.05)
+    Speaker.play(pitch(game.world.garden.plants[pool].depth_mm()), 1.12, 0.35, 0.05)
   }
 }
 
@@ -34,7 +34,7 @@ task chirp {
     await sleep(250ms)
     count = game.world.colony.family.froglet_count()
     for _ in 0..if count > heard { 4 } else { 0 } {
-      play(1900.0, 1.3, 0.07, 0.04)
+      Speaker.play(1900.0, 1.3, 0.07, 0.04)
       await sleep(90ms)
     }
 
@@ -56,8 +56,21 @@ fn pitch(depth_mm: Int) -> F64 { notes[min(depth_mm / 5, notes.size - 1)] }
 
 expect pitch(0) == 1175.0 and pitch(32) == 523.0 and pitch(46) == 330.0
 
-// A note that slides up by the factor `slide` as it starts, as a drop of water does.
-fn play(frequency: F64, slide: F64, seconds: F64, loudness: F64) {
+// Plays a note that slides up by the factor `slide` as it starts, as a drop of water does. It's a
+// port so that a test can listen.
+pub port Speaker {
+  play(frequency: F64, slide: F64, seconds: F64, loudness: F64)
+}
+
+pub data WebAudio {}
+
+pub WebAudio is Speaker {
+  fn play(self, frequency: F64, slide: F64, seconds: F64, loudness: F64) {
+    play_tone(frequency, slide, seconds, loudness)
+  }
+}
+
+fn play_tone(frequency: F64, slide: F64, seconds: F64, loudness: F64) {
   context = @audio else return
   now = context.current_time
   tone = OscillatorNode(context, type: :sine)

@@ -13,3 +13,19 @@ test "sound is off until it's asked for, and the game plays on with it" with tes
   wait(2s)
   expect tab.attribute("Sound", "aria-pressed") == "true" and tab.browser_messages().is_empty()
 }
+
+type Listener { notes: Int = 0 }
+
+Listener is Speaker {
+  fn play(edit self, _frequency: F64, _slide: F64, _seconds: F64, _loudness: F64) { @notes += 1 }
+}
+
+test "a tab that's hidden in a shower falls silent" with test_tabs, Speaker = Listener {} {
+  tab = open_game()
+  tab.click("Sound")
+  wait(1s)
+  tab.hide()
+  heard = Speaker.notes
+  wait(5s)
+  expect heard > 0 and Speaker.notes == heard
+}
