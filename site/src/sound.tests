@@ -29,3 +29,29 @@ test "a tab that's hidden in a shower falls silent" with test_tabs, Speaker = Li
   wait(5s)
   expect heard > 0 and Speaker.notes == heard
 }
+
+type Stop = pause | help | notebook | hide
+
+test "the trickles are heard just while time is passing" with test_tabs, Speaker = Listener {} {
+  stop = each(Stop.all)
+  tab = open_game()
+  tab.click("Sound")
+  match stop {
+    :pause => tab.click("Pause")
+    :help => tab.click("How to play")
+    :notebook => tab.click("Field notebook")
+    :hide => tab.hide()
+  }
+
+  heard = Speaker.notes
+  wait(2s)
+  expect Speaker.notes == heard
+  match stop {
+    :pause => tab.click("Pause")
+    :help | :notebook => tab.click("Close")
+    :hide => tab.show()
+  }
+
+  wait(1s)
+  expect Speaker.notes > heard
+}
