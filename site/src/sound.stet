@@ -18,6 +18,9 @@ task plink {
 
   loop {
     await sleep(Duration.from_ms(130 + Random.below(220)))
+
+    // A hidden tab has no frames, and its drops hang in the air.
+    _ = await Window.next_frame()
     pools = splashing_pools(game.world.garden)
     if pools.is_empty() { continue }
     pool = pools[Random.below(pools.size)]
