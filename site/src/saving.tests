@@ -33,6 +33,14 @@ test "starting over asks first, and then forgets everything" {
   expect tab.is_visible("3 left")
 }
 
+test "after starting over, the handle is on the pool that the first goal says to tilt" {
+  tab = open_game()
+  tab.click("Next pool")
+  tab.click("Start over")
+  tab.click("Start a new branch")
+  expect pool_title(tab) == "Pool B"
+}
+
 test "a save that's damaged, or whose water doesn't add up, is set aside" {
   (from, to) = each((`"tick"`, "tick"), (`"fallen":`, `"fallen":1`), (`"id":0`, `"id":9`))
   tab = open_game()
