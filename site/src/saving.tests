@@ -1,6 +1,6 @@
 import json
-import test_tabs { BrowserTab, css, open_blank_tab, open_tab, wait }
-import ./helpers { open_game, pool_title }
+import test_tabs { BrowserTab, becomes_true, css, open_blank_tab, open_tab, wait }
+import ./helpers { open_game, open_saved, pool_title }
 import ./rules/gardener
 import ./rules/world { World }
 
@@ -39,6 +39,22 @@ test "after starting over, the handle is on the pool that the first goal says to
   tab.click("Start over")
   tab.click("Start a new branch")
   expect pool_title(tab) == "Pool B"
+}
+
+test "nothing that was chosen on the old branch is still chosen on a new one" {
+  set_time_limit(2m)
+  tab = open_saved(gardener.play_until(it => it.colony.mother(2) is not none))
+  for control in ["Next pool", "Gota", "2×", "Pause", "Start over", "Start a new branch"] {
+    tab.click(control)
+  }
+
+  chosen = css(".pool h2, [aria-pressed=true]")
+  expect tab.texts(chosen) == ["1×", "Pool B", "Pumi"]
+
+  // The new branch has a Gota too, in time.
+  tab.click("4×")
+  expect becomes_true(30s, () => tab.is_visible("Gota"))
+  expect tab.texts(chosen) == ["4×", "Pool B", "Pumi"]
 }
 
 test "a save that's damaged, or whose water doesn't add up, is set aside" {
