@@ -110,6 +110,13 @@ pub fn plant_pup(kind: Kind) {
   @change_count += 1
 }
 
+// Goes back to the pool, the mother and the speed that a first visit has.
+pub fn reset_choices() {
+  select(first_selected)
+  follow(0)
+  play_at(:normal)
+}
+
 // Puts another game in place of this one.
 pub fn load(take other: World) {
   if @selected >= other.garden.plants.size { @selected = first_selected }

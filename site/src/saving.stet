@@ -59,7 +59,7 @@ fn give_way() {
 pub fn start_over() {
   hand.let_go()
   game.load(World())
-  game.play_at(:normal)
+  game.reset_choices()
   save()
 }
 
