@@ -18,6 +18,22 @@ tried only in Chromium.
     stet prove          # proves the claims
     stet release        # writes the site to site/dist
 
+## Open questions for the owner
+
+- **Should every froglet come back soon?** There are four homes, and frogs wait for one in order.
+  They're born about two and a half times as fast as homes come free, so the wait keeps growing:
+  after two hours of a well-planted branch, 231 of 375 frogs had yet to come. The alternatives are
+  more homes, or a short queue that the rest leave for other trees.
+- **Should a mother with nowhere to put her tadpoles make way?** She keeps her home until she has
+  housed her whole clutch. If all four are stuck, nobody else comes until the player makes a pool for
+  one of them. The alternative is that she rejoins the queue after a while.
+- **Should she feed before she carries?** If she has a pool for a new tadpole, she goes there before
+  her round, however hungry the others were. That and her long rounds starve about one tadpole in
+  five, on a well-planted branch that's left to run. The alternative is that she feeds first if one
+  was very hungry.
+- **Should a player be able to get back a save that couldn't be read?** Its text is kept in storage
+  as "branch.unread", but the page starts a new branch and doesn't offer it.
+
 ## The rules that it keeps
 
 The proofs cover one tick of the world and each thing that a player can do to it, in any state. They
@@ -36,11 +52,12 @@ egg's worth, from its own constants, so only the tests would notice if one of th
   the forecast itself, and how fast pools dry.
 
 **A mother never knowingly puts a second tadpole in a pool** (rules/mother.stet, rules/conduct.stet).
-- Proved: she's never on her way with a tadpole to a pool that she remembers as occupied. Nor does
-  she put one in an occupied pool unknowingly, or displace another.
-- Proved: she learns what's in a pool only by going there and looking, and nothing in any other pool
-  changes what she does. She always notes what she finds. She remembers her own tadpole until she
-  next looks, and another's until that sighting runs out.
+- Proved: she never sets out to leave a tadpole in a pool that she remembers as occupied. Nor does
+  she put one in an occupied pool unknowingly, or displace another. One that she couldn't leave rides
+  on her back while she feeds the rest.
+- Proved: she learns who's in a pool only by going there and looking, and no tadpole in any other
+  pool changes what she does. She always notes what she finds. She remembers her own tadpole until
+  she next looks, and another's until that sighting runs out.
 - Proved: when she's ready to set out, she takes a tadpole whenever there's a pool that she likes and
   doesn't remember as occupied, and she picks the closest to her taste. She leaves it there just if
   the pool is vacant and she still likes it, which means within 8 mm and 2.2 m of her ideal.
@@ -52,7 +69,9 @@ egg's worth, from its own constants, so only the tests would notice if one of th
 - Proved: every tadpole's mother is on the branch and remembers it. A new round has each tadpole that
   she remembers, once. She takes its stops in turn, feeds each tadpole of hers that she finds, and
   never breaks the round off.
-- Nothing says that she comes in time, since a player can keep dragging a pool away from her.
+- She doesn't always come in time, even if the player moves nothing. Her panel has a warning while
+  her round is longer than an egg lasts, or a tadpole of hers would starve in the next 15 seconds if
+  the pools stayed as they are. That's only tested.
 
 **Scattered nurseries cost her time** (rules/tree.stet, rules/nursery.stet).
 - Proved: on each tick she pauses, acts where she has arrived, or makes one hop of at most her pace,
@@ -75,14 +94,16 @@ rules/colony_rules.stet).
 - Proved: plants are never crowded, taken away, planted unearned, or swapped with a tadpole in them.
   Nothing that a player does to a plant directly changes a frog or a tadpole.
 - Proved: Start over only goes ahead after a yes, and only that or loading the save calls
-  `game.load` to replace the game.
+  `game.load` to replace the game. Loading never puts a new branch in place of a missing save.
 - Checked as a save is read: the claims on the saved types, such as that the water adds up and no
   tadpole is orphaned. One that breaks them is set aside. It's proved that play never breaks them.
-- Only tested: that a save reads back the same, including one from the first release.
+- Only tested: that a save reads back the same, including one from the first release, that one which
+  failed or was erased is made again, and that a tab doesn't save over what another has saved.
+- Only tested: where a drag or an arrow takes a plant, and that each froglet does earn a pup.
 
 The goals and what the journal says are only tested. Page tests cover dragging, the keys, the figures
 in the panels, parts of the picture, saving and two tabs. The sound is only tested to play without
-errors, and nobody has listened to it.
+errors and to stop when time does, and nobody has listened to it.
 
 ## Where the brief was silent
 
@@ -91,14 +112,16 @@ errors, and nobody has listened to it.
 - The hunger that she observes is what she finds on arriving, before she lays the egg. In a tie,
   the tadpole that has waited longer goes first.
 - There's room for four mothers. When a frog is waiting, a mother who has finished a brood and has
-  a daughter retires. Frogs wait their turn for as long as it takes, so the queue grows in a long game.
+  a daughter retires.
 - A daughter's tastes are exactly her mother's. Variety comes from three strangers, who join the
   queue after the first, fourth and eighth froglets.
 - "Passing down" counts all the water in the air, including rain that hasn't landed yet. The faint
   rain in the distance is scenery, and isn't counted.
 - The weather repeats every six days, and nothing in the rules is random.
 - Time stops while the help or the notebook is open, or the tab is hidden. If two tabs are open,
-  one pauses and follows the other.
+  one pauses and follows the other. A tab that was asleep takes up the newer save when it wakes.
+- If the site's storage is cleared while the game is open, it plays on and is saved again.
+- The up and down arrows take a plant past any limb that has no room for it.
 
 ## The code
 
