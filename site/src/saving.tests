@@ -169,3 +169,26 @@ test "whatever goes wrong with storage, it has the game on the screen soon after
   wait(1s)
   expect stored_world(tab)?.garden.plants.size == if doing is :hidden { 5 } else { 6 }
 }
+
+fn is_paused(tab: BrowserTab) -> Bool { tab.attribute("Pause", "aria-pressed") == "true" }
+
+// The second is opened half a second after the first, so that they save at different moments. A pup
+// is planted in it, so it plays and the first follows.
+fn open_two_windows() -> (BrowserTab, BrowserTab) {
+  first = open_game()
+  wait(500ms)
+  second = open_game()
+  second.click("Plant Aechmea")
+  (first, second)
+}
+
+test "play can be pressed in a window that's following, at any moment between the other's saves" {
+  set_time_limit(2m)
+  (first, second) = open_two_windows()
+  wait(1s + each(0ms, 200ms, 400ms, 600ms, 800ms, 990ms))
+  expect is_paused(first) and not is_paused(second)
+  first.click("Pause")
+  wait(3s)
+  expect not is_paused(first) and is_paused(second)
+  expect first.is_visible("2 left") and second.is_visible("2 left")
+}
