@@ -1,7 +1,9 @@
 import json
 import test_tabs { BrowserTab, becomes_true, css, open_blank_tab, open_tab, wait }
-import ./helpers { open_game, open_saved, pool_title }
+import ./helpers { open_game, open_saved, point_at, pool_facts, pool_title }
+import ./game { Speed }
 import ./rules/gardener
+import ./rules/tree { Perch }
 import ./rules/world { World }
 
 with test_tabs
@@ -191,4 +193,118 @@ test "play can be pressed in a window that's following, at any moment between th
   wait(3s)
   expect not is_paused(first) and is_paused(second)
   expect first.is_visible("2 left") and second.is_visible("2 left")
+}
+
+// What a player can do in a window. `tilt` leans the selected plant, or stands it up again.
+type Touch = pause_button | pause_key | speed(Speed) | tilt
+
+fn perform(tab: BrowserTab, touch: Touch) {
+  match touch {
+    :pause_button => tab.click("Pause")
+    :pause_key => tab.press_in(css("#branch"), "p")
+    :speed(speed) => tab.click(speed.label)
+    :tilt => tab.press_in(css("#branch"), if tab.value("Tilt") == "0" { "e" } else { "q" })
+  }
+}
+
+type WindowNumber = Int where 0 <= it <= 1
+type Quarters = Int where 0 <= it <= 4
+data Step { window: WindowNumber, touch: Touch, quarter_seconds: Quarters }
+type Steps = List<Step> where it.size <= 8
+
+test "whatever is done in two windows, just the right one plays, and both show all of it" (
+  steps: Steps,
+) {
+  set_time_limit(2m)
+  (first, second) = open_two_windows()
+  for _ in 0..2 { first.click("Previous pool") }
+
+  windows = [first, second]
+  var playing: Int? = 1, is_tilted = false
+  for Step { window, touch, quarter_seconds } in steps {
+    perform(windows[window], touch)
+    playing = match touch {
+      :speed(_) => window
+      :pause_button | :pause_key => if playing == window { none } else { window }
+      :tilt => if playing == window { window } else { none }
+    }
+
+    if touch is :tilt { is_tilted = not is_tilted }
+    wait(250ms * quarter_seconds)
+    expect is_paused(first) == (playing != 0) and is_paused(second) == (playing != 1)
+  }
+
+  wait(2s)
+  for window, tab in windows {
+    expect is_paused(tab) == (playing != window)
+    expect pool_title(tab) == "Pool E" and tab.value("Tilt") == if is_tilted { "5" } else { "0" }
+  }
+}
+
+// Saves what another window would, that has played a new branch for this long.
+fn save_elsewhere(tab: BrowserTab, ticks: Int, is_heard: Bool = true) {
+  var world = World()
+  for _ in 0..ticks { world.advance() }
+
+  tab.store(:local, "branch", json.encode(world), is_heard: is_heard)
+}
+
+fn open_following() -> BrowserTab {
+  tab = open_game()
+  save_elsewhere(tab, 80)
+  tab
+}
+
+// A browser takes a few milliseconds to tell one window of another's save.
+test "nothing is undone by a save that was already on its way from the other window" {
+  set_time_limit(2m)
+  (touch, is_early) = (each(Touch.pause_button, :speed(:fast), :tilt), each(true, false))
+  tab = open_following()
+  if is_early { save_elsewhere(tab, 160, is_heard: false) }
+  perform(tab, touch)
+  if not is_early { save_elsewhere(tab, 160) }
+  expect is_paused(tab) == (touch is :tilt)
+  tab.reload()
+  expect tab.value("Tilt") == if touch is :tilt { "5" } else { "0" }
+}
+
+test "starting over isn't undone by a save that was already on its way" {
+  tab = open_following()
+  tab.click("Start over")
+  tab.click("Start a new branch")
+  save_elsewhere(tab, 160)
+  expect not is_paused(tab) and stored_world(tab)?.tick == 0
+}
+
+test "a plant stays in the hand while the other window only plays on" {
+  tab = open_following()
+  point_at(tab, 905, 480)
+  tab.pointer_down()
+  save_elsewhere(tab, 160)
+  point_at(tab, 450, 635)
+  tab.pointer_up()
+  expect pool_facts(tab)[1] == "6.9 m"
+}
+
+test "play that's pressed in a window that has been asleep goes on from the other's save" {
+  tab = open_following()
+  theirs = gardener.play_until(it => it.goals_met.size == 4)
+  tab.store(:local, "branch", json.encode(theirs), is_heard: false)
+  perform(tab, each(Touch.pause_button, :pause_key, :speed(:double)))
+  wait(1500ms)
+  expect not is_paused(tab) and tab.is_visible("4 of 7 done")
+}
+
+test "a touch here doesn't save over a plant or a minute that was added there" {
+  set_time_limit(2m)
+  (touch, is_planted) = (each(Touch.pause_button, :tilt), each(true, false))
+  tab = open_following()
+  perform(tab, touch)
+  var theirs = World()
+  for _ in 0..if is_planted { 100 } else { 1200 } { theirs.advance() }
+
+  if is_planted { _ = theirs.plant(:vase, Perch { limb: 1, x: 540 }) }
+  tab.store(:local, "branch", json.encode(theirs))
+  wait(1s)
+  expect is_paused(tab) and stored_world(tab) == theirs
 }
