@@ -98,7 +98,8 @@ rules/colony_rules.stet).
 - Checked as a save is read: the claims on the saved types, such as that the water adds up and no
   tadpole is orphaned. One that breaks them is set aside. It's proved that play never breaks them.
 - Only tested: that a save reads back the same, including one from the first release, that one which
-  failed or was erased is made again, and that a tab doesn't save over what another has saved.
+  failed or was erased is made again, that the window in which play was last pressed is the one that
+  plays, and that no window saves over what the player did in another.
 - Only tested: where a drag or an arrow takes a plant, and that each froglet does earn a pup.
 
 The goals and what the journal says are only tested. Page tests cover dragging, the keys, the figures
@@ -118,8 +119,11 @@ errors and to stop when time does, and nobody has listened to it.
 - "Passing down" counts all the water in the air, including rain that hasn't landed yet. The faint
   rain in the distance is scenery, and isn't counted.
 - The weather repeats every six days, and nothing in the rules is random.
-- Time stops while the help or the notebook is open, or the tab is hidden. If two tabs are open,
-  one pauses and follows the other. A tab that was asleep takes up the newer save when it wakes.
+- Time stops while the help or the notebook is open, or the tab is hidden.
+- If two windows are open, pressing play, choosing a speed or changing a plant in one makes the other
+  pause and follow. That can set the clock back by up to two seconds of play, but undoes nothing that
+  the player did. A tab that was asleep takes up the newer save when it wakes, and drops any change
+  to a plant that's made in the second before it notices.
 - If the site's storage is cleared while the game is open, it plays on and is saved again.
 - The up and down arrows take a plant past any limb that has no room for it.
 

@@ -23,6 +23,9 @@ with sound.Speaker = sound.WebAudio {}
 claim before saving.start_over() { dialog.confirm returned true }
 claim never uses game.load except [saving.start_over, saving.load_saved]
 
+// No control sets the game going without taking it over from any other tab.
+claim never uses game.play_at except [saving.play_at, saving.start_over]
+
 view Page() {
   <main class="game dark" on.keydown={keys.press(event, keys.anywhere)}>
     <header>

@@ -69,8 +69,9 @@ fn advance() {
 pub fn open(chosen: Sheet) { @sheet = chosen }
 pub fn close_sheet() { @sheet = none }
 
-pub fn toggle_pause() { @is_paused = not @is_paused }
+pub fn pause() { @is_paused = true }
 
+// The controls call saving.play_at, which also tells any other tab.
 pub fn play_at(chosen: Speed) {
   @speed = chosen
   @is_paused = false
@@ -116,6 +117,8 @@ pub fn reset_choices() {
   follow(0)
   play_at(:normal)
 }
+
+pub fn set_touches(count: Int) { @world.set_touches(count) }
 
 // Puts another game in place of this one.
 pub fn load(take other: World) {

@@ -4,6 +4,7 @@ import ./game
 import ./hand
 import ./rules/garden { Way }
 import ./rules/plant
+import ./saving
 
 pub type Action = nudge(Way) | lean(steps: Int) | select(step: Int) | pause | put_back | help
 
@@ -36,7 +37,7 @@ pub fn press(event: KeyEvent, commands: [Command<Action>]) {
     :lean(steps) =>
       game.tilt(game.selected, F64(game.selected_plant.tilt + steps * plant.tilt_step))
     :select(step) => game.select_next(step)
-    :pause => game.toggle_pause()
+    :pause => saving.toggle_pause()
     :put_back => hand.put_back()
     :help => game.open(:help)
   }

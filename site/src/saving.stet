@@ -2,16 +2,19 @@
 import storage
 import widgets/dialog
 import widgets/toasts
-import ./game
+import ./game { Speed }
 import ./hand
 import ./rules/world { World }
 
-live saved = storage.slot("branch", World(), on.outside_change: give_way())
+live saved = storage.slot("branch", World(), on.outside_change: hear_another_tab())
+
+var last_loaded: World? = none
 
 fn load_saved() {
   // Only a game that was really saved is loaded, and never the new one that stands in for none.
   claim before game.load(loaded) { @saved.found == loaded }
 
+  @last_loaded = @saved.found
   if @saved.found is some(world) { game.load(world) }
 }
 
@@ -34,7 +37,7 @@ task keep_saving {
 task save_each_change {
   restart on game.change_count
 
-  if game.change_count > 0 { save() }
+  if game.change_count > 0 and game.world != @saved.value { take_over() }
 }
 
 fn save() {
@@ -43,24 +46,53 @@ fn save() {
   if @saved.has_failed or game.world != @saved.value { @saved.set(game.world) }
 }
 
-// Only one tab can play a branch at a time, so this one pauses and follows the one that saved. If
-// the save was only erased, this one plays on, and saves again.
-fn give_way() {
-  if @saved.found is none { return }
+// Saves what the player has just done, which makes every other tab give way. The count goes on from
+// the save's, so that it isn't repeated after starting over.
+fn take_over() {
+  game.set_touches(@saved.value.touches + 1)
+  save()
+}
+
+fn hear_another_tab() {
+  // If the save was only erased, this tab plays on, and saves again.
+  theirs = @saved.found else return
+  if is_overtaken(theirs) { @saved.set(game.world) } else { give_way(theirs) }
+}
+
+// Whether the player has touched this tab since it last followed another, and that one's save has
+// only a moment's more play in it. Such a save was written before the other tab heard of the touch.
+fn is_overtaken(theirs: World) -> Bool {
+  followed = @last_loaded else return false
+  game.world.touches != followed.touches and followed.soon_becomes(theirs)
+}
+
+// Only one tab can play a branch at a time, so this one pauses and follows the one that saved.
+fn give_way(theirs: World) {
   if not game.is_paused {
-    game.toggle_pause()
+    game.pause()
     toasts.show("Paused, since this branch is being tended in another tab.")
   }
 
-  hand.let_go()
+  if hand.is_holding and not game.world.soon_becomes(theirs) { hand.let_go() }
   load_saved()
+}
+
+pub fn play_at(speed: Speed) {
+  // A save that this tab has missed would pause it again, so that's taken up first.
+  @saved.read_again()
+  game.play_at(speed)
+  take_over()
+}
+
+pub fn toggle_pause() {
+  if game.is_paused { play_at(game.speed) } else { game.pause() }
 }
 
 pub fn start_over() {
   hand.let_go()
   game.load(World())
   game.reset_choices()
-  save()
+  take_over()
 }
 
 pub action ask_to_start_over() {

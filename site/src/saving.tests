@@ -1,4 +1,5 @@
 import json
+import random
 import test_tabs { BrowserTab, becomes_true, css, open_blank_tab, open_tab, wait }
 import ./helpers { open_game, open_saved, point_at, pool_facts, pool_title }
 import ./game { Speed }
@@ -207,21 +208,26 @@ fn perform(tab: BrowserTab, touch: Touch) {
   }
 }
 
-type WindowNumber = Int where 0 <= it <= 1
-type Quarters = Int where 0 <= it <= 4
-data Step { window: WindowNumber, touch: Touch, quarter_seconds: Quarters }
-type Steps = List<Step> where it.size <= 8
+const touches: List<Touch> = [
+  :pause_button,
+  :pause_key,
+  :speed(:normal),
+  :speed(:double),
+  :speed(:fast),
+  :tilt,
+  :tilt,
+]
 
-test "whatever is done in two windows, just the right one plays, and both show all of it" (
-  steps: Steps,
-) {
+// Two windows take seconds to open, so this draws a few long games and not many short ones.
+test "whatever is done in two windows, just the right one plays, and both show all of it" {
   set_time_limit(2m)
   (first, second) = open_two_windows()
   for _ in 0..2 { first.click("Previous pool") }
 
   windows = [first, second]
-  var playing: Int? = 1, is_tilted = false
-  for Step { window, touch, quarter_seconds } in steps {
+  var rng = random.new(each(1, 2, 3)), playing: Int? = 1, is_tilted = false
+  for _ in 0..30 {
+    (window, touch) = (rng.below(2), touches[rng.below(touches.size)])
     perform(windows[window], touch)
     playing = match touch {
       :speed(_) => window
@@ -230,13 +236,16 @@ test "whatever is done in two windows, just the right one plays, and both show a
     }
 
     if touch is :tilt { is_tilted = not is_tilted }
-    wait(250ms * quarter_seconds)
-    expect is_paused(first) == (playing != 0) and is_paused(second) == (playing != 1)
+    wait(250ms * rng.below(5))
+    for number, tab in windows {
+      expect is_paused(tab) == (playing != number)
+      expect tab.value("Tilt") == if is_tilted { "5" } else { "0" }
+    }
   }
 
   wait(2s)
-  for window, tab in windows {
-    expect is_paused(tab) == (playing != window)
+  for number, tab in windows {
+    expect is_paused(tab) == (playing != number)
     expect pool_title(tab) == "Pool E" and tab.value("Tilt") == if is_tilted { "5" } else { "0" }
   }
 }
@@ -293,6 +302,16 @@ test "play that's pressed in a window that has been asleep goes on from the othe
   perform(tab, each(Touch.pause_button, :pause_key, :speed(:double)))
   wait(1500ms)
   expect not is_paused(tab) and tab.is_visible("4 of 7 done")
+}
+
+test "a change that's taken back in the other window stays taken back" {
+  (first, second) = open_two_windows()
+  for _ in 0..2 { first.click("Previous pool") }
+
+  // The plants and the water are now just as they were when the first window began to follow.
+  perform(first, :tilt)
+  perform(second, :tilt)
+  expect first.value("Tilt") == "0" and second.value("Tilt") == "0"
 }
 
 test "a touch here doesn't save over a plant or a minute that was added there" {

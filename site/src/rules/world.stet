@@ -14,11 +14,14 @@ const first_pools = 4
 const first_pups = 3
 pub const most_plants = 16
 
+// `touches` goes up when the player changes a plant or presses play, so that another tab can tell
+// that from the mere passing of time. No rule of the game depends on it.
 pub type World {
   pub readonly tick: Size = 0,
   pub readonly garden: Garden,
   pub readonly colony: Colony = Colony(),
   pub readonly goals_met: List<Goal> = [],
+  pub readonly touches: Int = 0,
 }
   // A save that breaks a claim isn't loaded, whether it's one of these or one of a part's.
   claim first_pools <= @garden.plants.size <= most_plants
@@ -66,7 +69,7 @@ pub fn World.advance(edit self) {
   claim garden_rules.are_arranged_alike(old @garden.plants, @garden.plants)
   claim weather.pass.calls.size == 1
   claim weather.has_rained(old @garden, @garden, old @tick)
-  claim @goals_met.starts_with(old @goals_met)
+  claim @goals_met.starts_with(old @goals_met) and @touches == old @touches
 
   weather.pass(edit @garden, @tick)
   @colony.live(@garden.plants, @tick)
@@ -75,6 +78,20 @@ pub fn World.advance(edit self) {
     if not @goals_met.has(goal) and goals.is_met(goal, @garden, @colony) { @goals_met.push(goal) }
   }
 }
+
+// Two seconds of play at top speed.
+const ticks_in_a_moment = 160
+
+// Whether `later` is just what this world becomes, if it's left alone for at most a moment.
+pub fn World.soon_becomes(self, later: World) -> Bool {
+  if later.tick - @tick > ticks_in_a_moment { return false }
+  var future = copy self
+  while future.tick < later.tick { future.advance() }
+
+  future == later
+}
+
+pub fn World.set_touches(edit self, count: Int) { @touches = count }
 
 pub fn World.next_goal(self) -> Goal? { Goal.all.first_where(goal => not @goals_met.has(goal)) }
 

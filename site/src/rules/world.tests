@@ -167,3 +167,22 @@ test "the arrows can take a plant to every limb that a drag can" (deeds: List<De
 
   expect by_drag.all(limb => by_arrows.has(limb))
 }
+
+test "a world soon becomes what 160 ticks make of it, but nothing that a player has touched" (
+  ticks: u8,
+  deed: Deed,
+) {
+  start = json.decode<World>(seventh_day)
+  var later = copy start
+  run(edit later, ticks)
+  expect start.soon_becomes(later) == (ticks <= 160) and later.soon_becomes(start) == (ticks == 0)
+
+  var touched = copy later
+  perform(edit touched, deed)
+  if touched.garden.plants != later.garden.plants and deed is not :wait(_) {
+    expect not start.soon_becomes(touched)
+  }
+
+  later.set_touches(1)
+  expect not start.soon_becomes(later)
+}

@@ -2,6 +2,7 @@
 import icons { Icon }
 import ../game { Speed }
 import ../rules/weather { Weather }
+import ../saving
 
 pub view Forecast() {
   live today = weather.day_of(game.world.tick)
@@ -28,13 +29,13 @@ view WeatherIcon(sky: Weather) {
 
 pub view SpeedButtons() {
   <div class="segmented" role="group" aria-label="Speed">
-    <button aria-label="Pause" aria-pressed={game.is_paused} on.click={game.toggle_pause()}>
+    <button aria-label="Pause" aria-pressed={game.is_paused} on.click={saving.toggle_pause()}>
       <Icon name={icons.pause}/>
     </button>
     for speed in Speed.all {
       <button
         aria-pressed={not game.is_paused and game.speed == speed}
-        on.click={game.play_at(speed)}
+        on.click={saving.play_at(speed)}
       >
         {speed.label}
       </button>
