@@ -18,22 +18,6 @@ tried only in Chromium.
     stet prove          # proves the claims
     stet release        # writes the site to site/dist
 
-## Open questions for the owner
-
-- **Should every froglet come back soon?** There are four homes, and frogs wait for one in order.
-  They're born about two and a half times as fast as homes come free, so the wait keeps growing:
-  after two hours of a well-planted branch, 231 of 375 frogs had yet to come. The alternatives are
-  more homes, or a short queue that the rest leave for other trees.
-- **Should a mother with nowhere to put her tadpoles make way?** She keeps her home until she has
-  housed her whole clutch. If all four are stuck, nobody else comes until the player makes a pool for
-  one of them. The alternative is that she rejoins the queue after a while.
-- **Should she feed before she carries?** If she has a pool for a new tadpole, she goes there before
-  her round, however hungry the others were. That and her long rounds starve about one tadpole in
-  five, on a well-planted branch that's left to run. The alternative is that she feeds first if one
-  was very hungry.
-- **Should a player be able to get back a save that couldn't be read?** Its text is kept in storage
-  as "branch.unread", but the page starts a new branch and doesn't offer it.
-
 ## The rules that it keeps
 
 The proofs cover one tick of the world and each thing that a player can do to it, in any state. They
@@ -105,6 +89,21 @@ rules/colony_rules.stet).
 The goals and what the journal says are only tested. Page tests cover dragging, the keys, the figures
 in the panels, parts of the picture, saving and two tabs. The sound is only tested to play without
 errors and to stop when time does, and nobody has listened to it.
+
+## What the owner has decided
+
+- **Each tadpole gets a first egg.** A mother with a pool for a new tadpole carries it there before
+  she feeds the rest, however hungry they were. She lays an ordinary egg for it as she leaves it, in
+  the same stop, which takes its hunger from 30% to 0%. She notes the 30%. A tadpole that she can't
+  leave gets no egg, and nor does another's that she finds there. One in an old save keeps the hunger
+  that it was saved with. A scattered nursery still grows more slowly, and can still starve.
+- **Every froglet keeps her turn,** and none is sent away. That's a limit of the game: there are
+  four homes, and on a thriving branch frogs are born faster than homes come free, so the wait keeps
+  growing.
+- **A mother with no pool doesn't make way.** She keeps her home until she has housed her whole
+  clutch, so if all four are stuck, nobody else comes. Finding her a pool is the player's puzzle.
+- **A save that can't be read isn't offered back.** The page says so, and starts a new branch. The
+  text is kept in storage as "branch.unread".
 
 ## Where the brief was silent
 
