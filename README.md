@@ -61,6 +61,7 @@ egg's worth, from its own constants, so only the tests would notice if one of th
 - Proved: on each tick she pauses, acts where she has arrived, or makes one hop of at most her pace,
   which brings her closer. She keeps to the limbs, the trunk and the liana, and stops for a set time
   at each pool and at home.
+- Proved: she leaves each tadpole with a first egg and no hunger, and notes the 30% that she found.
 - Proved: a tadpole's hunger rises on every tick, and only its mother's visit lowers it. Hunger and
   shallow water slow its growth. It leaves its pool just when it's grown, starved or dried out.
 - Only tested: that her way is the shortest, and the estimate of a round's length.

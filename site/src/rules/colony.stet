@@ -67,7 +67,7 @@ pub fn Colony.live(edit self, plants: [Plant], tick: Int) {
   claim @keeps_within(plants.size)
   claim @family.froglet_count() >= old @family.froglet_count()
   claim colony_rules.mothers_behave(old self, self, plants, tick)
-  claim colony_rules.tadpoles_fare(old self, self, plants)
+  claim colony_rules.tadpoles_fare(old self, self, plants, tick)
   claim colony_rules.froglets_are_recorded(old self, self, plants, tick)
   claim colony_rules.lines_go_on(old self, self)
   claim colony_rules.frogs_come_in_turn(old self, self, tick)
@@ -106,10 +106,12 @@ fn Colony.move_mothers(edit self, plants: [Plant], tick: Int) {
       and conduct.gets_on(was, @mothers[seat], plants)
   }
 
-  claim every pool in 0..plants.size { is_tended(old self, self, pool, @mothers.size, plants) }
+  claim every pool in 0..plants.size {
+    is_tended(old self, self, pool, @mothers.size, plants, tick)
+  }
 
   for seat in 0..@mothers.size {
-    invariant every pool in 0..plants.size { is_tended(old self, self, pool, seat, plants) }
+    invariant every pool in 0..plants.size { is_tended(old self, self, pool, seat, plants, tick) }
     invariant @family == old @family and @mothers.size == old @mothers.size
     invariant every other, was in old @mothers {
       if other < seat {
@@ -125,11 +127,18 @@ fn Colony.move_mothers(edit self, plants: [Plant], tick: Int) {
 }
 
 // What's in a pool once the first `moved` mothers have had their turns.
-spec fn is_tended(before: Colony, after: Colony, pool: Size, moved: Int, plants: [Plant]) -> Bool {
+spec fn is_tended(
+  before: Colony,
+  after: Colony,
+  pool: Size,
+  moved: Int,
+  plants: [Plant],
+  tick: Int,
+) -> Bool {
   now = after.nursery.tadpoles.get(pool)
   was = before.nursery.tadpoles.get(pool) else {
     return if now is some(hatchling) {
-      colony_rules.is_newly_housed(hatchling, pool, before, plants)
+      colony_rules.is_newly_housed(hatchling, pool, before, plants, tick)
         and any seat in 0..moved { before.mothers[seat].id == hatchling.mother }
     }
   }

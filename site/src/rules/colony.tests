@@ -40,7 +40,7 @@ test "granddaughters of two lines house tadpoles only in pools that their own fo
     world.advance()
     for pool, tadpole in world.colony.nursery.tadpoles {
       frog = world.colony.family.frogs[tadpole.mother]
-      if tadpole.growth > 0 or tadpole.hunger != 300 or frog.generation < 3 { continue }
+      if not is_just_housed(tadpole) or frog.generation < 3 { continue }
       plant = world.garden.plants[pool]
       expect (plant.depth_mm() - frog.line.depth_mm).abs() <= 8
       expect (plant.height() - frog.line.height).abs() <= 22
@@ -86,7 +86,7 @@ fn witnessed(before: Colony, after: Colony, plants: [Plant], tick: Int) -> List<
 }
 
 fn is_just_housed(tadpole: nursery.Tadpole) -> Bool {
-  tadpole == nursery.Tadpole { mother: tadpole.mother }
+  tadpole == nursery.Tadpole { mother: tadpole.mother, hunger: 0, fed_at: tadpole.fed_at }
 }
 
 // The pools are left alone, then drained, and then dragged about so that nobody can reach them.
@@ -132,7 +132,7 @@ test "wherever the plants are put, no tadpole starves without ten seconds' warni
 
   plants = world.garden.plants
   var colony = copy world.colony, unwarned_at = Map<Size, Int>()
-  for tick in world.tick..world.tick + 1500 {
+  for tick in world.tick..world.tick + 9000 {
     if tick % 50 == 0 {
       for frog in colony.mothers {
         if not colony.risks_starving(frog, plants, tick) { unwarned_at[frog.id] = tick }
@@ -148,9 +148,12 @@ test "wherever the plants are put, no tadpole starves without ten seconds' warni
 }
 
 test "a mother with a short round has no warning on account of another's tadpole, or an old loss" {
-  // Lluvia, who is frog 1, loses tadpoles on ticks 3237 and 3688, and Gota loses one on tick 3262.
-  (tick, warned) = each((3037, "1 2"), (3270, ""))
-  world = gardener.play_until(it => it.tick == tick)
+  // Miel, who is frog 11, loses a tadpole on tick 14,473, and the other three lose none.
+  (tick, warned) = each((14_273, "11"), (14_483, ""))
+  var world = json.decode<World>(seventh_day)
+  while world.tick < tick { world.advance() }
+
+  expect world.colony.mothers.all(frog => frog.round_ticks(world.garden.plants) <= 650)
   at_risk = world.colony.mothers.filter(frog => {
     world.colony.risks_starving(frog, world.garden.plants, tick)
   })

@@ -9,7 +9,7 @@ import ./plant { Plant }
 // All that Colony.live claims, for World.advance to claim in turn.
 pub spec fn is_a_tick_on(before: Colony, after: Colony, plants: [Plant], tick: Int) -> Bool {
   mothers_behave(before, after, plants, tick)
-    and tadpoles_fare(before, after, plants)
+    and tadpoles_fare(before, after, plants, tick)
     and froglets_are_recorded(before, after, plants, tick)
     and lines_go_on(before, after)
     and frogs_come_in_turn(before, after, tick)
@@ -29,8 +29,8 @@ pub spec fn mothers_behave(before: Colony, after: Colony, plants: [Plant], tick:
 
 // Each tadpole that isn't due to leave stays in its pool and grows. Its hunger rises, unless its
 // own mother is there to feed it. A new one is there only if its mother brought it, and likes the
-// pool.
-pub spec fn tadpoles_fare(before: Colony, after: Colony, plants: [Plant]) -> Bool {
+// pool, and it has just had its first egg.
+pub spec fn tadpoles_fare(before: Colony, after: Colony, plants: [Plant], tick: Int) -> Bool {
   every pool in 0..plants.size {
     (was, now) = (before.nursery.tadpoles.get(pool), after.nursery.tadpoles.get(pool))
     if was is some(tadpole) and before.nursery.next_departure(pool, plants) is none {
@@ -40,7 +40,7 @@ pub spec fn tadpoles_fare(before: Colony, after: Colony, plants: [Plant]) -> Boo
         and older.growth == tadpole.growth + nursery.next_growth(tadpole, plants[pool].depth_mm())
         and older.hunger == max(tadpole.hunger + 1 - egg, 0)
     } else {
-      if now is some(hatchling) { is_newly_housed(hatchling, pool, before, plants) }
+      if now is some(hatchling) { is_newly_housed(hatchling, pool, before, plants, tick) }
     }
   }
 }
@@ -51,8 +51,14 @@ pub spec fn is_visited_by(id: Size, pool: Size, colony: Colony, plants: [Plant])
   }
 }
 
-pub spec fn is_newly_housed(tadpole: Tadpole, pool: Size, before: Colony, plants: [Plant]) -> Bool {
-  tadpole == Tadpole { mother: tadpole.mother }
+pub spec fn is_newly_housed(
+  tadpole: Tadpole,
+  pool: Size,
+  before: Colony,
+  plants: [Plant],
+  tick: Int,
+) -> Bool {
+  tadpole == Tadpole { mother: tadpole.mother, hunger: 0, fed_at: tick }
     and is_visited_by(tadpole.mother, pool, before, plants)
     and before.family.frogs[tadpole.mother].taste.likes(plants[pool])
 }

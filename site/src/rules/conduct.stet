@@ -93,7 +93,8 @@ pub spec fn gives_up_old_sightings(before: Mother, after: Mother, tick: Int) -> 
   }
 }
 
-// What she remembers of the pool that she has just looked into is what's in it.
+// What she remembers of the pool that she has just looked into is what's in it, and the hunger is
+// from before her egg.
 pub spec fn notes_what_she_saw(
   before: Mother,
   after: Mother,
@@ -103,7 +104,7 @@ pub spec fn notes_what_she_saw(
   tick: Int,
 ) -> Bool {
   if left is some(own) and own.mother == before.id {
-    hunger = found?.hunger else own.hunger
+    hunger = found?.hunger else nursery.hatchling_hunger
     return after.memory.visited.last() == Note { pool, hunger, seen_at: tick }
       and after.memory.sightings == before.memory.sightings
   }
@@ -186,8 +187,8 @@ pub spec fn keeps_her_rounds(before: Mother, after: Mother, plants: [Plant]) -> 
   after.memory.round == if is_looking { before.memory.round[1..] } else { before.memory.round[..] }
 }
 
-// She feeds her own tadpole if she finds it, and houses the one on her back if the pool is vacant
-// and she still likes it. Any other tadpole is left just as it was.
+// She feeds her own tadpole if she finds it. She houses the one on her back if the pool is vacant
+// and she still likes it, and feeds that too. Any other tadpole is left just as it was.
 pub spec fn tends(
   frog: Mother,
   is_liked: Bool,
@@ -196,9 +197,13 @@ pub spec fn tends(
   tick: Int,
 ) -> Bool {
   match found {
-    some(own) if own.mother == frog.id => left
-      == Tadpole { ..own, hunger: max(own.hunger - nursery.egg_worth, 0), fed_at: tick }
-    none if frog.errand is :carrying(_) and is_liked => left == Tadpole { mother: frog.id }
+    some(own) if own.mother == frog.id => is_fed(own, left, tick)
+    none if frog.errand is :carrying(_) and is_liked =>
+      is_fed(Tadpole { mother: frog.id }, left, tick)
     else => left == found
   }
+}
+
+spec fn is_fed(before: Tadpole, after: Tadpole?, tick: Int) -> Bool {
+  after == Tadpole { ..before, hunger: max(before.hunger - nursery.egg_worth, 0), fed_at: tick }
 }

@@ -12,6 +12,11 @@ const layout: List<(Kind, Perch)> = [
   (:cup, Perch { limb: 4, x: 880 }),
   (:cup, Perch { limb: 3, x: 880 }),
   (:cup, Perch { limb: 2, x: 420 }),
+  (:vase, Perch { limb: 1, x: 420 }),
+  (:cup, Perch { limb: 1, x: 900 }),
+  (:saucer, Perch { limb: 4, x: 480 }),
+  (:cup, Perch { limb: 3, x: 560 }),
+  (:cup, Perch { limb: 4, x: 990 }),
 ]
 
 pub fn play_until(is_done: fn(World) -> Bool) -> World {

@@ -3,7 +3,7 @@ import ./weather
 import ./world { World }
 
 test "every goal can be met" {
-  world = gardener.play_until(it => it.next_goal() is none or weather.day_of(it.tick) > 40)
+  world = gardener.play_until(it => it.next_goal() is none or it.tick == 12_500)
   expect world.next_goal() is none
 }
 

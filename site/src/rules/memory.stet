@@ -85,6 +85,7 @@ pub fn Memory.note_visit(edit self, found: Hunger?, tick: Int) {
   if found is some(hunger) { @visited.push(Note { pool, hunger, seen_at: tick }) }
 }
 
+// As on any visit, she notes the hunger from before the egg.
 pub fn Memory.note_housed(edit self, pool: Size, tick: Int) {
   proved require not @believes_occupied(pool)
   claim @believes_occupied(pool)

@@ -126,16 +126,19 @@ pub fn Mother.act(
       and nursery.tadpoles[pool].growth == before.growth
   }
 
-  // A tadpole only ever appears in a pool that its mother likes, and has gone to.
+  // A tadpole only ever appears in a pool that its mother likes, and has gone to. She never leaves
+  // it hungry, and she notes the 30% that she found.
   claim every pool, tadpole in nursery.tadpoles {
     old nursery.tadpoles.has(pool)
       or (tadpole.mother == @id
         and taste.likes(plants[pool])
-        and @spot == plants[pool].perch.spot())
+        and @spot == plants[pool].perch.spot()
+        and tadpole.hunger == 0
+        and @memory.visited.last() == Note { pool, hunger: 300, seen_at: tick })
   }
 
-  // The only tadpole that she can feed is the first of her round, and she has to be at its pool.
-  // She remembers just how hungry she found it.
+  // Of the tadpoles that were already housed, the only one that she can feed is the first of her
+  // round, and she has to be at its pool. She remembers just how hungry she found it.
   claim every pool, before in old nursery.tadpoles {
     if nursery.tadpoles[pool] != before {
       pool == old @memory.round[0].pool
@@ -181,7 +184,8 @@ fn Mother.set_out(edit self, taste: Taste, plants: [Plant], tick: Int) {
 }
 
 // She looks before she lets her tadpole go, since another mother may have got there first, or the
-// pool may have changed. Either way, she then makes her round.
+// pool may have changed. If she leaves it, she lays its first egg. Either way, she then makes her
+// round.
 fn Mother.look_into(
   edit self,
   pool: Size,
@@ -199,6 +203,7 @@ fn Mother.look_into(
     journal.add(tick, :found_taken(@id, pool))
   } else if taste.likes(plants[pool]) {
     nursery.house(pool, @id)
+    _ = nursery.feed(pool, @id, tick)
     @memory.note_housed(pool, tick)
     @clutch -= 1
     @has_rider = false

@@ -70,6 +70,22 @@ test "if a pool drains while she's on her way, she brings the tadpole home" {
   expect trial.mothers[0].spot == home and not trial.mothers[0].has_rider
 }
 
+test "she lays a first egg as she leaves a tadpole, in a stop of the usual length" {
+  var trial = Trial { plants: [pool(2, 300, 24)] }
+  while trial.events().is_empty() { trial.step() }
+  expect trial.nursery.tadpoles[0] == nursery.Tadpole { mother: 0, hunger: 0, fed_at: trial.tick }
+  expect trial.mothers[0].memory.brood() == [Note { pool: 0, hunger: 300, seen_at: trial.tick }]
+  expect trial.mothers[0].pause == 22 and trial.mothers[0].errand is :going_home
+}
+
+test "she lays no egg for another's tadpole, in the pool that she meant for her own" {
+  var trial = Trial { plants: [pool(2, 300, 24)] }
+  trial.nursery.house(0, 9)
+  before = copy trial.nursery
+  trial.run(500)
+  expect trial.events() == [:found_taken(0, 0)] and trial.nursery == before
+}
+
 test "she goes by the hunger that she last saw, and not by how hungry they really are" {
   var trial = Trial { plants: [pool(2, 300, 24), pool(2, 500, 24), pool(2, 700, 24)] }
   trial.run(3000)

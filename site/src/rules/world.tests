@@ -99,6 +99,12 @@ const seventh_day: [u8] = embed "saves/seventh_day.json"
 test "a game from the first release still loads, and plays on" {
   var world = json.decode<World>(seventh_day)
   expect world.tick == 5753 and world.colony.mothers.size == 4
+
+  // The tadpole in pool E was housed before there were first eggs, and isn't given one now.
+  expect world.colony.nursery.tadpoles[4].hunger == 452
+  world.advance()
+  expect world.colony.nursery.tadpoles[4].hunger == 453
+  expect world.colony.nursery.tadpoles[4].fed_at is none
   froglets = world.colony.family.froglet_count()
   run(edit world, 2 * weather.ticks_per_day)
   expect world.colony.family.froglet_count() > froglets

@@ -22,9 +22,10 @@ pub view Help() {
     <h3>"Mothers"</h3>
     <p>
       "Each mother likes a certain depth and height, and a heart marks each free pool that suits "
-      "her. She carries one tadpole to each, and then makes rounds to feed them unfertilized eggs. "
-      "The numbers show her order: first the one that was hungriest when she last saw it. The bar "
-      "under a pool shows how hungry it really is."
+      "her. She carries one tadpole to each, and lays a first egg for it to eat as she leaves it. "
+      "Then she makes rounds to feed them more unfertilized eggs. The numbers show her order: first "
+      "the one that was hungriest when she last saw it. The bar under a pool shows how hungry it "
+      "really is."
     </p>
     <p>
       "She can change limbs only by the trunk or the liana, so scattered pools make a long round. "

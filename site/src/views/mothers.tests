@@ -1,6 +1,8 @@
+import json
 import test_tabs { BrowserTab, TestColor, becomes_true, css, wait }
 import ../helpers { color_at, drag, open_game, open_saved }
 import ../rules/gardener
+import ../rules/world { World }
 
 with test_tabs
 
@@ -24,11 +26,11 @@ test "her round is listed hungriest first, and bringing a far pool closer shorte
   set_time_limit(2m)
   tab = open_game()
 
-  // She housed one in pool D on tick 267 and one in B on tick 604, and then found D at 78%.
+  // She housed one in pool D on tick 267 and one in B on tick 604, and then found D at 48%.
   tab.click("4×")
   wait(11s)
   tab.click("Pause")
-  expect round(tab) == ["Pool D was 78% hungry", "Pool B was 30% hungry"]
+  expect round(tab) == ["Pool D was 48% hungry", "Pool B was 30% hungry"]
   expect facts(tab)[3..] == ["1 tadpole, but no free pool suits", "about 23 s"]
   expect tab.count(css(".wanting")) == 1
 
@@ -76,12 +78,19 @@ test "the verdict on a pool and its heart go by the taste of the mother who's fo
   expect color_at(tab, 586, 675) == TestColor { r: 63, g: 220, b: 122, a: 255 }
 }
 
+const seventh_day: [u8] = embed "../rules/saves/seventh_day.json"
+
 test "a mother whose tadpole is about to starve has a warning, though her round is a short one" {
-  // Lluvia's tadpole in pool D starves on tick 3237, ten seconds from now.
-  expect gardener.play_until(it => it.tick == 3238).colony.journal.entries[0].event
-    == :died(1, 3, :starved)
-  tab = open_saved(gardener.play_until(it => it.tick == 3037))
+  var world = json.decode<World>(seventh_day)
+  while world.tick < 14_273 { world.advance() }
+
+  tab = open_saved(world)
   tab.click("Pause")
-  tab.click("Lluvia")
-  expect facts(tab)[4] == "about 29 s, and a tadpole may starve"
+  tab.click("Miel")
+  expect facts(tab)[4] == "about 31 s, and a tadpole may starve"
+
+  // Her tadpole in pool F does starve, ten seconds from now.
+  while world.tick <= 14_473 { world.advance() }
+
+  expect world.colony.journal.entries[0].event == :died(11, 5, :starved)
 }

@@ -7,7 +7,7 @@ with test_tabs
 // A branch that's left alone until Pumi has two daughters, and the first of them has come back.
 fn third_day() -> World {
   var world = World()
-  for _ in 0..2300 { world.advance() }
+  for _ in 0..2200 { world.advance() }
 
   world
 }
@@ -50,4 +50,10 @@ test "time stands still while the notebook or the help is open" {
   tab.click("Close")
   wait(2s)
   expect tab.texts(css("#fallen")) != fallen
+}
+
+test "the help tells of the first egg" {
+  tab = open_saved(World())
+  tab.click("How to play")
+  expect tab.has_text(css(".help"), "lays a first egg for it to eat as she leaves it")
 }

@@ -58,10 +58,11 @@ test "a plant can be swapped for another kind until a tadpole moves in" {
   tab.click("Next pool")
   expect tab.value("Kind") == "cup" and tab.is_enabled("Kind")
 
-  // She houses it on tick 267, so by tick 400 it has had 133 ticks of hunger and of growth.
+  // She houses and feeds it on tick 267, so by tick 400 it has had 133 ticks of hunger and of
+  // growth.
   wait(20s)
   expect tab.is_disabled("Kind") and tab.is_visible("Pumi’s tadpole is content.")
-  expect tab.texts(css("#hunger, #grown")) == ["43%", "12%"]
+  expect tab.texts(css("#hunger, #grown")) == ["13%", "12%"]
 }
 
 test "pups are planted and selected until there are none left" {

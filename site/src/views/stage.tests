@@ -35,10 +35,11 @@ test "a pool that's partly full is drawn to its depth" {
 }
 
 test "a tadpole is drawn in its own pool, over a bar that's as long as it's hungry" {
-  // The tadpole in pool D was housed on tick 267, at 30%, so it's at 60% by now.
+  // The tadpole in pool D is at 30% by now, and this puts it at 60%.
   var world = World()
   run(edit world, 567)
-  tab = open_paused(world)
+  hungrier = json.encode(world).replace(`"mother":0,"hunger":299`, `"mother":0,"hunger":599`)
+  tab = open_paused(json.decode<World>(hungrier))
   expect color_at(tab, 907, 542) == yellow and color_at(tab, 918, 542) == ink
   across = [895, 900, 905, 910, 915]
   expect across.any(x => color_at(tab, x, 478).b < 60)
