@@ -1,5 +1,8 @@
 import json
 import ./garden { Way }
+import ./gardener
+import ./journal { Entry, Event }
+import ./memory { Note }
 
 // What a player can do. A pool's number is taken modulo the number of plants.
 type Deed =
@@ -191,4 +194,67 @@ test "a world soon becomes what 160 ticks make of it, but nothing that a player 
 
   later.set_touches(1)
   expect not start.soon_becomes(later)
+}
+
+// Plays until the journal has a new entry of this kind, and returns that.
+fn play_to(edit world: World, is_wanted: fn(Event) -> Bool) -> Entry {
+  start = world.tick
+  loop {
+    expect world.tick < start + 3000
+    world.advance()
+    found = world.colony.journal.entries.first_where(it => it.tick >= start and is_wanted(it.event))
+    if found is some(entry) { return entry }
+  }
+}
+
+test "on a new branch, the first tadpole has an egg at once, and is a froglet on tick 1,367" {
+  var world = World()
+  expect play_to(edit world, event => event is :housed(0, 3)).tick == 267
+  expect world.colony.nursery.tadpoles[3].hunger == 0
+  expect world.colony.mothers[0].memory.brood() == [Note { pool: 3, hunger: 300, seen_at: 267 }]
+
+  while world.colony.nursery.tadpoles[3].fed_at == 267 { world.advance() }
+  expect world.colony.mothers[0].memory.visited.last()
+    == Note { pool: 3, hunger: 480, seen_at: 747 }
+
+  first = play_to(edit world, event => event is :emerged(_, _))
+  expect first.tick == 1367 and first.event == :emerged(1, 3)
+}
+
+fn with_three_housed() -> World {
+  var world = World()
+  world.tilt(1, 15)
+  while world.colony.nursery.tadpoles.size < 3 { world.advance() }
+
+  world
+}
+
+fn is_leaving_pool_c(event: Event) -> Bool { event is :emerged(_, 2) | :died(_, 2, _) }
+
+test "a third tadpole lives to be a froglet, though it comes last in her round" {
+  var world = with_three_housed()
+  left = play_to(edit world, is_leaving_pool_c)
+  expect left.tick == 2345 and left.event is :emerged(_, _)
+}
+
+test "a scattered nursery can still starve, after a warning" {
+  var world = with_three_housed()
+  world.move(3, Perch { limb: 4, x: 1000 })
+  while world.tick < 1982 - 200 { world.advance() }
+  expect world.colony.risks_starving(world.colony.mothers[0], world.garden.plants, world.tick)
+
+  left = play_to(edit world, is_leaving_pool_c)
+  expect left.tick == 1982 and left.event == :died(0, 2, :starved)
+}
+
+test "in half an hour of a well-planted branch, 111 tadpoles are housed and 2 starve" {
+  var housed = 0, starved = 0
+  _ = gardener.play_until(world => {
+    latest = world.colony.journal.entries.filter(entry => entry.tick == world.tick - 1)
+    housed += latest.count(entry => entry.event is :housed(_, _))
+    starved += latest.count(entry => entry.event is :died(_, _, :starved))
+    world.tick == 36_000
+  })
+
+  expect housed == 111 and starved == 2
 }

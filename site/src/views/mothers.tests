@@ -2,6 +2,7 @@ import json
 import test_tabs { BrowserTab, TestColor, becomes_true, css, wait }
 import ../helpers { color_at, drag, open_game, open_saved }
 import ../rules/gardener
+import ../rules/tree { Perch }
 import ../rules/world { World }
 
 with test_tabs
@@ -93,4 +94,16 @@ test "a mother whose tadpole is about to starve has a warning, though her round 
   while world.tick <= 14_473 { world.advance() }
 
   expect world.colony.journal.entries[0].event == :died(11, 5, :starved)
+}
+
+test "her panel warns before a tadpole starves in a nursery that has been scattered" {
+  var world = World()
+  world.tilt(1, 15)
+  while world.colony.nursery.tadpoles.size < 3 { world.advance() }
+  world.move(3, Perch { limb: 4, x: 1000 })
+
+  // The one in pool C starves on tick 1,982.
+  while world.tick < 1782 { world.advance() }
+  tab = open_saved(world)
+  expect facts(tab)[4].ends_with(", and a tadpole may starve")
 }

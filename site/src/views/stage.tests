@@ -46,6 +46,23 @@ test "a tadpole is drawn in its own pool, over a bar that's as long as it's hung
   expect across.all(x => is_water(color_at(tab, x - 455, 349)))
 }
 
+test "a tadpole that has just been left has an egg in its pool, until it has eaten it" {
+  var world = World()
+  run(edit world, 268)
+  tab = open_paused(world)
+  for _ in 0..2 { tab.click("Next pool") }
+  expect tab.texts(css("#hunger")) == ["0%"]
+  expect tab.texts(css(".round li")) == ["Pool D was 30% hungry"]
+
+  // As with any egg, she's in front of it until she has sprung up to the rim.
+  egg = TestColor { r: 255, g: 246, b: 216, a: 255 }
+  tab.click("1×")
+  wait(750ms)
+  expect color_at(tab, 905, 497) == egg
+  wait(5s)
+  expect color_at(tab, 905, 497) != egg
+}
+
 test "the stops of her round are marked in her color, and other pools aren't" {
   var world = World()
   run(edit world, 900)
