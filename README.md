@@ -78,6 +78,9 @@ rules/colony_rules.stet).
 **A branch isn't lost or spoiled** (rules/world.stet, app.stet).
 - Proved: plants are never crowded, taken away, planted unearned, or swapped with a tadpole in them.
   Nothing that a player does to a plant directly changes a frog or a tadpole.
+- Proved: moving a plant changes only where it stands, and it lands just where it's put if there's
+  room. Tilting or swapping one changes only that, and pours out what no longer fits. None of these,
+  nor planting, changes any other plant.
 - Proved: Start over only goes ahead after a yes, and only that or loading the save calls
   `game.load` to replace the game. Loading never puts a new branch in place of a missing save.
 - Checked as a save is read: the claims on the saved types, such as that the water adds up and no
@@ -85,7 +88,7 @@ rules/colony_rules.stet).
 - Only tested: that a save reads back the same, including one from the first release, that one which
   failed or was erased is made again, that the window in which play was last pressed is the one that
   plays, and that no window saves over what the player did in another.
-- Only tested: where a drag or an arrow takes a plant, and that each froglet does earn a pup.
+- Only tested: which place a drag or an arrow asks for, where a plant lands if that's taken, and that each froglet does earn a pup.
 
 The goals and what the journal says are only tested. Page tests cover dragging, the keys, the figures
 in the panels, parts of the picture, saving and two tabs. The sound is only tested to play without

@@ -1,7 +1,11 @@
+import json
 import test_tabs { css, wait }
 import ./helpers {
-  color_at, drag, in_pixels, is_water, open_game, point_at, pool_facts, pool_title,
+  color_at, drag, in_pixels, is_water, open_game, open_saved, point_at, pool_facts, pool_title,
 }
+import ./rules/gardener
+import ./rules/tree { Perch }
+import ./rules/world { World }
 
 with test_tabs
 
@@ -18,6 +22,18 @@ test "a plant that's dragged under another's spout catches its overflow, and kee
   drag(tab, (905, 480), (450, 635))
   expect pool_facts(tab)[..3] == ["32 of 32 mm", "6.9 m", "pool B"]
   expect is_water(color_at(tab, 462, 622)) and not is_water(color_at(tab, 920, 468))
+}
+
+test "a drag changes only where a plant stands" {
+  var world = gardener.play_until(it => it.garden.plants.size == 10)
+  world.tilt(5, 15)
+  tab = open_saved(world)
+  tab.click("Pause")
+  var wanted = copy world.garden.plants
+  (from, to) = (wanted[5].perch, Perch { limb: 1, x: 800 })
+  drag(tab, (from.x, from.y() - 28), (to.x, to.y() - 28))
+  wanted[5].perch = to
+  expect json.decode<World>(tab.stored(:local, "branch") else "").garden.plants == wanted
 }
 
 test "the handle tilts the selected plant, no further than it can go" {

@@ -107,6 +107,8 @@ pub fn World.plant(edit self, kind: Kind, perch: Perch) -> Size? {
   claim if result is some(pool) {
     pool == old @garden.plants.size
       and @garden.plants == old @garden.plants + [Plant { kind, perch }]
+  } else {
+    @garden.plants == old @garden.plants
   }
 
   if @pups() <= 0 or not @garden.plant(kind, perch) { return none }
@@ -115,11 +117,23 @@ pub fn World.plant(edit self, kind: Kind, perch: Perch) -> Size? {
 
 // Moves a plant as close to `perch` as its neighbors on that limb allow.
 pub fn World.move(edit self, pool: Size, perch: Perch) {
+  require pool < @garden.plants.size
+
+  // Only where it stands changes. Its kind, tilt and water stay, and so does every other plant.
+  spec was = old @garden.plants[pool]
+  claim @garden.plants[pool] == Plant { ..was, perch: @garden.plants[pool].perch }
+  claim @garden.drips == old @garden.drips
+  claim garden_rules.changes_only(pool, old @garden.plants, @garden.plants)
+
+  // It goes just where it's put if there's room, and never to some other limb.
+  claim if old @garden.has_room(perch, moving: pool) { @garden.plants[pool].perch == perch }
+  claim @garden.plants[pool].perch.limb == perch.limb or @garden.plants[pool].perch == was.perch
+
   if @garden.room_near(perch, moving: pool) is some(free) { _ = @garden.move(pool, free) }
 }
 
 pub fn World.tilt(edit self, pool: Size, tilt: Tilt) {
-  claim @garden.plants[pool].tilt == tilt
+  claim is_reshaped(old @garden, @garden, pool, old @garden.plants[pool].kind, tilt)
 
   @garden.reshape(pool, @garden.plants[pool].kind, tilt)
 }
@@ -127,7 +141,22 @@ pub fn World.tilt(edit self, pool: Size, tilt: Tilt) {
 // Swaps a plant for another kind, unless a tadpole lives in it.
 pub fn World.replant(edit self, pool: Size, kind: Kind) {
   claim @colony.nursery.tadpoles.has(pool) or @garden.plants[pool].kind == kind
+  claim is_reshaped(
+    old @garden,
+    @garden,
+    pool,
+    @garden.plants[pool].kind,
+    old @garden.plants[pool].tilt,
+  )
 
   if @colony.nursery.tadpoles.has(pool) { return }
   @garden.reshape(pool, kind, @garden.plants[pool].tilt)
+}
+
+// Whether one plant has this kind and tilt, in its old place and with all the water that still
+// fits, and no other has changed.
+spec fn is_reshaped(before: Garden, after: Garden, pool: Size, kind: Kind, tilt: Tilt) -> Bool {
+  (was, now) = (before.plants[pool], after.plants[pool])
+  now == Plant { ..was, kind, tilt, water: min(was.water, now.capacity()) }
+    and garden_rules.changes_only(pool, before.plants, after.plants)
 }

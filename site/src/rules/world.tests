@@ -95,6 +95,17 @@ test "a plant that's pushed against another stops beside it" {
   expect world.garden.plants[2].perch == Perch { limb: 2, x: 801 }
 }
 
+test "a tilted plant that's moved on a busy branch keeps its kind, tilt and water" {
+  var world = gardener.play_until(it => it.garden.plants.size == 10)
+  world.tilt(5, 15)
+  var wanted = copy world.garden.plants
+  expect wanted[5].perch.limb == 3 and wanted[5].tilt == 15 and wanted[5].water > 0
+
+  wanted[5].perch = Perch { limb: 1, x: 800 }
+  world.move(5, wanted[5].perch)
+  expect world.garden.plants == wanted
+}
+
 // The first release saved this. A save that breaks a type's claim can't be read, so a new claim has
 // to be true of the games that people already have.
 const seventh_day: [u8] = embed "saves/seventh_day.json"
