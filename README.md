@@ -81,6 +81,8 @@ rules/colony_rules.stet).
 - Proved: moving a plant changes only where it stands, and it lands just where it's put if there's
   room. Tilting or swapping one changes only that, and pours out what no longer fits. None of these,
   nor planting, changes any other plant.
+- Proved: there are three pups to begin with, and every froglet earns one more, until the plants and
+  pups come to sixteen. A pup can be planted wherever there's room, and only that uses it up.
 - Proved: Start over only goes ahead after a yes, and only that or loading the save calls
   `game.load` to replace the game. Loading never puts a new branch in place of a missing save.
 - Checked as a save is read: the claims on the saved types, such as that the water adds up and no
@@ -88,7 +90,7 @@ rules/colony_rules.stet).
 - Only tested: that a save reads back the same, including one from the first release, that one which
   failed or was erased is made again, that the window in which play was last pressed is the one that
   plays, and that no window saves over what the player did in another.
-- Only tested: which place a drag or an arrow asks for, where a plant lands if that's taken, and that each froglet does earn a pup.
+- Only tested: which place a drag or an arrow asks for, and where a plant lands if that's taken.
 
 The goals and what the journal says are only tested. Page tests cover dragging, the keys, the figures
 in the panels, parts of the picture, saving and two tabs. The sound is only tested to play without

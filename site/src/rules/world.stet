@@ -38,6 +38,8 @@ pub type World {
       and @garden.evaporated == old @garden.evaporated
       and every pool, plant in old @garden.plants { @garden.plants[pool].water <= plant.water }
   }
+  // A pup is only ever used up by planting it.
+  claim every method except [plant] { @garden.plants.size == old @garden.plants.size }
   // No plant is taken away, and none is swapped while a tadpole lives in it.
   claim every method {
     @garden.plants.size >= old @garden.plants.size
@@ -97,6 +99,9 @@ pub fn World.next_goal(self) -> Goal? { Goal.all.first_where(goal => not @goals_
 
 pub fn World.pups(self) -> Int {
   claim result >= 0
+
+  // There are seven plants or pups to begin with, and one more for each birth, up to sixteen.
+  claim @garden.plants.size + result == min(7 + @colony.family.births().size, 16)
 
   min(first_pools + first_pups + @colony.family.froglet_count(), most_plants) - @garden.plants.size
 }

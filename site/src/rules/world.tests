@@ -66,6 +66,16 @@ test "a froglet earns a pup, and comes back to house tadpoles of her own" {
   expect world.colony.family.daughter_count(1) > 0
 }
 
+test "each froglet earns a pup, until the branch has sixteen plants" {
+  (froglets, plants, pups) = each((6, 12, 1), (9, 15, 1), (10, 16, 0))
+  var world = gardener.play_until(it => it.colony.family.froglet_count() == froglets)
+  expect world.garden.plants.size == plants and world.pups() == pups
+
+  perch = world.garden.free_perch() else panic("no room")
+  expect (world.plant(:cup, perch) is not none) == (pups == 1)
+  expect world.garden.plants.size == plants + pups and world.pups() == 0
+}
+
 test "through a long game, every frog gets her turn and no tadpole is forgotten" {
   var world = World()
   world.tilt(1, 10)
