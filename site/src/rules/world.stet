@@ -93,7 +93,11 @@ pub fn World.soon_becomes(self, later: World) -> Bool {
   future == later
 }
 
-pub fn World.set_touches(edit self, count: Int) { @touches = count }
+pub fn World.set_touches(edit self, count: Int) {
+  claim identical(self, World { ..old self, touches: count })
+
+  @touches = count
+}
 
 pub fn World.next_goal(self) -> Goal? { Goal.all.first_where(goal => not @goals_met.has(goal)) }
 
