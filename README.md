@@ -7,8 +7,9 @@ raise one tadpole in each. You arrange the plants, and the frogs do the rest.
   trickles into the next. The side panel and the keyboard can do the same, and `?` lists the keys.
 - **Give each mother pools that she likes,** at the right depth and height, and close enough
   together that she can feed them all in time.
-- **Each froglet** earns you a plant, and comes back to raise her own. Seven goals lead you from the
-  first trickle to a branch with frogs of four colors.
+- **Each froglet** earns you a plant, and comes back to raise her own. Ten goals lead you from the
+  first trickle to frogs of four colors, and a dry season in which none is lost.
+- **Hang moss wicks** to share out the water in the dry season, and try to beat your best tally.
 
 The game is saved in the browser. It's written in Stet, whose pages are experimental, and has been
 tried only in Chromium.
@@ -17,6 +18,21 @@ tried only in Chromium.
     stet test           # runs the tests, which need Chromium
     stet prove          # proves the claims
     stet release        # writes the site to site/dist
+
+## Seasons and wicks
+
+- **The dry season** is days 19 to 24, and comes again every 18 days. Its weather is mist: one drop a
+  tick for a day's first 120 ticks, with the usual strays. Pools dry twice as fast as on a rainy day.
+- **A wick** is free, and is hung or taken off from the pool's panel or with W. It stays on a plant
+  that's moved, tilted or swapped. On every tenth tick, after evaporation and in letter order, each
+  draws one drop, which leaves by the spout like any overflow. Mothers know nothing of wicks.
+- **A wick rests** while a tadpole lives in its pool, that pool is dry, the dashed line ends on the
+  ground, or the pool where it ends is less than 2 mm short of full. The panel gives the first reason.
+- **A season's tally** is the froglets that leave their pools in its days, and the tadpoles that starve
+  or dry out then. The notebook lists each finished season. The best has the most froglets, then the
+  fewest lost, and then is the earliest. The goals of eight and twelve are judged as a season ends.
+- **A save from before there were seasons** keeps its goals, and has no wicks and an empty record. If
+  its season had begun, that one isn't counted and meets no goal.
 
 ## The rules that it keeps
 
@@ -123,7 +139,10 @@ errors and to stop when time does, and nobody has listened to it.
   queue after the first, fourth and eighth froglets.
 - "Passing down" counts all the water in the air, including rain that hasn't landed yet. The faint
   rain in the distance is scenery, and isn't counted.
-- The weather repeats every six days, and nothing in the rules is random.
+- Outside the dry season the weather repeats every six days. Nothing in the rules is random.
+- A season has begun once its first tick is played, so an old save made at tick 16,200 is counted.
+  The journal dates a season's end to its last day, and says so if it wasn't counted.
+- A wick goes by the water that's in the pool below, and not by what's on its way there.
 - Time stops while the help or the notebook is open, or the tab is hidden.
 - If two windows are open, pressing play, choosing a speed or changing a plant in one makes the other
   pause and follow. That can set the clock back by up to two seconds of play, but undoes nothing that
