@@ -13,6 +13,7 @@ pub table Weather | label: Str | rain_ticks: Int | rain: Int {
   downpour        | "Downpour" | 460             | 5
   drizzle         | "Drizzle"  | 420             | 1
   dry             | "Dry"      | 0               | 0
+  mist            | "Mist"     | 120             | 1
 }
 
 const week: List<Weather> = [:showers, :showers, :drizzle, :downpour, :showers, :dry]
@@ -23,7 +24,34 @@ pub const gaps: List<Gap> = [Gap { left: 310, right: 440 }, Gap { left: 850, rig
 
 // Days are numbered from 1.
 pub fn day_of(tick: Int) -> Int { tick / ticks_per_day + 1 }
-pub fn on_day(day: Int) -> Weather { week[(day - 1).floor_mod(week.size)] }
+
+// Every eighteen days but the first eighteen begin with a dry season.
+const cycle_days = 18
+pub const season_days = 6
+
+// Which day of a dry season this is, from 1, or none if it's between seasons.
+pub fn season_day(day: Int) -> Int? {
+  claim result == if day >= 19 and (day - 19) % 18 < 6 { some((day - 19) % 18 + 1) } else { none }
+
+  if day <= cycle_days { return none }
+  number = (day - 1) % cycle_days + 1
+  if number <= season_days { number } else { none }
+}
+
+// How many days off the next dry season is.
+pub fn days_to_season(day: Int) -> Int {
+  claim if day >= 1 { 1 <= result <= 18 and (day + result - 19) % 18 == 0 }
+
+  cycle_days - (day - 1) % cycle_days
+}
+
+pub fn is_dry_season(tick: Int) -> Bool { season_day(day_of(tick)) is not none }
+
+pub fn on_day(day: Int) -> Weather {
+  claim (result == :mist) == (season_day(day) is not none)
+
+  if season_day(day) is none { week[(day - 1).floor_mod(week.size)] } else { :mist }
+}
 
 pub fn rain_at(tick: Int) -> Int {
   today = on_day(day_of(tick))
@@ -48,12 +76,19 @@ pub fn is_rained_on(garden: Garden, pool: Size) -> Bool {
   false
 }
 
-// In drops a day. A pool dries faster if it's wide, high up or in the sun, and on a dry day.
+// In drops a day. A pool dries faster if it's wide, high up or in the sun, and on a dry or misty
+// day.
 pub fn evaporation(plant: Plant, today: Weather) -> Int {
   var drops = plant.kind.mouth * (5 + plant.perch.limb) / 13
   if is_under_gap(plant) { drops += drops / 4 }
   if today == :dry { drops += drops / 2 }
+  if today == :mist { drops *= 2 }
   drops
+}
+
+pub proof fn mist_dries_twice_as_fast(plant: Plant, rainy: Weather) {
+  require rainy is :showers | :downpour | :drizzle
+  claim evaporation(plant, :mist) == 2 * evaporation(plant, rainy)
 }
 
 // It rains what the forecast says, and at most one stray drop besides.

@@ -58,3 +58,24 @@ test "on a full branch, every pool dries at its own rate" {
   after_a_day(6, edit garden)
   expect garden.plants.all(p => p.water == 80 - evaporation(p, :dry))
 }
+
+test "days 19 to 24 are misty, and so on every 18 days, and the rest keep their weather" {
+  days = List.filled_by(80, i => i + 1)
+  misty = [19, 37, 55, 73].flat_map(first => List.filled_by(6, i => first + i))
+  expect days.filter(day => on_day(day) == :mist) == misty
+  expect days.all(day => misty.has(day) or on_day(day) == on_day((day - 1) % 6 + 1))
+  expect on_day(25) == :showers
+}
+
+expect [18, 19, 24, 25, 39].map(day => season_day(day)) == [none, 1, 6, none, 3]
+expect [1, 18, 25, 36].map(day => days_to_season(day)) == [18, 1, 12, 1]
+
+test "on a misty day 160 drops fall, and a pool dries twice as fast as in the rain" {
+  (day, fallen, dried) = each((19, 160, 46), (25, 1067, 23))
+  var garden = Garden()
+  _ = garden.plant(:cup, Perch { limb: 2, x: 905 })
+  for _ in 0..100 { garden.rain(905, 400) }
+  for _ in 0..10 { garden.let_fall() }
+  after_a_day(day, edit garden)
+  expect garden.fallen == 100 + fallen and garden.evaporated == dried
+}

@@ -268,14 +268,22 @@ test "a scattered nursery can still starve, after a warning" {
   expect left.tick == 1982 and left.event == :died(0, 2, :starved)
 }
 
-test "in half an hour of a well-planted branch, 111 tadpoles are housed and 2 starve" {
-  var housed = 0, starved = 0
+test "in half an hour of a well-planted branch, 90 tadpoles are housed and one dries out" {
+  var housed = 0, starved = 0, dried_out = 0
   _ = gardener.play_until(world => {
     latest = world.colony.journal.entries.filter(entry => entry.tick == world.tick - 1)
     housed += latest.count(entry => entry.event is :housed(_, _))
     starved += latest.count(entry => entry.event is :died(_, _, :starved))
+    dried_out += latest.count(entry => entry.event is :died(_, _, :dried_out))
     world.tick == 36_000
   })
 
-  expect housed == 111 and starved == 2
+  expect housed == 90 and starved == 0 and dried_out == 1
+}
+
+// The last release without seasons saved this, after the gardener's first 16,200 ticks.
+const eighteen_days: [u8] = embed "saves/eighteen_days.json"
+
+test "the first 18 days play just as they did before there were seasons" {
+  expect gardener.play_until(it => it.tick == 16_200) == json.decode<World>(eighteen_days)
 }

@@ -10,7 +10,7 @@ pub view Forecast() {
   <ol class="forecast" aria-label="Forecast">
     for ahead in 0..3 {
       sky = weather.on_day(@today + ahead)
-      <li class.dry={sky == :dry}>
+      <li class.dry={sky is :dry | :mist}>
         <WeatherIcon sky={sky}/>
         <span><small>"Day {@today + ahead} "</small>{sky.label}</span>
       </li>
@@ -24,6 +24,7 @@ view WeatherIcon(sky: Weather) {
     :downpour => <Icon name={icons.cloud_rain_wind}/>
     :drizzle => <Icon name={icons.cloud_drizzle}/>
     :dry => <Icon name={icons.sun}/>
+    :mist => <Icon name={icons.haze}/>
   }
 }
 

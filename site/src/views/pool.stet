@@ -78,7 +78,10 @@ view Facts() {
       }
     </dd>
     <dt>"Dries by"</dt>
-    <dd>"{@loss.to_fixed(0)} mm a day"</dd>
+    <dd>
+      "{@loss.to_fixed(0)} mm a day"
+      if @today == :mist { <span class="warning">", twice as fast"</span> }
+    </dd>
   </dl>
 }
 

@@ -83,3 +83,12 @@ test "the ninth froglet's pup can be planted, and the branch is then full" {
   expect pool_title(tab) == "Pool P" and tab.is_visible("The branch is full")
   expect tab.is_disabled("Plant Guzmania")
 }
+
+test "in the dry season the forecast is mist, and the panel says that a pool dries twice as fast" {
+  tab = open_saved(gardener.play_until(it => it.tick == 16_190))
+  for _ in 0..2 { tab.click("Next pool") }
+  expect tab.texts(css(".forecast li")) == ["Day 18 Dry", "Day 19 Mist", "Day 20 Mist"]
+  expect pool_facts(tab)[4] == "9 mm a day"
+  wait(1s)
+  expect pool_facts(tab)[4] == "12 mm a day, twice as fast"
+}
