@@ -20,13 +20,15 @@ pub table Source | speed: Size {
 pub data Drip { source: Source, x: Int, y: Int, drops: Size }
 pub Drip is Json
 
-// A pool is known by its plant's place in `plants`, which never changes.
+// A pool is known by its plant's place in `plants`, which never changes. `wicked` is how many times
+// a wick has drawn a drop, which is no part of the account, since the drop is still somewhere.
 pub type Garden {
   pub readonly plants: List<Plant> = [],
   pub readonly drips: List<Drip> = [],
   pub readonly fallen: Int = 0,
   pub readonly spilled: Int = 0,
   pub readonly evaporated: Int = 0,
+  pub readonly wicked: Int = 0,
 }
   // Every drop of rain is held, on its way down, spilled or evaporated, and none is counted twice.
   claim @fallen == @plants.sum(p => p.water) + @drips.sum(d => d.drops) + @spilled + @evaporated
@@ -140,6 +142,24 @@ pub fn Garden.reshape(edit self, pool: Size, kind: Kind, tilt: Tilt) {
   overflow = pour(edit reshaped, @plants[pool].water)
   @plants[pool] = reshaped
   if overflow is some(drip) { @drips.push(drip) }
+}
+
+// Hangs a wick on a plant, or takes it off.
+pub fn Garden.set_wick(edit self, pool: Size, has_wick: Bool) {
+  require pool < @plants.size
+
+  @plants[pool].has_wick = has_wick
+}
+
+// Takes one drop from a pool, as a wick does, and lets it go from the spout.
+pub fn Garden.draw_drop(edit self, pool: Size) {
+  require pool < @plants.size and @plants[pool].water > 0
+
+  @plants[pool].water -= 1
+  @drips.push(
+    Drip { source: :leaf, x: @plants[pool].spout_x(), y: @plants[pool].spout_y(), drops: 1 },
+  )
+  @wicked += 1
 }
 
 // Lets one drop of rain fall from a point of the picture.

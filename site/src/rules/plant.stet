@@ -19,7 +19,7 @@ pub const most_tilt = 30
 pub const tilt_step = 5
 pub type Tilt = Int where -most_tilt <= it <= most_tilt
 
-pub data Plant { kind: Kind, perch: Perch, tilt: Tilt = 0, water: Size = 0 }
+pub data Plant { kind: Kind, perch: Perch, tilt: Tilt = 0, water: Size = 0, has_wick: Bool = false }
 pub Plant is Json
 
 // The further a plant leans, the less it holds.

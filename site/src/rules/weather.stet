@@ -1,8 +1,10 @@
 // The clock, the rain and the sun. Nothing here is random, so a game plays the same way each time.
 import ./garden { Garden, catcher }
 import ./garden_rules { are_arranged_alike }
+import ./nursery { Nursery }
 import ./plant { Plant }
 import ./tree
+import ./wicks
 
 pub const ticks_per_second = 20
 pub const ticks_per_day = 45 * ticks_per_second
@@ -96,8 +98,8 @@ pub spec fn has_rained(before: Garden, after: Garden, tick: Int) -> Bool {
   0 <= after.fallen - before.fallen - rain_at(tick) <= min(rain_at(tick), 1)
 }
 
-// Gives the garden one tick of weather.
-pub fn pass(edit garden: Garden, tick: Int) {
+// Gives the garden one tick: it rains, the pools dry, the wicks draw, and what's in the air falls.
+pub fn pass(edit garden: Garden, nursery: Nursery, tick: Int) {
   claim are_arranged_alike(old garden.plants, garden.plants)
   claim garden.evaporated - old garden.evaporated <= garden.plants.size
   claim has_rained(old garden, garden, tick)
@@ -119,6 +121,7 @@ pub fn pass(edit garden: Garden, tick: Int) {
     if is_due(tick, evaporation(garden.plants[pool], today)) { garden.evaporate(pool) }
   }
 
+  wicks.draw(edit garden, nursery, tick)
   garden.let_fall()
 }
 

@@ -1,7 +1,7 @@
 import ./tree { Perch }
 
 fn after_a_day(day: Int, edit garden: Garden) {
-  for tick in (day - 1) * ticks_per_day..day * ticks_per_day { pass(edit garden, tick) }
+  for tick in (day - 1) * ticks_per_day..day * ticks_per_day { pass(edit garden, Nursery(), tick) }
 }
 
 test "a day of showers fills a pool under a gap, and hardly wets one under the leaves" {

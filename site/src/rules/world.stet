@@ -5,6 +5,7 @@ import ./colony_rules
 import ./garden { Garden }
 import ./garden_rules
 import ./goals { Goal }
+import ./nursery { Nursery }
 import ./plant { Kind, Plant, Tilt }
 import ./tree { Perch }
 import ./weather
@@ -60,7 +61,7 @@ pub fn World.new() -> World {
   garden.reshape(0, :saucer, 10)
 
   // The rain starts before the clock does, so that there's water in the pools.
-  for tick in 0..240 { weather.pass(edit garden, tick) }
+  for tick in 0..240 { weather.pass(edit garden, Nursery(), tick) }
 
   World { garden }
 }
@@ -73,7 +74,7 @@ pub fn World.advance(edit self) {
   claim weather.has_rained(old @garden, @garden, old @tick)
   claim @goals_met.starts_with(old @goals_met) and @touches == old @touches
 
-  weather.pass(edit @garden, @tick)
+  weather.pass(edit @garden, @colony.nursery, @tick)
   @colony.live(@garden.plants, @tick)
   @tick += 1
   for goal in Goal.all {
@@ -160,6 +161,15 @@ pub fn World.replant(edit self, pool: Size, kind: Kind) {
 
   if @colony.nursery.tadpoles.has(pool) { return }
   @garden.reshape(pool, kind, @garden.plants[pool].tilt)
+}
+
+// Hangs a wick on a plant, or takes it off.
+pub fn World.set_wick(edit self, pool: Size, has_wick: Bool) {
+  claim @garden.plants[pool] == Plant { ..old @garden.plants[pool], has_wick }
+  claim garden_rules.changes_only(pool, old @garden.plants, @garden.plants)
+  claim @garden.drips == old @garden.drips
+
+  @garden.set_wick(pool, has_wick)
 }
 
 // Whether one plant has this kind and tilt, in its old place and with all the water that still

@@ -10,6 +10,7 @@ type Deed =
   | move(pool: u8, Perch)
   | tilt(pool: u8, Tilt)
   | replant(pool: u8, Kind)
+  | set_wick(pool: u8, Bool)
   | wait(ticks: u8)
 
 fn perform(edit world: World, deed: Deed) {
@@ -19,6 +20,7 @@ fn perform(edit world: World, deed: Deed) {
     :move(pool, perch) => world.move(Int(pool) % count, perch)
     :tilt(pool, tilt) => world.tilt(Int(pool) % count, tilt)
     :replant(pool, kind) => world.replant(Int(pool) % count, kind)
+    :set_wick(pool, has_wick) => world.set_wick(Int(pool) % count, has_wick)
     :wait(ticks) => run(edit world, ticks)
   }
 }
