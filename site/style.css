@@ -111,6 +111,10 @@ body { background: var(--night); }
 .controls { display: grid; gap: 4px; padding-top: 8px; border-top: 1px solid var(--edge); }
 
 .nudges { display: grid; grid-template-columns: 54px repeat(4, 1fr); align-items: center; gap: 6px; font-size: 13px; }
+/* It has room for two lines, so that nothing jumps as a wick starts and stops. */
+.wick { display: grid; grid-template-columns: 54px 1fr 100px; align-items: center; gap: 6px; min-height: 34px; font-size: 13px; line-height: 1.25; }
+#wick { color: var(--soft); }
+#wick.filling { color: #8fe0e6; }
 
 .game section > header small, .round small { color: var(--soft); }
 .choices { display: flex; flex-wrap: wrap; gap: 5px; margin-bottom: 8px; }

@@ -104,6 +104,12 @@ pub fn tilt(pool: Size, degrees: F64) {
   @change_count += 1
 }
 
+// Hangs a wick on the selected plant, or takes off the one that it has.
+pub fn toggle_wick() {
+  @world.set_wick(@selected, not @selected_plant.has_wick)
+  @change_count += 1
+}
+
 // A pup goes wherever there's room, for the player to move it from there.
 pub fn plant_pup(kind: Kind) {
   perch = @world.garden.free_perch() else return

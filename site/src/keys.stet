@@ -6,7 +6,7 @@ import ./rules/garden { Way }
 import ./rules/plant
 import ./saving
 
-pub type Action = nudge(Way) | lean(steps: Int) | select(step: Int) | pause | put_back | help
+pub type Action = nudge(Way) | lean(steps: Int) | wick | select(step: Int) | pause | put_back | help
 
 // The arrows are only taken while the picture has the focus, so they still work a slider or scroll.
 pub live in_picture: List<Command<Action>> = [
@@ -19,6 +19,7 @@ pub live in_picture: List<Command<Action>> = [
 pub live anywhere: List<Command<Action>> = [
   Command { id: Action.lean(-1), label: "Tilt it left", keys: "q" },
   Command { id: Action.lean(1), label: "Tilt it right", keys: "e" },
+  Command { id: Action.wick, label: "Hang a wick on it, or take it off", keys: "w" },
   Command { id: Action.select(1), label: "Select the next pool", keys: "n" },
   Command { id: Action.select(-1), label: "Select the one before", keys: "b" },
   Command { id: Action.pause, label: "Pause or play", keys: "p" },
@@ -36,6 +37,7 @@ pub fn press(event: KeyEvent, commands: [Command<Action>]) {
     :nudge(way) => game.nudge(way)
     :lean(steps) =>
       game.tilt(game.selected, F64(game.selected_plant.tilt + steps * plant.tilt_step))
+    :wick => if not event.repeat { game.toggle_wick() }
     :select(step) => game.select_next(step)
     :pause => saving.toggle_pause()
     :put_back => hand.put_back()

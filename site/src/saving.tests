@@ -327,3 +327,24 @@ test "a touch here doesn't save over a plant or a minute that was added there" {
   wait(1s)
   expect is_paused(tab) and stored_world(tab) == theirs
 }
+
+test "hanging a wick or taking it off pauses the other window, which shows it too" {
+  (first, second) = open_two_windows()
+  second.click("Next pool")
+  second.click("Next pool")
+  first.click("Hang a wick")
+  wait(2s)
+  expect is_paused(second) and second.is_visible("Take it off")
+  first.click("1×")
+  second.press_in(css("#branch"), "w")
+  wait(2s)
+  expect is_paused(first) and first.is_visible("Hang a wick")
+}
+
+test "a wick isn't undone by a save that was already on its way, or by a reload" {
+  tab = open_following()
+  tab.click("Hang a wick")
+  save_elsewhere(tab, 160)
+  tab.reload()
+  expect tab.is_visible("Take it off")
+}

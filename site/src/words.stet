@@ -5,6 +5,7 @@ import ./rules/journal { Event }
 import ./rules/mother { Mother }
 import ./rules/plant { Plant }
 import ./rules/weather
+import ./rules/wicks { Wick }
 
 const names: List<Text> = [
   "Pumi", "Lluvia", "Gota", "Mora", "Chispa", "Luna", "Canela", "Nube", "Flor", "Brisa", "Perla",
@@ -40,6 +41,16 @@ pub fn sources(garden: Garden, pool: Size) -> Text {
   }
 
   if found.is_empty() { "stray drops" } else { found.join(", ") }
+}
+
+pub fn wick(doing: Wick) -> Text {
+  match doing {
+    :filling(below) => "Filling pool {pool_letter(below)}."
+    :resting(:tadpole) => "Resting: a tadpole lives here."
+    :resting(:dry) => "Resting: this pool is dry."
+    :resting(:over_ground) => "Resting: it would drip to the ground."
+    :resting(:nearly_full(below)) => "Resting: pool {pool_letter(below)} is full, or nearly."
+  }
 }
 
 pub fn descent(frog: Frog) -> Text {

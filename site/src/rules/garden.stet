@@ -156,9 +156,13 @@ pub fn Garden.draw_drop(edit self, pool: Size) {
   require pool < @plants.size and @plants[pool].water > 0
 
   @plants[pool].water -= 1
-  @drips.push(
-    Drip { source: :leaf, x: @plants[pool].spout_x(), y: @plants[pool].spout_y(), drops: 1 },
-  )
+  @drips.push(Drip {
+    source: :leaf,
+    x: @plants[pool].spout_x(),
+    y: @plants[pool].spout_y(),
+    drops: 1,
+  })
+
   @wicked += 1
 }
 

@@ -7,6 +7,7 @@ import ../rules/garden { Way }
 import ../rules/nursery { Tadpole }
 import ../rules/plant { Kind }
 import ../rules/weather
+import ../rules/wicks
 import ../words
 
 pub view PoolPanel() {
@@ -148,5 +149,20 @@ view Controls() {
         </button>
       }
     </div>
+    <WickControl/>
+  </div>
+}
+
+view WickControl() {
+  live wick = wicks.on_pool(game.world.garden, game.world.colony.nursery, game.selected)
+
+  <div class="wick">
+    "Wick"
+    <span id="wick" class.filling={@wick is some(:filling(_))}>
+      {@wick.map(doing => words.wick(doing)) else "None."}
+    </span>
+    <button class="small" on.click={game.toggle_wick()}>
+      if @wick is none { "Hang a wick" } else { "Take it off" }
+    </button>
   </div>
 }

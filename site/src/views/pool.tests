@@ -1,4 +1,4 @@
-import test_tabs { css, wait }
+import test_tabs { BrowserTab, css, wait }
 import ../helpers { color_at, is_water, open_game, open_saved, pool_facts, pool_title }
 import ../rules/gardener
 import ../rules/tree { Perch }
@@ -91,4 +91,41 @@ test "in the dry season the forecast is mist, and the panel says that a pool dri
   expect pool_facts(tab)[4] == "9 mm a day"
   wait(1s)
   expect pool_facts(tab)[4] == "12 mm a day, twice as fast"
+}
+
+fn wick_text(tab: BrowserTab) -> Text { tab.texts(css("#wick")).join("") }
+
+test "the panel hangs a wick, says what it's filling or why it rests, and takes it off" {
+  tab = open_game()
+  expect wick_text(tab) == "None."
+  tab.click("Hang a wick")
+  expect wick_text(tab) == "Resting: it would drip to the ground."
+  tab.click("Previous pool")
+  tab.click("Hang a wick")
+  expect wick_text(tab) == "Resting: pool B is full, or nearly."
+  tab.click("Next pool")
+  tab.type("Tilt", "15")
+  expect wick_text(tab) == "Filling pool C."
+  tab.click("Next pool")
+  tab.click("Hang a wick")
+  expect wick_text(tab) == "Resting: this pool is dry."
+
+  // Now that it's tilted, pool B is the one that Pumi likes best.
+  tab.click("Previous pool")
+  wait(14s)
+  expect wick_text(tab) == "Resting: a tadpole lives here."
+  tab.click("Take it off")
+  expect wick_text(tab) == "None."
+}
+
+test "W hangs a wick on the selected plant, however long it's held, and takes it off" {
+  tab = open_game()
+  tab.key_down("w")
+  tab.key_repeat("w")
+  tab.key_up("w")
+  expect tab.is_visible("Take it off")
+  tab.press("n")
+  expect wick_text(tab) == "None."
+  for key in ["b", "w"] { tab.press_in(css("#branch"), key) }
+  expect pool_title(tab) == "Pool B" and wick_text(tab) == "None."
 }

@@ -62,7 +62,7 @@ pub view Stage() {
       height={@pixels_down}
       tabindex="0"
       role="application"
-      aria-label="The branch. The arrow keys move the selected plant, and Q and E tilt it."
+      aria-label="The branch. The arrow keys move the selected plant, Q and E tilt it, and W hangs a wick."
       class.can-grab={hand.is_over_something}
       class.holding={hand.is_holding}
       on.pointerdown={hand.press(event)}
