@@ -4,6 +4,7 @@ import ./rules/garden { Garden }
 import ./rules/journal { Event }
 import ./rules/mother { Mother }
 import ./rules/plant { Plant }
+import ./rules/record { Tally }
 import ./rules/weather
 import ./rules/wicks { Wick }
 
@@ -87,6 +88,11 @@ pub fn errand(frog: Mother) -> Text {
   }
 }
 
+pub fn tally(counted: Tally) -> Text {
+  lost = if counted.lost == 0 { "none" } else { "{counted.lost}" }
+  "{counted.froglets.with_noun("froglet", "froglets")}, {lost} lost"
+}
+
 pub fn event(happened: Event, family: Family) -> Text {
   match happened {
     :arrived(frog) if family.frogs[frog].mother is none => "{frog_name(frog)} has found the branch."
@@ -101,6 +107,9 @@ pub fn event(happened: Event, family: Family) -> Text {
       cause = if fate is :starved { "starved" } else { "dried out" }
       "{frog_name(mother)}’s tadpole in pool {pool_letter(pool)} has {cause}."
     }
+    :season_began => "The dry season has begun."
+    :season_ended(some(counted)) => "The dry season is over: {tally(counted)}."
+    :season_ended(none) => "The dry season is over. It wasn’t counted."
   }
 }
 

@@ -7,6 +7,7 @@ import ./journal { Journal }
 import ./mother { Mother }
 import ./nursery { Departure, Nursery }
 import ./plant { Plant }
+import ./record { Tally }
 import ./tree { Spot }
 
 // Each mother has a home in the leaf litter where one of the limbs leaves the trunk.
@@ -61,9 +62,10 @@ pub fn Colony.keeps_within(self, pool_count: Int) -> Bool {
     and @journal.entries.all(entry => not (entry.event is :emerged(_, pool) and pool >= pool_count))
 }
 
-// Moves the frogs on by a tick.
-pub fn Colony.live(edit self, plants: [Plant], tick: Int) {
+// Moves the frogs on by a tick, and returns the tadpoles that have left their pools or died.
+pub fn Colony.live(edit self, plants: [Plant], tick: Int) -> List<Departure> {
   proved require @keeps_within(plants.size)
+  claim result == old @nursery.next_departures(plants.size, plants)
   claim @keeps_within(plants.size)
   claim @family.froglet_count() >= old @family.froglet_count()
   claim colony_rules.mothers_behave(old self, self, plants, tick)
@@ -73,16 +75,24 @@ pub fn Colony.live(edit self, plants: [Plant], tick: Int) {
   claim colony_rules.frogs_come_in_turn(old self, self, tick)
   claim colony_rules.nobody_lingers(self)
 
-  @raise_tadpoles(plants, tick)
+  departures = @raise_tadpoles(plants, tick)
   @move_mothers(plants, tick)
   @start_new_broods(tick)
   prove @keeps_within(plants.size)  // Without this step, the first claim takes a long search.
   @mothers.retain(mother => not mother.has_left())
   @admit_next(tick)
+  departures
 }
 
-fn Colony.raise_tadpoles(edit self, plants: [Plant], tick: Int) {
+pub fn Colony.note_season_began(edit self, tick: Int) { @journal.add(tick, :season_began) }
+
+pub fn Colony.note_season_ended(edit self, tally: Tally?, tick: Int) {
+  @journal.add(tick, :season_ended(tally))
+}
+
+fn Colony.raise_tadpoles(edit self, plants: [Plant], tick: Int) -> List<Departure> {
   proved require @keeps_within(plants.size)
+  claim result == old @nursery.next_departures(plants.size, plants)
   claim @keeps_within(plants.size)
   claim @mothers == old @mothers and @family.returned == old @family.returned
   claim colony_rules.froglets_are_recorded(old self, self, plants, tick)
@@ -95,6 +105,8 @@ fn Colony.raise_tadpoles(edit self, plants: [Plant], tick: Int) {
 
     @see_off(departure, tick)
   }
+
+  departures
 }
 
 fn Colony.move_mothers(edit self, plants: [Plant], tick: Int) {
@@ -279,7 +291,7 @@ pub fn Colony.risks_starving(self, frog: Mother, plants: [Plant], tick: Int) -> 
 
   if frog.round_ticks(plants) > nursery.egg_worth { return true }
   var future = copy self
-  for later in tick..tick + ticks_of_warning { future.live(plants, later) }
+  for later in tick..tick + ticks_of_warning { _ = future.live(plants, later) }
 
   future.journal.entries.any(entry => {
     entry.tick >= tick and entry.event is :died(id, _, :starved) and id == frog.id

@@ -13,7 +13,7 @@ test "a mother who loses every tadpole keeps her place, though others are waitin
   dry = world.garden.plants.map(plant => Plant { ..plant, water: 0 })
   var lost = 0
   for tick in world.tick..world.tick + 20_000 {
-    colony.live(if tick % 900 < 400 { world.garden.plants[..] } else { dry[..] }, tick)
+    _ = colony.live(if tick % 900 < 400 { world.garden.plants[..] } else { dry[..] }, tick)
     lost += colony.journal.entries.count(entry => {
       entry.tick == tick and entry.event is :died(mother, _, _) and mother == newcomer
     })
@@ -107,7 +107,7 @@ test "the journal tells just what happened, through good times, drought and fami
   for tick in world.tick..world.tick + 9000 {
     plants = world.garden.plants.map(plant => meddled_with(plant, tick))
     before = copy colony
-    colony.live(plants, tick)
+    _ = colony.live(plants, tick)
     told = colony.journal.entries.filter(entry => entry.tick == tick).map(entry => entry.event)
     happened = witnessed(before, colony, plants, tick)
     expect told.size == happened.size and happened.all(event => told.has(event))
@@ -139,7 +139,7 @@ test "wherever the plants are put, no tadpole starves without ten seconds' warni
       }
     }
 
-    colony.live(plants, tick)
+    _ = colony.live(plants, tick)
     for entry in colony.journal.entries.filter(entry => entry.tick == tick) {
       :died(mother, _, :starved) = entry.event else continue
       if unwarned_at.get(mother) is some(last) { expect tick - last >= 200 }

@@ -1,6 +1,7 @@
 // The latest things that have happened on the branch.
 import json { Json }
 import ./nursery { Fate }
+import ./record { Tally }
 
 pub type Event =
   | arrived(frog: Size)
@@ -9,6 +10,8 @@ pub type Event =
   | found_taken(mother: Size, pool: Size)
   | emerged(froglet: Size, pool: Size)
   | died(mother: Size, pool: Size, fate: Fate)
+  | season_began
+  | season_ended(tally: Tally?)
 
 pub data Entry { key number: Int, tick: Int, event: Event }
 

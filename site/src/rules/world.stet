@@ -7,6 +7,7 @@ import ./garden_rules
 import ./goals { Goal }
 import ./nursery { Nursery }
 import ./plant { Kind, Plant, Tilt }
+import ./record { Record }
 import ./tree { Perch }
 import ./weather
 
@@ -22,6 +23,7 @@ pub type World {
   pub readonly garden: Garden,
   pub readonly colony: Colony = Colony(),
   pub readonly goals_met: List<Goal> = [],
+  pub readonly record: Record = Record(),
   pub readonly touches: Int = 0,
 }
   // A save that breaks a claim isn't loaded, whether it's one of these or one of a part's.
@@ -29,11 +31,15 @@ pub type World {
   // Every plant was there at the start, or has been earned.
   claim @garden.plants.size <= first_pools + first_pups + @colony.family.froglet_count()
   claim @colony.keeps_within(@garden.plants.size)
-  // A player can't touch the frogs or the clock, and can only move water from a pool into the air.
+  // No season is listed twice, or before it's over.
+  claim @record.is_up_to(@tick)
+  // A player can't touch the frogs, the clock or the record, and can only move water from a pool
+  // into the air.
   claim every method except [advance] {
     identical(@colony, old @colony)
       and @tick == old @tick
       and @goals_met == old @goals_met
+      and @record == old @record
       and @garden.fallen == old @garden.fallen
       and @garden.spilled == old @garden.spilled
       and @garden.evaporated == old @garden.evaporated
@@ -75,7 +81,10 @@ pub fn World.advance(edit self) {
   claim @goals_met.starts_with(old @goals_met) and @touches == old @touches
 
   weather.pass(edit @garden, @colony.nursery, @tick)
-  @colony.live(@garden.plants, @tick)
+  if record.begins_season(@tick) { @colony.note_season_began(@tick) }
+  departures = @colony.live(@garden.plants, @tick)
+  final_tally = @record.count(departures, @tick)
+  if record.ends_season(@tick) { @colony.note_season_ended(final_tally, @tick) }
   @tick += 1
   for goal in Goal.all {
     if not @goals_met.has(goal) and goals.is_met(goal, @garden, @colony) { @goals_met.push(goal) }
