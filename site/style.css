@@ -81,8 +81,9 @@ body { background: var(--night); }
 .forecast { display: flex; gap: 16px; margin: 0; padding: 0; list-style: none; color: var(--soft); }
 .forecast li { display: flex; align-items: center; gap: 7px; margin: 0; line-height: 1.15; }
 .forecast li:first-child { color: var(--cream); font-weight: 600; }
-.forecast li.dry { color: #f2c96b; }
-.forecast small { display: block; font-size: 11px; }
+.season { margin: 0; font-weight: 600; line-height: 1.15; white-space: nowrap; }
+.forecast li.dry, .season.dry { color: #f2c96b; }
+.forecast small, .season small { display: block; font-size: 11px; }
 .forecast svg { width: 22px; height: 22px; }
 
 .ledger { flex: 1; font-variant-numeric: tabular-nums; }
@@ -187,4 +188,6 @@ body { background: var(--night); }
   .game hgroup p, .forecast li:last-child { display: none; }
   .tools { grid-area: 1 / 2; justify-self: end; }
   .forecast { gap: 8px; }
+  .season { grid-area: 3 / 1 / auto / -1; font-size: 13px; }
+  .season small { display: inline; font-size: inherit; font-weight: 400; }
 }

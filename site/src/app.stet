@@ -15,6 +15,7 @@ import ./views/mothers { MotherPanel }
 import ./views/notebook { Notebook }
 import ./views/pool { PoolPanel }
 import ./views/pups { Pups }
+import ./views/seasons { SeasonStatus }
 import ./views/stage { Stage }
 
 with sound.Speaker = sound.WebAudio {}
@@ -33,6 +34,7 @@ view Page() {
         <h1>"A Nursery in Every Leaf"</h1>
         <p>"Arrange the bromeliads in which a mother frog raises her tadpoles."</p>
       </hgroup>
+      <SeasonStatus/>
       <Forecast/>
       <SpeedButtons/>
       <Tools/>

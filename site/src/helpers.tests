@@ -13,11 +13,13 @@ pub fn open_game(has_touch: Bool = false) -> BrowserTab {
   tab
 }
 
-pub fn open_saved(world: World) -> BrowserTab {
+pub fn open_saved(world: World) -> BrowserTab { open_saved_text(json.encode(world)) }
+
+pub fn open_saved_text(saved: Str) -> BrowserTab {
   tab = open_blank_tab()
   tab.resize(1280, 800)
   tab.set_frame_rate(4)
-  tab.store(:local, "branch", json.encode(world))
+  tab.store(:local, "branch", saved)
   tab.visit("/")
   tab
 }

@@ -1,4 +1,4 @@
-// The field notebook: what has happened lately, and every frog that the branch has known.
+// The field notebook: what has happened lately, every frog that the branch has known, and the record.
 import fields
 import extra/data_table
 import widgets/dialog
@@ -7,10 +7,12 @@ import ../game
 import ../rules/colony { Colony }
 import ../rules/weather
 import ../words
+import ./seasons { SeasonTable }
 
 table Chapter | label: Str {
   journal     | "Journal"
   family      | "Family"
+  seasons     | "Seasons"
 }
 
 // The latest entry of the journal, over the picture.
@@ -43,6 +45,7 @@ pub view Notebook() {
       match @chapter {
         :journal => <Journal/>
         :family => <FamilyTable/>
+        :seasons => <SeasonTable/>
       }
     </tabs.Panel>
   </dialog.Dialog>
