@@ -19,7 +19,7 @@ test "a reload keeps the plants, the rain and the goals, and cheers for nothing 
   tab.click("Plant Aechmea")
   tab.reload()
   expect tab.texts(css("#tilt")) == ["15° right"] and tab.is_visible("2 left")
-  expect tab.texts(css("#fallen")) == fallen and tab.is_visible("1 of 7 done")
+  expect tab.texts(css("#fallen")) == fallen and tab.is_visible("1 of 10 done")
   expect tab.count(css(".toast")) == 0
 }
 
@@ -101,7 +101,7 @@ test "a tab that slept through another's play doesn't save over it" {
   tab.show()
   wait(2s)
   tab.reload()
-  expect tab.is_visible("4 of 7 done")
+  expect tab.is_visible("4 of 10 done")
 }
 
 type Doing = playing | paused | hidden
@@ -301,7 +301,7 @@ test "play that's pressed in a window that has been asleep goes on from the othe
   tab.store(:local, "branch", json.encode(theirs), is_heard: false)
   perform(tab, each(Touch.pause_button, :pause_key, :speed(:double)))
   wait(1500ms)
-  expect not is_paused(tab) and tab.is_visible("4 of 7 done")
+  expect not is_paused(tab) and tab.is_visible("4 of 10 done")
 }
 
 test "a change that's taken back in the other window stays taken back" {

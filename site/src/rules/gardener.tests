@@ -19,7 +19,23 @@ const layout: List<(Kind, Perch)> = [
   (:cup, Perch { limb: 4, x: 990 }),
 ]
 
-pub fn play_until(is_done: fn(World) -> Bool) -> World {
+// What the gardener does about the dry season, as the first one begins.
+pub type Plan = no_wicks | four_wicks | wicks_everywhere | wicks_and_moves
+
+fn prepare(edit world: World, plan: Plan) {
+  match plan {
+    :no_wicks => {}
+    :four_wicks => for pool in [0, 1, 8, 9] { world.set_wick(pool, true) }
+    :wicks_everywhere => for pool in 0..16 { world.set_wick(pool, true) }
+    :wicks_and_moves => {
+      prepare(edit world, :four_wicks)
+      world.move(7, Perch { limb: 2, x: 644 })
+      world.move(12, Perch { limb: 3, x: 984 })
+    }
+  }
+}
+
+pub fn play_until(is_done: fn(World) -> Bool, plan: Plan = :no_wicks) -> World {
   var world = World()
   world.tilt(1, 15)
   while not is_done(world) {
@@ -27,6 +43,7 @@ pub fn play_until(is_done: fn(World) -> Bool) -> World {
       _ = world.plant(kind, perch)
     }
 
+    if world.tick == 16_200 { prepare(edit world, plan) }
     world.advance()
   }
 

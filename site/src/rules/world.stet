@@ -87,7 +87,7 @@ pub fn World.advance(edit self) {
   if record.ends_season(@tick) { @colony.note_season_ended(final_tally, @tick) }
   @tick += 1
   for goal in Goal.all {
-    if not @goals_met.has(goal) and goals.is_met(goal, @garden, @colony) { @goals_met.push(goal) }
+    if not @goals_met.has(goal) and goals.is_met(goal, @garden, @colony, @record) { @goals_met.push(goal) }
   }
 }
 

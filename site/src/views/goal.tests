@@ -1,24 +1,24 @@
 import test_tabs { css, wait }
-import ../helpers { open_game, open_saved }
+import ../helpers { open_game, open_saved, open_saved_text }
 import ../rules/gardener
 
 with test_tabs
 
 test "following the first goal's advice meets it, and it stays met" {
   tab = open_game()
-  expect tab.texts(css(".goal header > *")) == ["Link three pools", "0 of 7 done"]
+  expect tab.texts(css(".goal header > *")) == ["Link three pools", "0 of 10 done"]
   tab.type("Tilt", "15")
   wait(1s)
   expect tab.is_visible("Done: Link three pools")
   tab.type("Tilt", "0")
   wait(1s)
-  expect tab.texts(css(".goal header > *")) == ["House three tadpoles", "1 of 7 done"]
+  expect tab.texts(css(".goal header > *")) == ["House three tadpoles", "1 of 10 done"]
   expect tab.count(css(".toast")) == 1
 }
 
 test "the last goal is celebrated once, with the branch's figures, and then the game goes on" {
-  finished = gardener.play_until(it => it.next_goal() is none)
-  tab = open_saved(gardener.play_until(it => it.tick == finished.tick - 10))
+  finished = gardener.play_until(it => it.next_goal() is none, plan: :wicks_and_moves)
+  tab = open_saved(gardener.play_until(it => it.tick == finished.tick - 10, plan: :wicks_and_moves))
   wait(1s)
 
   // Four of the frogs came as strangers.
@@ -30,5 +30,20 @@ test "the last goal is celebrated once, with the branch's figures, and then the 
   wait(2s)
   tab.reload()
   wait(1s)
-  expect tab.is_visible("7 of 7 done") and tab.count(css(".celebration")) == 0
+  expect tab.is_visible("10 of 10 done") and tab.count(css(".celebration")) == 0
+}
+
+test "the seventh goal isn't celebrated, and leads on to the wicks" {
+  tab = open_saved(gardener.play_until(it => it.tick == 12_400))
+  expect tab.is_visible("6 of 10 done")
+  wait(1s)
+  expect tab.texts(css(".goal header > *")) == ["Have a wick draw a drop", "7 of 10 done"]
+  expect tab.count(css(".celebration")) == 0
+}
+
+const seventh_day: [u8] = embed "../rules/saves/seventh_day.json"
+
+test "a save from the first release keeps its goals, and has no wicks" {
+  tab = open_saved_text(seventh_day.utf8_lossy())
+  expect tab.is_visible("5 of 10 done") and tab.is_visible("Hang a wick")
 }
