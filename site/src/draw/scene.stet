@@ -9,6 +9,7 @@ import ./bromeliad
 import ./forest
 import ./frogs
 import ./marks
+import ./moss
 import ./shapes
 import ./sky
 import ./wildlife
@@ -52,11 +53,13 @@ pub fn paint(pen: CanvasRenderingContext2D, world: World, fraction: F64, focus: 
 
   count = world.garden.plants.size
   for pool in 0..count {
+    moss.paint_wick(pen, world, pool, seconds)
     marks.paint_fall_line(pen, world.garden, pool, pool == focus.pool)
   }
 
   sky.paint_drips(pen, world.garden, fraction)
   for pool in 0..count {
+    moss.paint_sign(pen, world, pool, focus.is_small)
     marks.paint_tag(pen, world, pool, pool == focus.pool, focus.is_small)
   }
 
@@ -81,6 +84,7 @@ pub fn paint_close_up(pen: CanvasRenderingContext2D, world: World, pool: Size, f
   pen.translate(close_up_width / 2 - plant.mouth_x(), close_up_width - 18 - plant.perch.y())
   shapes.oval(pen, "#3f6a2e", bromeliad.base(plant) + shapes.point(0.0, 18.0), 130.0, 19.0)
   bromeliad.paint(pen, plant, seconds, () => wildlife.paint_swimmer(pen, world, pool, fraction))
+  moss.paint_wick(pen, world, pool, seconds)
   sky.paint_drips(pen, world.garden, fraction)
   wildlife.paint_froglets(pen, world, fraction)
   wildlife.paint_mothers(pen, world, fraction)

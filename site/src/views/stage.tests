@@ -3,6 +3,7 @@ import json
 import test_tabs { BrowserTab, TestColor, css, wait }
 import ../helpers { color_at, drag, is_water, open_game, open_saved }
 import ../rules/garden { Garden }
+import ../rules/tree { Perch }
 import ../rules/world { World }
 
 with test_tabs
@@ -120,4 +121,23 @@ test "clicking a frog follows her" {
   home = world.colony.mother(2)?.home else panic("Gota has gone")
   drag(tab, (home.x, home.y() - 15), (home.x, home.y() - 15))
   expect tab.texts(css(".choices [aria-pressed=true]")) == ["Gota"]
+}
+
+test "a wick is drawn in straw under a pause sign while it rests, and under a drop while it works" {
+  straw = TestColor { r: 217, g: 192, b: 138, a: 255 }
+  green = TestColor { r: 63, g: 220, b: 143, a: 255 }
+
+  // Pool D's wick hangs from its left lip, and has nothing to fill until pool E is moved under it.
+  var world = World()
+  run(edit world, 1400)
+  _ = world.plant(:saucer, Perch { limb: 1, x: 850 })
+  world.set_wick(3, true)
+  tab = open_paused(world)
+  expect color_at(tab, 865, 491) == straw and color_at(tab, 872, 438) == ink
+  for control in ["Previous pool", "Previous pool", "Move right"] { tab.click(control) }
+  wait(250ms)
+  expect color_at(tab, 865, 491) == green and is_water(color_at(tab, 872, 438))
+  for control in ["Previous pool", "Take it off"] { tab.click(control) }
+  wait(250ms)
+  expect not [straw, green].has(color_at(tab, 865, 491)) and not is_water(color_at(tab, 872, 438))
 }
