@@ -103,6 +103,7 @@ body { background: var(--night); }
 
 .pool .portrait { display: flex; gap: 12px; }
 .pool .portrait canvas { flex: none; width: 124px; height: 124px; border-radius: 10px; background: linear-gradient(#4f9480, #1f5a56); }
+.pool .portrait .parched { background: linear-gradient(#a67f3c, #6b4620); }
 .pool select { width: auto; background-color: transparent; }
 .tenant { min-height: 62px; margin: 8px 0 4px; font-size: 13px; }
 .tenant label, .controls label { display: grid; grid-template-columns: 52px 1fr 68px; align-items: center; gap: 8px; font-size: 13px; font-weight: 400; }

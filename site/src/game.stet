@@ -8,6 +8,7 @@ import ./rules/weather
 import ./rules/world { World }
 
 pub var world = World()
+pub live is_dry_season = weather.is_dry_season(@world.tick)
 
 // How many times the player has changed the garden.
 pub var change_count = 0

@@ -1,4 +1,4 @@
-// The misty distance and the canopy overhead. These never change, so they're painted only once.
+// The misty distance and the canopy overhead. These are painted only when the season turns.
 import browser
 import math { pi, tau }
 import random { Rng }
@@ -87,4 +87,16 @@ pub fn paint_canopy(pen: CanvasRenderingContext2D) {
       ])
     }
   }
+}
+
+// Turns all that has been painted so far to the colors of straw and dust, keeping its shading.
+pub fn parch(pen: CanvasRenderingContext2D) {
+  dust = pen.create_linear_gradient(0, 0, 0, height)
+  dust.add_color_stop(0, "rgb(214 168 84 / 0.92)")
+  dust.add_color_stop(1, "rgb(150 98 62 / 0.92)")
+  pen.save()
+  pen.global_composite_operation = :color
+  pen.fill_style = dust
+  pen.fill_rect(0, 0, width, height)
+  pen.restore()
 }

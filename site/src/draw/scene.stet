@@ -25,11 +25,12 @@ pub fn clear(pen: CanvasRenderingContext2D, width: Int) {
   pen.line_join = :round
 }
 
-pub fn paint_backdrop(pen: CanvasRenderingContext2D) {
+pub fn paint_backdrop(pen: CanvasRenderingContext2D, is_parched: Bool) {
   clear(pen, tree.width)
   forest.paint_distance(pen)
   wood.paint(pen)
   forest.paint_canopy(pen)
+  if is_parched { forest.parch(pen) }
   marks.paint_height_scale(pen)
 }
 
@@ -82,7 +83,8 @@ pub fn paint_close_up(pen: CanvasRenderingContext2D, world: World, pool: Size, f
   seconds = (F64(world.tick) + fraction) / F64(weather.ticks_per_second)
   clear(pen, close_up_width)
   pen.translate(close_up_width / 2 - plant.mouth_x(), close_up_width - 18 - plant.perch.y())
-  shapes.oval(pen, "#3f6a2e", bromeliad.base(plant) + shapes.point(0.0, 18.0), 130.0, 19.0)
+  limb = if weather.is_dry_season(world.tick) { "#7d5f26" } else { "#3f6a2e" }
+  shapes.oval(pen, limb, bromeliad.base(plant) + shapes.point(0.0, 18.0), 130.0, 19.0)
   bromeliad.paint(pen, plant, seconds, () => wildlife.paint_swimmer(pen, world, pool, fraction))
   moss.paint_wick(pen, world, pool, seconds)
   sky.paint_drips(pen, world.garden, fraction)

@@ -2,7 +2,7 @@
 import browser
 import ../rules/garden { Garden, catcher }
 import ../rules/tree
-import ../rules/weather { scatter }
+import ../rules/weather { Weather, scatter }
 import ./shapes { at, ease, glow, line, oval, point }
 
 fn time_of_day(moment: F64) -> F64 { (moment / F64(weather.ticks_per_day)).floor_mod(1.0) }
@@ -11,9 +11,13 @@ fn darkness(moment: F64) -> F64 {
   ease(0.74, 0.84, time_of_day(moment)) - ease(0.93, 1.0, time_of_day(moment))
 }
 
+fn weather_at(moment: F64) -> Weather {
+  weather.on_day(weather.day_of(moment.to_int_clamped(low: 0)))
+}
+
 // From 1 while it rains, fading to 0 soon after.
 fn cloudiness(moment: F64) -> F64 {
-  today = weather.on_day(weather.day_of(moment.to_int_clamped(low: 0)))
+  today = weather_at(moment)
   rain_ends = F64(today.rain_ticks) / F64(weather.ticks_per_day)
   if today.rain == 0 { return 0.0 }
   ease(0.0, 0.02, time_of_day(moment)) - ease(rain_ends, rain_ends + 0.07, time_of_day(moment))
@@ -39,7 +43,12 @@ pub fn paint_light(pen: CanvasRenderingContext2D, moment: F64) {
     }
   }
 
-  if cloud > 0.0 { paint_distant_rain(pen, moment, cloud) }
+  if weather_at(moment) == :mist {
+    paint_mist(pen, moment, (0.16 + 0.26 * cloud) * (1.0 - 0.6 * dark))
+  } else if cloud > 0.0 {
+    paint_distant_rain(pen, moment, cloud)
+  }
+
   if dark > 0.0 { paint_fireflies(pen, moment, dark) }
 }
 
@@ -56,6 +65,18 @@ fn paint_distant_rain(pen: CanvasRenderingContext2D, moment: F64, cloud: F64) {
   }
 
   pen.stroke()
+}
+
+// Banks of mist that drift to and fro. They keep clear of the trunk, where the heights are written.
+fn paint_mist(pen: CanvasRenderingContext2D, moment: F64, thickness: F64) {
+  for i in 0..15 {
+    drift = 50.0 * (moment / 90.0 + F64(i) * 1.7).sin()
+    pen.save()
+    pen.translate(F64(390 + i * 263 % 680) + drift, 105 + i * 40)
+    pen.scale(5.5, 1.0)
+    glow(pen, "250 247 240", thickness, point(0.0, 0.0), 52.0)
+    pen.restore()
+  }
 }
 
 fn paint_fireflies(pen: CanvasRenderingContext2D, moment: F64, dark: F64) {

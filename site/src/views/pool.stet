@@ -36,6 +36,7 @@ pub view PoolPanel() {
     <div class="portrait">
       <canvas
         id="close-up"
+        class.parched={game.is_dry_season}
         width="280"
         height="280"
         aria-hidden="true"

@@ -27,7 +27,7 @@ task follow_window {
 }
 
 fn paint_backdrop(canvas: HTMLCanvasElement) {
-  if canvas.get_context("2d") is some(pen) { scene.paint_backdrop(pen) }
+  if canvas.get_context("2d") is some(pen) { scene.paint_backdrop(pen, game.is_dry_season) }
 }
 
 fn animate(canvas: HTMLCanvasElement) {
@@ -50,7 +50,8 @@ pub view Stage() {
 
   <div class="stage">
     <canvas
-      key={@pixels}
+      id="forest"
+      key={(@pixels, game.is_dry_season)}
       width={@pixels}
       height={@pixels_down}
       aria-hidden="true"

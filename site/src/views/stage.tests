@@ -1,7 +1,7 @@
 // These read the picture back, a pixel at a time.
 import json
 import test_tabs { BrowserTab, TestColor, css, wait }
-import ../helpers { color_at, drag, is_water, open_game, open_saved }
+import ../helpers { color_at, drag, in_pixels, is_water, open_game, open_saved }
 import ../rules/garden { Garden }
 import ../rules/tree { Perch }
 import ../rules/world { World }
@@ -140,4 +140,23 @@ test "a wick is drawn in straw under a pause sign while it rests, and under a dr
   for control in ["Previous pool", "Take it off"] { tab.click(control) }
   wait(250ms)
   expect not [straw, green].has(color_at(tab, 865, 491)) and not is_water(color_at(tab, 872, 438))
+}
+
+fn is_forest_green(tab: BrowserTab) -> Bool {
+  color = tab.color_at(css("#forest"), in_pixels(tab, 780), in_pixels(tab, 310))
+  color.g > color.r
+}
+
+test "the forest is parched and misty for just as long as the dry season lasts" {
+  (tick, is_dry_at_first) = each((16_190, false), (21_590, true))
+  var world = World()
+  run(edit world, tick)
+  tab = open_saved(world)
+  expect is_forest_green(tab) != is_dry_at_first
+  wait(2s)
+  expect is_forest_green(tab) == is_dry_at_first
+
+  // In front of the forest there's either a pale bank of mist, or the dark tint of a rain cloud.
+  air = color_at(tab, 653, 145)
+  expect (air.a > 70 and air.r > 150) != is_dry_at_first
 }
