@@ -42,9 +42,9 @@ body { background: var(--night); }
 .game > header { grid-area: header; display: flex; flex-wrap: wrap; align-items: center; gap: 8px 18px; }
 .game > aside { grid-area: aside; display: flex; flex-direction: column; gap: 10px; }
 .game > footer { grid-area: footer; display: flex; flex-wrap: wrap; align-self: start; gap: 10px; }
-.game hgroup { margin: 0 auto 0 0; }
+.game hgroup { flex: 1; margin: 0; }
 .game hgroup p { margin: 0; color: var(--soft); font-size: 13px; line-height: 1.2; }
-.game h1 { margin: 0; font-size: 1.65rem; font-style: italic; font-weight: 500; }
+.game h1 { margin: 0; font-size: 1.65rem; font-style: italic; font-weight: 500; white-space: nowrap; }
 .game h2 { margin: 0; font: 600 1.15rem/1.3 var(--font-heading); letter-spacing: 0; }
 
 .game > * > section {
@@ -104,6 +104,7 @@ body { background: var(--night); }
 .pool .portrait { display: flex; gap: 12px; }
 .pool .portrait canvas { flex: none; width: 124px; height: 124px; border-radius: 10px; background: linear-gradient(#4f9480, #1f5a56); }
 .pool .portrait .parched { background: linear-gradient(#a67f3c, #6b4620); }
+.pool .facts .warning { display: inline-block; }
 .pool select { width: auto; background-color: transparent; }
 .tenant { min-height: 62px; margin: 8px 0 4px; font-size: 13px; }
 .tenant label, .controls label { display: grid; grid-template-columns: 52px 1fr 68px; align-items: center; gap: 8px; font-size: 13px; font-weight: 400; }
@@ -166,8 +167,8 @@ body { background: var(--night); }
   .game { display: flex; flex-direction: column; justify-content: start; gap: 8px; padding-inline: 8px; }
   .game > aside, .game > footer { display: contents; }
   .game > header { gap: 6px 12px; }
-  .game hgroup { width: 100%; }
-  .game h1 { font-size: 1.4rem; }
+  .game hgroup { flex: none; width: 100%; }
+  .game h1 { font-size: 1.4rem; white-space: normal; }
   .forecast { flex: 1; }
   .pool, .pups { order: 1; }
   .mothers, .ledger { order: 2; flex: none; }

@@ -28,6 +28,13 @@ test "the page fits a phone, a tablet and a laptop" {
   expect picture.y + picture.height <= F64(height)
 }
 
+test "on a small laptop, the tools stay beside the season and the forecast" {
+  tab = open_game()
+  tab.resize(1024, 700)
+  season = tab.bounding_box(css(".season"))
+  expect tab.bounding_box(css(".tools")).y < season.y + season.height
+}
+
 test "on a phone that's held sideways, the picture isn't taller than the screen" {
   tab = open_game(has_touch: true)
   tab.resize(844, 390)

@@ -53,11 +53,11 @@ fn paint_rope(pen: CanvasRenderingContext2D, color: Str, from: Point, bend: Poin
   }
 }
 
-// A drop over a working wick and a pause sign over a resting one, which even a small picture shows.
+// A drop on a working wick and a pause sign on a resting one, which even a small picture shows.
 pub fn paint_sign(pen: CanvasRenderingContext2D, world: World, pool: Size, is_small: Bool) {
   wick = wicks.on_pool(world.garden, world.colony.nursery, pool) else return
   plant = world.garden.plants[pool]
-  marks.stamp(pen, bromeliad.lip(plant, side(plant)) + point(0.0, -15.0), is_small, () => {
+  marks.stamp(pen, bromeliad.lip(plant, side(plant)) + point(side(plant) * 3.0, -3.0), is_small, () => {
     disc(pen, ink, origin, 9.5)
     if wick is :filling(_) {
       disc(pen, wet, point(0.0, 2.0), 4.6)

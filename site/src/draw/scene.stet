@@ -59,8 +59,8 @@ pub fn paint(pen: CanvasRenderingContext2D, world: World, fraction: F64, focus: 
   }
 
   sky.paint_drips(pen, world.garden, fraction)
+  for pool in 0..count { moss.paint_sign(pen, world, pool, focus.is_small) }
   for pool in 0..count {
-    moss.paint_sign(pen, world, pool, focus.is_small)
     marks.paint_tag(pen, world, pool, pool == focus.pool, focus.is_small)
   }
 

@@ -82,7 +82,7 @@ view Facts() {
     <dt>"Dries by"</dt>
     <dd>
       "{@loss.to_fixed(0)} mm a day"
-      if @today == :mist { <span class="warning">", twice as fast"</span> }
+      if @today == :mist { ", " <span class="warning">"twice as fast"</span> }
     </dd>
   </dl>
 }

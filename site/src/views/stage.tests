@@ -133,13 +133,13 @@ test "a wick is drawn in straw under a pause sign while it rests, and under a dr
   _ = world.plant(:saucer, Perch { limb: 1, x: 850 })
   world.set_wick(3, true)
   tab = open_paused(world)
-  expect color_at(tab, 865, 491) == straw and color_at(tab, 872, 438) == ink
+  expect color_at(tab, 865, 491) == straw and color_at(tab, 869, 450) == ink
   for control in ["Previous pool", "Previous pool", "Move right"] { tab.click(control) }
   wait(250ms)
-  expect color_at(tab, 865, 491) == green and is_water(color_at(tab, 872, 438))
+  expect color_at(tab, 865, 491) == green and is_water(color_at(tab, 869, 450))
   for control in ["Previous pool", "Take it off"] { tab.click(control) }
   wait(250ms)
-  expect not [straw, green].has(color_at(tab, 865, 491)) and not is_water(color_at(tab, 872, 438))
+  expect not [straw, green].has(color_at(tab, 865, 491)) and not is_water(color_at(tab, 869, 450))
 }
 
 fn is_forest_green(tab: BrowserTab) -> Bool {
