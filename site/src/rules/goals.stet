@@ -29,8 +29,8 @@ pub table advice(goal: Goal) -> Str {
   :seven_housed     => "They have to be in pools all at once. Each froglet earns you a pup, and wide plants catch more rain to pass on."
   :every_color      => "Strangers arrive as the branch gets busy. Choose one under Mothers to see what she likes."
   :first_wick       => "Choose a pool with water but no tadpole, whose dashed line ends in one that’s 2 mm or more short of full. Hang a wick on it from its panel."
-  :season_of_eight  => "In the mist, only the top pools get rain. Hang wicks on those, to keep the ones below deep enough to be chosen. Froglets are counted up as the season ends."
-  :season_of_twelve => "That’s twelve froglets in one dry season, judged as it ends. Move dry plants under your wicks, but don’t let a wick drain a pool that a mother wants."
+  :season_of_eight  => "Mist seldom gets past the top pools. Hang wicks on those, to keep the ones below deep enough to be chosen. You need eight froglets as the season ends."
+  :season_of_twelve => "That’s twelve froglets in one dry season, judged as it ends. Move pools that still have water to heights that the mothers like, and don’t let a wick drain those."
 }
 
 pub fn is_met(goal: Goal, garden: Garden, colony: Colony, record: Record) -> Bool {

@@ -36,6 +36,23 @@ pub view Help() {
       "A froglet earns you a new plant, and comes back with her mother’s tastes to raise tadpoles "
       "of her own. There’s room for four mothers at a time, so the older ones make way."
     </p>
+    <h3>"The dry season"</h3>
+    <p>
+      "Days 19 to 24 are a dry season, which comes again every 18 days. There’s only a little mist "
+      "each morning, and pools dry twice as fast. Its tally counts the froglets that leave their "
+      "pools and the tadpoles that are lost. The notebook lists each season, and marks your best."
+    </p>
+    <h3>"Wicks"</h3>
+    <p>
+      "A moss wick passes water down the dashed line a drop at a time, even from a pool that isn’t "
+      "full. Wicks are free: hang one or take it off from the pool’s panel, or with W."
+    </p>
+    <p>
+      "A wick rests while a tadpole lives in its pool, or that pool is dry, or the line ends on the "
+      "ground, or the pool below is less than 2 mm short of full. It starts again by itself. It’s "
+      "green while it works, and the color of straw while it rests. Mothers know nothing of wicks, "
+      "so one can leave a pool too shallow to be chosen."
+    </p>
     <h3>"Keys"</h3>
     <p>"The arrows work once you’ve clicked or tabbed to the picture."</p>
     <shortcuts.Sheet commands={keys.all}/>

@@ -1,4 +1,5 @@
-// The field notebook: what has happened lately, every frog that the branch has known, and the record.
+// The field notebook: what has happened lately, every frog that the branch has known, and the
+// record.
 import fields
 import extra/data_table
 import widgets/dialog
