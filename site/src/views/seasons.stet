@@ -50,8 +50,10 @@ pub view SeasonTable() {
   >
     view cell(row, field) {
       if field == "first_day" {
-        "{row.first_day}–{row.last_day}"
-        if row.is_best { " " <span class="badge success">"Best"</span> }
+        <span>
+          if row.is_best { <span class="badge success">"Best"</span>" " }
+          "{row.first_day}–{row.last_day}"
+        </span>
       } else {
         {@book.cell_text(row, field)}
       }

@@ -46,14 +46,14 @@ test "the tally so far goes into the journal and the notebook when the season en
   tab = open_saved(untouched_until(21_590))
   expect status(tab) == "Dry season, day 6 of 6: 5 froglets, 1 lost" and listed(tab).is_empty()
   wait(1s)
-  expect status(tab) == "Next dry season: 12 days off" and listed(tab) == ["19–24 Best, 5, 1"]
+  expect status(tab) == "Next dry season: 12 days off" and listed(tab) == ["Best 19–24, 5, 1"]
   tab.click("Field notebook")
   expect tab.texts(css(".journal li")).has("Day 24 The dry season is over: 5 froglets, 1 lost.")
 }
 
 test "the notebook lists every finished season, and marks the best" {
   tab = open_saved(untouched_until(72_000))
-  expect listed(tab) == ["19–24 Best, 5, 1", "37–42, 4, 0", "55–60, 3, 0", "73–78, 5, 2"]
+  expect listed(tab) == ["Best 19–24, 5, 1", "37–42, 4, 0", "55–60, 3, 0", "73–78, 5, 2"]
 }
 
 test "wicks, the record and the tally outlast a reload, but not starting over" {
@@ -61,7 +61,7 @@ test "wicks, the record and the tally outlast a reload, but not starting over" {
   tab.click("Hang a wick")
   tab.reload()
   expect status(tab) == "Dry season, day 6 of 6: 4 froglets, none lost"
-  expect listed(tab) == ["19–24 Best, 5, 1"] and tab.is_visible("Take it off")
+  expect listed(tab) == ["Best 19–24, 5, 1"] and tab.is_visible("Take it off")
   tab.click("Start over")
   tab.click("Start a new branch")
   expect status(tab) == "Next dry season: 18 days off"
