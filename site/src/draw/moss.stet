@@ -57,13 +57,18 @@ fn paint_rope(pen: CanvasRenderingContext2D, color: Str, from: Point, bend: Poin
 pub fn paint_sign(pen: CanvasRenderingContext2D, world: World, pool: Size, is_small: Bool) {
   wick = wicks.on_pool(world.garden, world.colony.nursery, pool) else return
   plant = world.garden.plants[pool]
-  marks.stamp(pen, bromeliad.lip(plant, side(plant)) + point(side(plant) * 3.0, -3.0), is_small, () => {
-    disc(pen, ink, origin, 9.5)
-    if wick is :filling(_) {
-      disc(pen, wet, point(0.0, 2.0), 4.6)
-      polygon(pen, wet, [point(-4.0, -0.3), point(0.0, -7.5), point(4.0, -0.3)])
-    } else {
-      for x in [-2.6, 2.6] { line(pen, straw, 2.6, [point(x, -3.5), point(x, 3.5)]) }
-    }
-  })
+  marks.stamp(
+    pen,
+    bromeliad.lip(plant, side(plant)) + point(side(plant) * 3.0, -3.0),
+    is_small,
+    () => {
+      disc(pen, ink, origin, 9.5)
+      if wick is :filling(_) {
+        disc(pen, wet, point(0.0, 2.0), 4.6)
+        polygon(pen, wet, [point(-4.0, -0.3), point(0.0, -7.5), point(4.0, -0.3)])
+      } else {
+        for x in [-2.6, 2.6] { line(pen, straw, 2.6, [point(x, -3.5), point(x, 3.5)]) }
+      }
+    },
+  )
 }

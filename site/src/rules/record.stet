@@ -40,8 +40,37 @@ pub fn Record.so_far(self, tick: Size) -> Tally? {
   if begins_season(tick) { Tally { first_day: weather.day_of(tick) } } else { @current }
 }
 
+// Whether each of a tick's departures has been added once to the tally of its season, if it has one
+// that's counted, and nothing else has changed. A season is 5,400 ticks of every 16,200.
+pub spec fn has_counted(
+  before: Record,
+  after: Record,
+  departures: [Departure],
+  tick: Size,
+) -> Bool {
+  into = tick % 16_200
+  if tick < 16_200 or into >= 5400 or (into > 0 and before.current is none) {
+    return after == before
+  }
+
+  now = (if into == 5399 { after.finished.last() } else { after.current }) else return false
+  now.first_day == (tick - into) / 900 + 1
+    and now.froglets
+      == (before.current?.froglets else 0) + departures.count(it => it.fate is :froglet)
+    and now.lost
+      == (before.current?.lost else 0) + departures.count(it => it.fate is :starved | :dried_out)
+    and if into == 5399 {
+      after.finished == before.finished + [now] and after.current is none
+    } else {
+      after.finished == before.finished
+    }
+}
+
 // Counts those who left their pools on a tick, and returns the tally if that has finished it.
 pub fn Record.count(edit self, departures: [Departure], tick: Size) -> Tally? {
+  proved require @is_up_to(tick)
+  claim @is_up_to(tick + 1) and has_counted(old self, self, departures, tick)
+
   var tally = try @so_far(tick)
   tally.froglets += departures.count(it => it.fate is :froglet)
   tally.lost += departures.count(it => it.fate is not :froglet)
@@ -56,5 +85,12 @@ pub fn Record.count(edit self, departures: [Departure], tick: Size) -> Tally? {
 }
 
 pub fn Record.best(self) -> Tally? {
+  claim (result is none) == @finished.is_empty()
+  claim if result is some(best) {
+    @finished.has(best) and every other in @finished {
+      (other.froglets, best.lost, best.first_day) <= (best.froglets, other.lost, other.first_day)
+    }
+  }
+
   @finished.min_by(tally => (-tally.froglets, tally.lost, tally.first_day))
 }

@@ -98,14 +98,26 @@ pub spec fn has_rained(before: Garden, after: Garden, tick: Int) -> Bool {
   0 <= after.fallen - before.fallen - rain_at(tick) <= min(rain_at(tick), 1)
 }
 
+// A pool that has a tadpole, or has no wick, loses water only as the weather dries it.
+pub spec fn spares_tadpoles(before: Garden, after: Garden, nursery: Nursery, tick: Int) -> Bool {
+  every pool, was in before.plants {
+    dried = if is_due(tick, evaporation(was, on_day(day_of(tick)))) { 1 } else { 0 }
+    if nursery.tadpoles.has(pool) or not was.has_wick {
+      after.plants[pool].water >= was.water - dried
+    }
+  }
+}
+
 // Gives the garden one tick: it rains, the pools dry, the wicks draw, and what's in the air falls.
 pub fn pass(edit garden: Garden, nursery: Nursery, tick: Int) {
   claim are_arranged_alike(old garden.plants, garden.plants)
   claim garden.evaporated - old garden.evaporated <= garden.plants.size
   claim has_rained(old garden, garden, tick)
+  claim spares_tadpoles(old garden, garden, nursery, tick)
 
-  // Water that's in the air falls once a tick.
+  // Water that's in the air falls once a tick, and the wicks have one turn.
   claim Garden.let_fall.calls.size == 1
+  claim wicks.draw.calls.size == 1
 
   for _ in 0..rain_at(tick) {
     garden.rain(gap_x(scatter(garden.fallen)), -scatter(garden.fallen + 1) % 32)
@@ -117,6 +129,12 @@ pub fn pass(edit garden: Garden, nursery: Nursery, tick: Int) {
   today = on_day(day_of(tick))
   for pool in 0..garden.plants.size {
     invariant garden.evaporated - old garden.evaporated <= pool
+    invariant are_arranged_alike(old garden.plants, garden.plants)
+    invariant every later in pool..garden.plants.size {
+      garden.plants[later] == old garden.plants[later]
+    }
+
+    invariant spares_tadpoles(old garden, garden, nursery, tick)
 
     if is_due(tick, evaporation(garden.plants[pool], today)) { garden.evaporate(pool) }
   }

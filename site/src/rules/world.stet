@@ -78,6 +78,13 @@ pub fn World.advance(edit self) {
   claim garden_rules.are_arranged_alike(old @garden.plants, @garden.plants)
   claim weather.pass.calls.size == 1
   claim weather.has_rained(old @garden, @garden, old @tick)
+  claim weather.spares_tadpoles(old @garden, @garden, old @colony.nursery, old @tick)
+  claim record.has_counted(
+    old @record,
+    @record,
+    (old @colony.nursery).next_departures(@garden.plants.size, @garden.plants),
+    old @tick,
+  )
   claim @goals_met.starts_with(old @goals_met) and @touches == old @touches
 
   weather.pass(edit @garden, @colony.nursery, @tick)
@@ -87,7 +94,9 @@ pub fn World.advance(edit self) {
   if record.ends_season(@tick) { @colony.note_season_ended(final_tally, @tick) }
   @tick += 1
   for goal in Goal.all {
-    if not @goals_met.has(goal) and goals.is_met(goal, @garden, @colony, @record) { @goals_met.push(goal) }
+    if not @goals_met.has(goal) and goals.is_met(goal, @garden, @colony, @record) {
+      @goals_met.push(goal)
+    }
   }
 }
 
