@@ -289,3 +289,23 @@ const eighteen_days: [u8] = embed "saves/eighteen_days.json"
 test "the first 18 days play just as they did before there were seasons" {
   expect gardener.play_until(it => it.tick == 16_200) == json.decode<World>(eighteen_days)
 }
+
+test "whatever a player does in a dry season, and however often it's reloaded, its tally is right" (
+  deeds: List<Deed>,
+) {
+  set_time_limit(2m)
+  var world = json.decode<World>(eighteen_days), deaths = Set<Int>()
+  for deed in deeds {
+    if world.tick > 21_000 { break }
+    perform(edit world, deed)
+    run(edit world, 200)
+    world = json.decode<World>(json.encode(world))
+    for entry in world.colony.journal.entries {
+      if entry.tick >= 16_200 and entry.event is :died(_, _, _) { deaths.add(entry.number) }
+    }
+
+    born = world.colony.family.frogs.count(frog => frog.mother is not none and frog.since >= 16_200)
+    expect world.record.so_far(world.tick)
+      == record.Tally { first_day: 19, froglets: born, lost: deaths.size }
+  }
+}
