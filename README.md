@@ -49,7 +49,22 @@ egg's worth, from its own constants, so only the tests would notice if one of th
 - Proved: each tick has the rain that's forecast, and at most one stray drop besides. A player can
   pour water out of a pool, but can't add any or take any away.
 - Only tested: where a plant's mouth and spout are, that overflow ends up where the dashed line says,
-  the forecast itself, and how fast pools dry.
+  how much rain each kind of day has, and how fast pools dry.
+
+**A wick never takes a drop from a pool with a tadpole in it** (rules/wicks.stet, rules/weather.stet).
+- Proved: in a tick, a pool that has a tadpole, or has no wick, loses no more than evaporates.
+- Proved: on every tenth tick each wick draws exactly one drop, in letter order, unless it has one of
+  the four reasons to rest. What's drawn goes into the air, at the spout of a pool that it came from.
+- Proved: hanging a wick or taking it off changes nothing else about any plant.
+- Only tested: that wicks draw after evaporation, and which reason the panel gives.
+
+**A season counts each froglet and each loss once** (rules/record.stet).
+- Proved: just days 19 to 24 are misty, and so on every 18 days. Mist doubles a rainy day's drying.
+- Proved: a tally starts from nothing on a season's first tick, and each tick adds exactly the froglets
+  and losses of that tick. It's listed once, on the last, and nothing changes it after that. Nothing
+  is counted between seasons, or in one that had begun without a tally.
+- Proved: no season on record beats the one that's picked as best.
+- Only tested: that a tally is the same after a reload, and that the page shows the right one.
 
 **A mother never knowingly puts a second tadpole in a pool** (rules/mother.stet, rules/conduct.stet).
 - Proved: she never sets out to leave a tadpole in a pool that she remembers as occupied. Nor does
@@ -103,7 +118,7 @@ rules/colony_rules.stet).
   `game.load` to replace the game. Loading never puts a new branch in place of a missing save.
 - Checked as a save is read: the claims on the saved types, such as that the water adds up and no
   tadpole is orphaned. One that breaks them is set aside. It's proved that play never breaks them.
-- Only tested: that a save reads back the same, including one from the first release, that one which
+- Only tested: that a save reads back the same, including three from older releases, that one which
   failed or was erased is made again, that the window in which play was last pressed is the one that
   plays, and that no window saves over what the player did in another.
 - Only tested: which place a drag or an arrow asks for, and where a plant lands if that's taken.
