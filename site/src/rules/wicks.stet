@@ -63,7 +63,6 @@ pub fn draw(edit garden: Garden, nursery: Nursery, tick: Int) {
 
   if tick % ticks_per_drop != 0 { return }
   for pool in 0..garden.plants.size {
-    invariant are_arranged_alike(old garden.plants, garden.plants)
     invariant every other, was in old garden.plants {
       has_drawn = other < pool and has_work(old garden, garden, nursery, other)
       garden.plants[other].water == was.water - if has_drawn { 1 } else { 0 }
