@@ -59,7 +59,8 @@ egg's worth, from its own constants, so only the tests would notice if one of th
 - Only tested: that wicks draw after evaporation, and which reason the panel gives.
 
 **A season counts each froglet and each loss once** (rules/record.stet).
-- Proved: just days 19 to 24 are misty, and so on every 18 days. Mist doubles a rainy day's drying.
+- Proved: just days 19 to 24 are misty, and so on every 18 days. A pool's rate of drying is then
+  twice a rainy day's.
 - Proved: a tally starts from nothing on a season's first tick, and each tick adds exactly the froglets
   and losses of that tick. It's listed once, on the last, and nothing changes it after that. Nothing
   is counted between seasons, or in one that had begun without a tally.
@@ -118,9 +119,9 @@ rules/colony_rules.stet).
   `game.load` to replace the game. Loading never puts a new branch in place of a missing save.
 - Checked as a save is read: the claims on the saved types, such as that the water adds up and no
   tadpole is orphaned. One that breaks them is set aside. It's proved that play never breaks them.
-- Only tested: that a save reads back the same, including three from older releases, that one which
-  failed or was erased is made again, that the window in which play was last pressed is the one that
-  plays, and that no window saves over what the player did in another.
+- Only tested: that a save reads back the same, including three from older releases, that one
+  which failed or was erased is made again, that the window in which play was last pressed is the one
+  that plays, and that no window saves over what the player did in another.
 - Only tested: which place a drag or an arrow asks for, and where a plant lands if that's taken.
 
 The goals and what the journal says are only tested. Page tests cover dragging, the keys, the figures
