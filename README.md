@@ -10,6 +10,7 @@ raise one tadpole in each. You arrange the plants, and the frogs do the rest.
 - **Each froglet** earns you a plant, and comes back to raise her own. Ten goals lead you from the
   first trickle to frogs of four colors, and a dry season in which none is lost.
 - **Hang moss wicks** to share out the water in the dry season, and try to beat your best tally.
+- **Undo a slip** with the button by the picture, or with Z or Ctrl+Z (⌘Z on a Mac).
 
 The game is saved in the browser. It's written in Stet, whose pages are experimental, and has been
 tried only in Chromium.
@@ -33,6 +34,26 @@ tried only in Chromium.
   fewest lost, and then is the earliest. The goals of eight and twelve are judged as a season ends.
 - **A save from before there were seasons** keeps its goals, and has no wicks and an empty record. If
   its season had begun, that one isn't counted and meets no goal.
+
+## Undo
+
+- **A change** is a move, a tilt, a swap of kind, or a wick hung or taken off. Undo takes back the
+  latest and selects its plant, as far as the last twenty. The button names it. There's no redo.
+- **One drag** of a plant, its handle or the slider is one change, and so is one press of a key or a
+  button, however long it's held. One that leaves place, tilt, kind and wick as they were doesn't
+  count. Planting a pup isn't undone, and what came before it still can be.
+- **It works in play or paused,** but not during a drag or while a dialog is open. Changes don't
+  expire, but they aren't saved: reloading, Start over and following another window forget them. To
+  another window, an undo is a change to a plant.
+
+Undo can't always put a plant back just as it was, since the rules in the next section come first.
+The ticket didn't cover these cases, so **the owner may want to look at them:**
+
+- **A swap isn't taken back while a tadpole lives in the plant.** That press selects the plant, says
+  why, and drops the swap from the list, so that the changes before it can still be reached.
+- **If a plant's old place has been taken,** as by a pup, it goes as close as there's room on that
+  limb, or stays put if there's none. The page says so, and that change is used up too.
+- **Water isn't put back.** A plant keeps what it holds now, and pours out what no longer fits.
 
 ## The rules that it keeps
 
