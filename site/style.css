@@ -185,11 +185,17 @@ body { background: var(--night); }
 @media (max-width: 600px) and (orientation: portrait) {
   .stage { position: sticky; top: 0; z-index: 1; }
   .news { top: 3px; left: 50%; font-size: 12px; }
-  .game > header { display: grid; grid-template-columns: 1fr auto; gap: 4px; }
+  .game > header { display: grid; grid-template-columns: minmax(0, 1fr) auto; gap: 4px; }
   .game h1 { font-size: 1.25rem; }
   .game hgroup p, .forecast li:last-child { display: none; }
   .tools { grid-area: 1 / 2; justify-self: end; }
   .forecast { gap: 8px; }
   .season { grid-area: 3 / 1 / auto / -1; font-size: 13px; }
   .season small { display: inline; font-size: inherit; font-weight: 400; }
+}
+
+/* The narrowest phones have no room for the forecast's icons beside the speeds. */
+@media (max-width: 380px) and (orientation: portrait) {
+  .forecast svg { display: none; }
+  .segmented button { padding-inline: 8px; }
 }

@@ -1,5 +1,6 @@
 import test_tabs { css, wait }
-import ./helpers { color_at, is_water, open_game }
+import ./helpers { color_at, is_in_sight, is_water, open_game, open_saved }
+import ./rules/gardener
 
 with test_tabs
 
@@ -26,6 +27,21 @@ test "the page fits a phone, a tablet and a laptop" {
   expect not tab.overflows_horizontally(css("html"))
   picture = tab.bounding_box(css("#branch"))
   expect picture.y + picture.height <= F64(height)
+}
+
+test "the header fits a narrow phone, whatever the forecast" {
+  set_time_limit(2m)
+  day = each(1, 3, 4, 20)
+  tab = open_saved(gardener.play_until(it => it.tick == (day - 1) * 900))
+  tab.click("Pause")
+  for (width, height) in [(320, 640), (360, 740), (381, 740), (390, 844), (1280, 720)] {
+    tab.resize(width, height)
+    expect not tab.overflows_horizontally(css("html"))
+    for control in ["4×", "Start over"] { expect is_in_sight(tab, control, width, height) }
+
+    tomorrow = tab.bounding_box(css(".forecast li:nth-child(2)"))
+    expect tomorrow.x + tomorrow.width <= tab.bounding_box(css(".segmented")).x
+  }
 }
 
 test "on a small laptop, the tools stay beside the season and the forecast" {

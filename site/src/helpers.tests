@@ -50,3 +50,9 @@ pub fn is_water(color: TestColor) -> Bool { color.a == 255 and color.b > 180 and
 pub fn pool_facts(tab: BrowserTab) -> List<Text> { tab.texts(css(".pool .facts dd")) }
 
 pub fn pool_title(tab: BrowserTab) -> Text { tab.texts(css(".pool h2")).join("") }
+
+// Whether all of an element is in a window of this size.
+pub fn is_in_sight(tab: BrowserTab, target: Str, width: Int, height: Int) -> Bool {
+  box = tab.bounding_box(target)
+  0.0 <= box.x < box.x + box.width <= F64(width) and 0.0 <= box.y < box.y + box.height <= F64(height)
+}
