@@ -57,21 +57,22 @@ body { background: var(--night); }
 .dot { display: inline-block; width: 9px; height: 9px; margin-inline-end: 6px; border-radius: 50%; }
 
 .stage { grid-area: stage; position: relative; overflow: hidden; border-radius: 12px; }
-.stage canvas { display: block; width: 100%; height: auto; }
-#branch { position: absolute; inset: 0; border-radius: 12px; outline-offset: -2px; touch-action: none; }
+.stage canvas { display: block; width: 100%; height: auto; border-radius: 12px; }
+#branch { position: absolute; inset: 0; outline-offset: -2px; touch-action: none; }
 .news {
   position: absolute;
-  top: 8px;
-  left: 58%;
-  width: max-content;
-  margin: 0;
+  inset: 8px 8px auto 250px;
+  width: fit-content;
+  margin: 0 auto;
   padding: 3px 12px;
-  translate: -50%;
   border-radius: 1em;
   background: rgb(10 26 25 / 0.8);
   font: italic 14px var(--font-heading);
   pointer-events: none;
 }
+/* It's over the canopy, where no plant or handle can be. */
+.undo { position: absolute; top: 8px; left: 8px; }
+.undo:disabled { opacity: 1; background: var(--bark); color: #6f8d81; }
 #branch.can-grab { cursor: grab; }
 #branch.holding { cursor: grabbing; }
 
@@ -181,10 +182,11 @@ body { background: var(--night); }
   .stage { align-self: center; width: min(100svh * 1100 / 720, 100vw - 96px); }
 }
 
-/* On a phone, the picture stays in view while its controls scroll under it. */
+/* On a phone, the picture and Undo stay in view while the other controls scroll under them. */
 @media (max-width: 600px) and (orientation: portrait) {
-  .stage { position: sticky; top: 0; z-index: 1; }
-  .news { top: 3px; left: 50%; font-size: 12px; }
+  .stage { position: sticky; top: 0; z-index: 1; border-radius: 0; background: var(--night); }
+  .news { inset: 3px 0 auto; font-size: 12px; }
+  .undo { position: static; display: flex; width: 100%; height: 34px; margin-top: 4px; }
   .game > header { display: grid; grid-template-columns: minmax(0, 1fr) auto; gap: 4px; }
   .game h1 { font-size: 1.25rem; }
   .game hgroup p, .forecast li:last-child { display: none; }

@@ -29,7 +29,7 @@ test "the page fits a phone, a tablet and a laptop" {
   expect picture.y + picture.height <= F64(height)
 }
 
-test "the header fits a narrow phone, whatever the forecast" {
+test "the header and Undo are in sight, even on a narrow phone, whatever the forecast" {
   set_time_limit(2m)
   day = each(1, 3, 4, 20)
   tab = open_saved(gardener.play_until(it => it.tick == (day - 1) * 900))
@@ -37,7 +37,7 @@ test "the header fits a narrow phone, whatever the forecast" {
   for (width, height) in [(320, 640), (360, 740), (381, 740), (390, 844), (1280, 720)] {
     tab.resize(width, height)
     expect not tab.overflows_horizontally(css("html"))
-    for control in ["4×", "Start over"] { expect is_in_sight(tab, control, width, height) }
+    for control in ["Undo", "4×", "Start over"] { expect is_in_sight(tab, control, width, height) }
 
     tomorrow = tab.bounding_box(css(".forecast li:nth-child(2)"))
     expect tomorrow.x + tomorrow.width <= tab.bounding_box(css(".segmented")).x

@@ -1,6 +1,8 @@
 // The game that's being played, and its clock.
 import widgets/toasts
+import ./hand
 import ./rules/garden { Way }
+import ./rules/history { Change, History, Setting }
 import ./rules/mother { Mother }
 import ./rules/plant { Kind }
 import ./rules/tree { Perch }
@@ -12,6 +14,9 @@ pub live is_dry_season = weather.is_dry_season(@world.tick)
 
 // How many times the player has changed the garden.
 pub var change_count = 0
+
+var history = History()
+pub live latest_change = @history.latest(@world.garden.plants)
 
 // The pool that the side panel is about. At first it's the one that the first goal says to tilt.
 const first_selected = 1
@@ -88,12 +93,29 @@ pub fn select_next(step: Int) {
 
 pub fn nudge(way: Way) { move(@selected, @world.garden.step_from(@selected, way)) }
 
+// What's changed from now on is undone separately from what came before.
+pub fn begin_change() { @history.settle(@world.garden.plants) }
+
+fn note_change(pool: Size, was: Setting) {
+  if not hand.is_holding { begin_change() }
+  @history.note(Change { pool, was }, @world.garden.plants)
+}
+
+// Takes back the latest change, and selects its plant.
+pub fn undo() {
+  change = @history.undo(edit @world) else return
+  @selected = change.pool
+  @change_count += 1
+}
+
 pub fn move(pool: Size, perch: Perch) {
+  note_change(pool, :place(@world.garden.plants[pool].perch))
   @world.move(pool, perch)
   @change_count += 1
 }
 
 pub fn replant(pool: Size, kind: Kind) {
+  note_change(pool, :kind(@world.garden.plants[pool].kind))
   @world.replant(pool, kind)
   @change_count += 1
 }
@@ -101,12 +123,14 @@ pub fn replant(pool: Size, kind: Kind) {
 // Tilts a plant to the step that's nearest to `degrees`.
 pub fn tilt(pool: Size, degrees: F64) {
   steps = (degrees / F64(plant.tilt_step)).round().to_int_clamped(-100, 100)
+  note_change(pool, :tilt(@world.garden.plants[pool].tilt))
   @world.tilt(pool, (steps * plant.tilt_step).clamp(-plant.most_tilt, plant.most_tilt))
   @change_count += 1
 }
 
 // Hangs a wick on the selected plant, or takes off the one that it has.
 pub fn toggle_wick() {
+  note_change(@selected, :wick(@selected_plant.has_wick))
   @world.set_wick(@selected, not @selected_plant.has_wick)
   @change_count += 1
 }
@@ -127,8 +151,9 @@ pub fn reset_choices() {
 
 pub fn set_touches(count: Int) { @world.set_touches(count) }
 
-// Puts another game in place of this one.
+// Puts another game in place of this one, with nothing to undo.
 pub fn load(take other: World) {
   if @selected >= other.garden.plants.size { @selected = first_selected }
   @world = other
+  @history = History()
 }

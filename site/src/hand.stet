@@ -66,7 +66,11 @@ fn gap(plant: Plant, spot: Point) -> Int {
 pub fn press(event: PointerEvent) {
   if event.button != 0 or @is_holding { return }
   @grip = grip_under(event)
-  if @grip is some(grip) { game.select(grip.pool) }
+  if @grip is some(grip) {
+    game.select(grip.pool)
+    game.begin_change()
+  }
+
   if mother_under(event) is some(id) { game.follow(id) }
 }
 
@@ -108,7 +112,10 @@ pub fn interrupt(event: PointerEvent) {
 
 // Calls off a drag. Any water that it poured out stays poured.
 pub fn put_back() {
-  held = @grip.take() else return
+  held = @grip else return
+
+  // It's put back before it's let go, so that this is part of the drag and leaves nothing to undo.
   game.move(held.pool, held.before.perch)
   game.tilt(held.pool, F64(held.before.tilt))
+  let_go()
 }

@@ -5,8 +5,9 @@ import ./hand
 import ./rules/garden { Way }
 import ./rules/plant
 import ./saving
+import ./undoing
 
-pub type Action = nudge(Way) | lean(steps: Int) | wick | select(step: Int) | pause | put_back | help
+pub type Action = nudge(Way) | lean(steps: Int) | wick | select(step: Int) | pause | put_back | undo | help
 
 // The arrows are only taken while the picture has the focus, so they still work a slider or scroll.
 pub live in_picture: List<Command<Action>> = [
@@ -20,6 +21,8 @@ pub live anywhere: List<Command<Action>> = [
   Command { id: Action.lean(-1), label: "Tilt it left", keys: "q" },
   Command { id: Action.lean(1), label: "Tilt it right", keys: "e" },
   Command { id: Action.wick, label: "Hang a wick on it, or take it off", keys: "w" },
+  Command { id: Action.undo, label: "Undo the latest change", keys: "z" },
+  Command { id: Action.undo, label: "Undo it, as in other programs", keys: "mod+z" },
   Command { id: Action.select(1), label: "Select the next pool", keys: "n" },
   Command { id: Action.select(-1), label: "Select the one before", keys: "b" },
   Command { id: Action.pause, label: "Pause or play", keys: "p" },
@@ -32,7 +35,9 @@ pub live all = @in_picture + @anywhere
 var listener = shortcuts.Listener()
 
 pub fn press(event: KeyEvent, commands: [Command<Action>]) {
-  chosen = @listener.press(event, commands) else return
+  // The list of kinds keeps letters for itself, but Z has to work straight after a swap.
+  heard = KeyEvent { ..event, in_text_field: event.in_text_field and event.key is not "z" | "Z" }
+  chosen = @listener.press(heard, commands) else return
   match chosen {
     :nudge(way) => game.nudge(way)
     :lean(steps) =>
@@ -41,6 +46,7 @@ pub fn press(event: KeyEvent, commands: [Command<Action>]) {
     :select(step) => game.select_next(step)
     :pause => saving.toggle_pause()
     :put_back => hand.put_back()
+    :undo => undoing.undo()
     :help => game.open(:help)
   }
 }

@@ -1,6 +1,7 @@
 // Names and figures, as the page says them.
 import ./rules/family { Family, Frog, Taste, depth_leeway, height_leeway }
 import ./rules/garden { Garden }
+import ./rules/history { Change }
 import ./rules/journal { Event }
 import ./rules/mother { Mother }
 import ./rules/plant { Plant }
@@ -52,6 +53,18 @@ pub fn wick(doing: Wick) -> Text {
     :resting(:over_ground) => "Resting: it would drip to the ground."
     :resting(:nearly_full(below)) => "Resting: pool {pool_letter(below)} is full, or nearly."
   }
+}
+
+pub fn undo(change: Change) -> Text {
+  deed = match change.was {
+    :place(_) => "the move of"
+    :tilt(_) => "the tilt of"
+    :kind(_) => "the swap of"
+    :wick(false) => "hanging a wick on"
+    :wick(true) => "taking the wick off"
+  }
+
+  "Undo {deed} pool {pool_letter(change.pool)}"
 }
 
 pub fn descent(frog: Frog) -> Text {

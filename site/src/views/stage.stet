@@ -6,6 +6,7 @@ import ../hand
 import ../keys
 import ../rules/tree
 import ./notebook { News }
+import ./undo { UndoButton }
 
 // How many pixels wide the canvases are. That's enough to be sharp in this window, within reason.
 var pixels = sharp_width()
@@ -74,5 +75,6 @@ pub view Stage() {
       on.mount={await animate(element)}
     ></canvas>
     <News/>
+    <UndoButton/>
   </div>
 }

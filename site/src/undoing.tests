@@ -1,0 +1,174 @@
+import json
+import test_tabs { BrowserTab, css, wait }
+import ./helpers { drag, open_game, open_saved, point_at, pool_title }
+import ./rules/plant { Plant }
+import ./rules/tree { Perch }
+import ./rules/world { World }
+
+with test_tabs
+
+// A new branch, before its first tick.
+fn open_paused() -> BrowserTab {
+  tab = open_game()
+  tab.click("Pause")
+  tab
+}
+
+// Each change is saved at once, and the save has the figures that the page doesn't show.
+fn saved(tab: BrowserTab) -> World { json.decode<World>(tab.stored(:local, "branch") else "") }
+fn plant_at(tab: BrowserTab, pool: Size) -> Plant { saved(tab).garden.plants[pool] }
+
+fn is_at(tab: BrowserTab, pool: Size, limb: tree.Limb, x: tree.PerchX) -> Bool {
+  plant_at(tab, pool).perch == Perch { limb, x }
+}
+
+// The point of the picture at which a plant on this perch is held.
+fn leaves(limb: Int, x: Int) -> (Int, Int) { (x, tree.limb_y(limb, x) - 28) }
+
+fn point_to(tab: BrowserTab, limb: Int, x: Int) { point_at(tab, x, leaves(limb, x).1) }
+fn click_on(tab: BrowserTab, limb: Int, x: Int) { drag(tab, leaves(limb, x), leaves(limb, x)) }
+
+fn undo_label(tab: BrowserTab) -> Text { tab.texts(css(".undo")).join("") }
+fn has_nothing_to_undo(tab: BrowserTab) -> Bool { tab.is_disabled("Undo") }
+fn is_paused(tab: BrowserTab) -> Bool { tab.attribute("Pause", "aria-pressed") == "true" }
+
+test "a whole drag is one change, which the button names and takes back" {
+  tab = open_paused()
+  tab.press("z")
+  expect has_nothing_to_undo(tab) and pool_title(tab) == "Pool B"
+  point_to(tab, 2, 540)
+  tab.pointer_down()
+  point_to(tab, 3, 620)
+  expect is_at(tab, 2, 3, 620)
+  point_to(tab, 1, 700)
+  tab.pointer_up()
+  click_on(tab, 2, 905)
+  expect is_at(tab, 2, 1, 700) and pool_title(tab) == "Pool D"
+
+  tab.click("Undo the move of pool C")
+  expect is_at(tab, 2, 2, 540) and pool_title(tab) == "Pool C"
+  expect has_nothing_to_undo(tab) and is_paused(tab) and saved(tab).tick == 0
+}
+
+test "two drags of a handle are two changes, and one that ends where it began is none" {
+  tab = open_paused()
+  drag(tab, (450, 268), (492, 276))
+  drag(tab, (492, 276), (100, 600))
+  drag(tab, leaves(2, 905), leaves(2, 800))
+  point_to(tab, 2, 800)
+  tab.pointer_down()
+  for x in [700, 800] { point_to(tab, 2, x) }
+  tab.pointer_up()
+
+  tab.click("Undo the move of pool D")
+  for tilt in [15, 0] {
+    tab.click("Undo the tilt of pool B")
+    expect plant_at(tab, 1).tilt == tilt
+  }
+
+  expect has_nothing_to_undo(tab) and is_at(tab, 3, 2, 905)
+}
+
+test "a click, a drag that's called off and a Z in the help leave a wick as the latest change" {
+  tab = open_paused()
+  tab.click("Previous pool")
+  tab.click("Hang a wick")
+  click_on(tab, 2, 905)
+  point_to(tab, 2, 540)
+  tab.pointer_down()
+  point_to(tab, 1, 700)
+  tab.press("escape")
+  tab.pointer_up()
+  tab.click("How to play")
+  tab.press("z")
+  tab.click("Close")
+  expect plant_at(tab, 0).has_wick and is_at(tab, 2, 2, 540)
+
+  tab.click("Undo hanging a wick on pool A")
+  expect not plant_at(tab, 0).has_wick and has_nothing_to_undo(tab)
+}
+
+test "Z, Ctrl+Z and ⌘Z each undo one change, even straight after a swap, but redo's keys don't" {
+  tab = open_paused()
+  for _ in 0..2 { tab.press("w") }
+  tab.type("Kind", "Aechmea")
+  tab.press_in("Kind", "ctrl+shift+z")
+  key = each("z", "ctrl+z", "meta+z")
+  for label in ["the swap of", "taking the wick off", "hanging a wick on"] {
+    expect undo_label(tab) == "Undo {label} pool B"
+    tab.press_in("Kind", key)
+  }
+
+  expect has_nothing_to_undo(tab) and tab.value("Kind") == "cup"
+}
+
+test "Undo does nothing during a drag, or in any dialog" {
+  tab = open_paused()
+  tab.press("w")
+  point_to(tab, 2, 540)
+  tab.pointer_down()
+  point_to(tab, 1, 700)
+  tab.press("z")
+  tab.press_in(css(".undo"), "enter")
+  tab.pointer_up()
+  for opener in ["How to play", "Field notebook", "Start over"] {
+    tab.click(opener)
+    for key in ["z", "ctrl+z"] { tab.press(key) }
+
+    tab.press("escape")
+  }
+
+  expect is_at(tab, 2, 1, 700) and plant_at(tab, 1).has_wick
+  for _ in 0..2 { tab.press("z") }
+  expect is_at(tab, 2, 2, 540) and not plant_at(tab, 1).has_wick
+}
+
+test "what's done with the keys during a drag can be undone too" {
+  tab = open_paused()
+  point_to(tab, 2, 540)
+  tab.pointer_down()
+  point_to(tab, 1, 700)
+  for key in ["right", "w"] { tab.press(key) }
+
+  point_to(tab, 1, 800)
+  tab.pointer_up()
+  tab.click("Undo hanging a wick on pool C")
+  tab.click("Undo the move of pool C")
+  expect is_at(tab, 2, 2, 540) and has_nothing_to_undo(tab)
+}
+
+test "a move can be undone 900 ticks later, without going back in time" {
+  set_time_limit(2m)
+  tab = open_paused()
+  drag(tab, leaves(2, 540), leaves(1, 760))
+  tab.click("4×")
+  wait(11250ms)
+  tab.click("Pause")
+  wait(1s)
+  before = saved(tab)
+  expect before.tick == 900
+
+  tab.press("z")
+  after = saved(tab)
+  expect after.garden.plants[2] == Plant { kind: :cup, perch: Perch { limb: 2, x: 540 } }
+  expect after.tick == 900 and after.colony == before.colony
+  expect after.colony.nursery.tadpoles.map((pool, it) => (pool, it.hunger)) == [(3, 152), (1, 295)]
+}
+
+test "Undo works in play, and doesn't pause it" {
+  tab = open_game()
+  tab.click("Move right")
+  wait(1s)
+  tab.click("Undo the move of pool B")
+  expect is_at(tab, 1, 3, 450) and not is_paused(tab)
+}
+
+test "a pup stays planted, and the move before it can still be undone" {
+  tab = open_paused()
+  drag(tab, leaves(2, 905), leaves(1, 900))
+  tab.click("Plant Aechmea")
+  expect pool_title(tab) == "Pool E" and is_at(tab, 3, 1, 900)
+  tab.click("Undo the move of pool D")
+  expect is_at(tab, 3, 2, 905) and is_at(tab, 4, 1, 380)
+  expect tab.is_visible("2 left") and has_nothing_to_undo(tab)
+}
