@@ -4,6 +4,7 @@ import widgets/dialog
 import widgets/toasts
 import widgets/tooltips
 import ./game
+import ./hand
 import ./keys
 import ./saving
 import ./sound
@@ -28,7 +29,15 @@ claim never uses game.load except [saving.start_over, saving.load_saved]
 claim never uses game.play_at except [saving.play_at, saving.start_over]
 
 view Page() {
-  <main class="game dark" on.keydown={keys.press(event, keys.anywhere)}>
+  // A menu or a dialog can swallow a release, so the next click anywhere makes up for it.
+  <main
+    class="game dark"
+    on.keydown={keys.press(event, keys.anywhere)}
+    on.keyup={hand.release_key()}
+    on.pointerdown={hand.release_key()}
+    on.pointerup={hand.release_slider(event)}
+    on.pointercancel={hand.release_slider(event)}
+  >
     <header>
       <hgroup>
         <h1>"A Nursery in Every Leaf"</h1>

@@ -97,7 +97,7 @@ pub fn nudge(way: Way) { move(@selected, @world.garden.step_from(@selected, way)
 pub fn begin_change() { @history.settle(@world.garden.plants) }
 
 fn note_change(pool: Size, was: Setting) {
-  if not hand.is_holding { begin_change() }
+  if not hand.is_mid_gesture { begin_change() }
   @history.note(Change { pool, was }, @world.garden.plants)
 }
 

@@ -1,4 +1,4 @@
-// Dragging a plant about, or its handle to tilt it.
+// Dragging a plant about, or its handle to tilt it, and where each drag or key press ends.
 import ./draw/bromeliad
 import ./draw/marks
 import ./draw/shapes { Point, point }
@@ -17,6 +17,14 @@ var grip: Grip? = none
 
 pub live is_holding = @grip is not none
 pub var is_over_something = false
+
+// The pointer that's on the tilt slider, which the browser moves.
+var slider_pointer: Int? = none
+
+// A key that's held also presses the button, or steps the slider or the list, that has the focus.
+var is_key_repeating = false
+
+pub live is_mid_gesture = @is_holding or @slider_pointer is not none or @is_key_repeating
 
 // The picture may never hear that the pointer was lifted under a dialog, or in another window.
 task let_go_for_sheets {
@@ -100,10 +108,27 @@ pub fn follow(event: PointerEvent) {
 
 fn pixel(position: F64) -> Int { position.round().to_int_clamped(-10_000, 10_000) }
 
-pub fn let_go() { @grip = none }
+pub fn press_slider(event: PointerEvent) {
+  if event.button != 0 { return }
+  if not @is_holding { game.begin_change() }
+  @slider_pointer = event.id
+}
+
+pub fn release_slider(event: PointerEvent) {
+  if @slider_pointer == event.id { @slider_pointer = none }
+}
+
+pub fn press_key(event: KeyEvent) { @is_key_repeating = event.repeat }
+pub fn release_key() { @is_key_repeating = false }
+
+pub fn let_go() {
+  @grip = none
+  @slider_pointer = none
+  release_key()
+}
 
 pub fn release(event: PointerEvent) {
-  if @grip?.pointer == event.id { let_go() }
+  if @grip?.pointer == event.id { @grip = none }
 }
 
 pub fn interrupt(event: PointerEvent) {
@@ -117,5 +142,5 @@ pub fn put_back() {
   // It's put back before it's let go, so that this is part of the drag and leaves nothing to undo.
   game.move(held.pool, held.before.perch)
   game.tilt(held.pool, F64(held.before.tilt))
-  let_go()
+  @grip = none
 }

@@ -54,5 +54,6 @@ pub fn pool_title(tab: BrowserTab) -> Text { tab.texts(css(".pool h2")).join("")
 // Whether all of an element is in a window of this size.
 pub fn is_in_sight(tab: BrowserTab, target: Str, width: Int, height: Int) -> Bool {
   box = tab.bounding_box(target)
-  0.0 <= box.x < box.x + box.width <= F64(width) and 0.0 <= box.y < box.y + box.height <= F64(height)
+  0.0 <= box.x < box.x + box.width <= F64(width)
+    and 0.0 <= box.y < box.y + box.height <= F64(height)
 }

@@ -7,7 +7,15 @@ import ./rules/plant
 import ./saving
 import ./undoing
 
-pub type Action = nudge(Way) | lean(steps: Int) | wick | select(step: Int) | pause | put_back | undo | help
+pub type Action =
+  | nudge(Way)
+  | lean(steps: Int)
+  | wick
+  | select(step: Int)
+  | pause
+  | put_back
+  | undo
+  | help
 
 // The arrows are only taken while the picture has the focus, so they still work a slider or scroll.
 pub live in_picture: List<Command<Action>> = [
@@ -35,6 +43,9 @@ pub live all = @in_picture + @anywhere
 var listener = shortcuts.Listener()
 
 pub fn press(event: KeyEvent, commands: [Command<Action>]) {
+  // Shift and its like repeat too on some systems, but they press nothing.
+  if shortcuts.keys_of(event) is not none { hand.press_key(event) }
+
   // The list of kinds keeps letters for itself, but Z has to work straight after a swap.
   heard = KeyEvent { ..event, in_text_field: event.in_text_field and event.key is not "z" | "Z" }
   chosen = @listener.press(heard, commands) else return

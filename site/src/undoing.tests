@@ -172,3 +172,162 @@ test "a pup stays planted, and the move before it can still be undone" {
   expect is_at(tab, 3, 2, 905) and is_at(tab, 4, 1, 380)
   expect tab.is_visible("2 left") and has_nothing_to_undo(tab)
 }
+
+// How far along the slider its thumb is at this tilt, and how far down.
+fn on_slider(tab: BrowserTab, tilt: Int) -> (F64, F64) {
+  box = tab.bounding_box("Tilt")
+  (8.0 + (box.width - 16.0) * F64(tilt + 30) / 60.0, box.height / 2.0)
+}
+
+// Takes hold of the slider at the first tilt, and drags it through the rest.
+fn slide(tab: BrowserTab, tilts: [Int]) {
+  for step, tilt in tilts {
+    (x, y) = on_slider(tab, tilt)
+    tab.point_at("Tilt", x, y)
+    if step == 0 { tab.pointer_down() }
+    expect tab.value("Tilt") == "{tilt}"
+  }
+}
+
+test "a slide, a wick, a swap and an arrow are taken back in turn, the latest first" {
+  tab = open_paused()
+  tab.click("Next pool")
+  slide(tab, [0, 5, 10, 15, 20])
+  tab.pointer_up()
+  tab.click("Hang a wick")
+  tab.type("Kind", "Aechmea")
+  click_on(tab, 2, 905)
+  tab.press("right")
+  var wanted = Plant { kind: :vase, perch: Perch { limb: 2, x: 540 }, tilt: 20, has_wick: true }
+  expect is_at(tab, 3, 2, 920)
+
+  tab.press("z")
+  expect is_at(tab, 3, 2, 905) and plant_at(tab, 2) == wanted
+  tab.press("z")
+  wanted.kind = :cup
+  expect plant_at(tab, 2) == wanted and pool_title(tab) == "Pool C"
+  tab.press("z")
+  wanted.has_wick = false
+  expect plant_at(tab, 2) == wanted
+  tab.press("z")
+  wanted.tilt = 0
+  expect plant_at(tab, 2) == wanted and has_nothing_to_undo(tab)
+}
+
+test "each drag of the slider is a change, wherever it's let go, and Z waits for it to end" {
+  tab = open_paused()
+  slide(tab, [0, 5, 10])
+  tab.pointer_up()
+  slide(tab, [10, 20, 10])
+  tab.pointer_up()
+  slide(tab, [-10, -20, -30])
+  tab.press("z")
+  point_at(tab, 500, 100)
+  tab.pointer_up()
+  expect tab.value("Tilt") == "-30"
+  for tilt in ["10", "0"] {
+    tab.press("z")
+    expect tab.value("Tilt") == tilt
+  }
+
+  expect has_nothing_to_undo(tab)
+}
+
+test "a finger's drag of the slider is one change too" {
+  tab = open_game(has_touch: true)
+  tab.resize(390, 844)
+  for (from, to) in [(0, 20), (20, -15)] {
+    (start, end) = (on_slider(tab, from), on_slider(tab, to))
+    tab.finger_down("Tilt", start.0, start.1)
+    tab.finger_move("Tilt", end.0, end.1)
+    tab.finger_up()
+  }
+
+  for tilt in ["-15", "20"] {
+    expect tab.value("Tilt") == tilt
+    tab.tap("Undo the tilt of pool B")
+  }
+
+  expect tab.value("Tilt") == "0" and has_nothing_to_undo(tab)
+}
+
+fn hold(tab: BrowserTab, key: Str, repeats: Int) {
+  tab.key_down(key)
+  for _ in 0..repeats { tab.key_repeat(key) }
+
+  tab.key_up(key)
+}
+
+test "the last twenty presses can be undone, and a key that's held is one press" {
+  set_time_limit(2m)
+  tab = open_paused()
+  for _ in 0..25 { tab.press_in(css("#branch"), "right") }
+  expect is_at(tab, 1, 3, 825)
+  for _ in 0..20 { tab.click("Undo the move of pool B") }
+  expect is_at(tab, 1, 3, 525) and has_nothing_to_undo(tab)
+
+  tab.focus(css("#branch"))
+  hold(tab, "right", 40)
+  expect is_at(tab, 1, 3, 1000)
+
+  // There's no further to go, so this doesn't count.
+  tab.press("right")
+  tab.press("z")
+  expect is_at(tab, 1, 3, 525) and has_nothing_to_undo(tab)
+}
+
+test "a key that's held on any control is one change" {
+  set_time_limit(2m)
+  tab = open_paused()
+  tab.type("Kind", "Neoregelia")
+  before = Plant { ..plant_at(tab, 1), water: 0 }
+  for (control, key) in [
+    (css("#branch"), "e"),
+    (css("[aria-label='Move right']"), "enter"),
+    (css("input[type=range]"), "right"),
+    (css(".pool select"), "down"),
+    (css(".wick button"), "enter"),
+  ] {
+    tab.focus(control)
+    hold(tab, key, 2)
+    expect Plant { ..plant_at(tab, 1), water: 0 } != before
+    tab.press("z")
+    expect Plant { ..plant_at(tab, 1), water: 0 } == before
+    expect undo_label(tab) == "Undo the swap of pool B"
+  }
+}
+
+test "clicks after a held key, or with Shift held, are changes of their own" {
+  tab = open_paused()
+  tab.focus(css("#branch"))
+  hold(tab, "right", 1)
+  tab.click("Move right")
+  tab.key_down("shift")
+  tab.key_repeat("shift")
+  tab.click("Move right")
+  tab.key_up("shift")
+  for x in [495, 480, 450] {
+    tab.click("Undo the move of pool B")
+    expect plant_at(tab, 1).perch.x == x
+  }
+}
+
+test "the button works even if a key's release was never heard" {
+  tab = open_paused()
+  tab.focus(css("#branch"))
+  tab.key_down("right")
+  tab.key_repeat("right")
+  tab.click("Undo the move of pool B")
+  expect is_at(tab, 1, 3, 450)
+}
+
+test "holding Z, or Enter on the button, undoes only one change" {
+  tab = open_paused()
+  for _ in 0..3 { tab.click("Move right") }
+
+  tab.focus(css(".undo"))
+  hold(tab, "z", 3)
+  expect is_at(tab, 1, 3, 480)
+  hold(tab, "enter", 3)
+  expect is_at(tab, 1, 3, 465)
+}

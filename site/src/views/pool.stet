@@ -3,6 +3,7 @@ import browser
 import icons { Icon }
 import ../draw/scene
 import ../game
+import ../hand
 import ../rules/garden { Way }
 import ../rules/nursery { Tadpole }
 import ../rules/plant { Kind }
@@ -139,6 +140,7 @@ view Controls() {
         step={plant.tilt_step}
         value={@it.tilt}
         on.input={game.tilt(game.selected, F64(value))}
+        on.pointerdown={hand.press_slider(event)}
       />
       <span id="tilt">{words.tilt(@it.tilt)}</span>
     </label>
