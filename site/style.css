@@ -141,7 +141,7 @@ body { background: var(--night); }
 .game > aside > .goal { border-color: #6d6a35; background: #25301f; font-size: 13px; }
 .game .goal > header { margin-bottom: 3px; }
 .goal small { white-space: nowrap; }
-.toasts { --toasts-inset: 110px auto auto 28px; }
+.toasts { --toasts-inset: 140px auto auto 28px; }
 
 .game dialog { border: 1px solid var(--edge); background: var(--bark); color: var(--cream); }
 .game dialog h2 { font-size: 1.5rem; }

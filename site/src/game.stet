@@ -8,6 +8,7 @@ import ./rules/plant { Kind }
 import ./rules/tree { Perch }
 import ./rules/weather
 import ./rules/world { World }
+import ./words
 
 pub var world = World()
 pub live is_dry_season = weather.is_dry_season(@world.tick)
@@ -106,6 +107,7 @@ pub fn undo() {
   change = @history.undo(edit @world) else return
   @selected = change.pool
   @change_count += 1
+  if words.undo_hindrance(change, @selected_plant) is some(why) { toasts.show(why, kind: :warning) }
 }
 
 pub fn move(pool: Size, perch: Perch) {

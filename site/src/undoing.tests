@@ -1,5 +1,5 @@
 import json
-import test_tabs { BrowserTab, css, wait }
+import test_tabs { BrowserTab, becomes_true, css, wait }
 import ./helpers { drag, open_game, open_saved, point_at, pool_title }
 import ./rules/plant { Plant }
 import ./rules/tree { Perch }
@@ -330,4 +330,51 @@ test "holding Z, or Enter on the button, undoes only one change" {
   expect is_at(tab, 1, 3, 480)
   hold(tab, "enter", 3)
   expect is_at(tab, 1, 3, 465)
+}
+
+fn notices(tab: BrowserTab) -> List<Text> { tab.texts(css(".toast[data-kind=warning]")) }
+
+test "a swap that a tadpole is in the way of is passed over, and the page says why" {
+  tab = open_paused()
+  tab.press("w")
+  click_on(tab, 2, 905)
+  for kind in ["Neoregelia", "Guzmania"] { tab.type("Kind", kind) }
+
+  tab.click("4×")
+  expect becomes_true(30s, () => tab.is_disabled("Kind"))
+  tab.click("Next pool")
+  tab.click("Undo the swap of pool D")
+  expect tab.is_visible("A tadpole lives in pool D, so it can’t be swapped back.")
+  expect pool_title(tab) == "Pool D" and tab.value("Kind") == "cup"
+
+  // It's a Guzmania already, so there's nothing in the way of this one.
+  tab.click("Undo the swap of pool D")
+  tab.click("Undo hanging a wick on pool B")
+  expect notices(tab).size == 1 and not plant_at(tab, 1).has_wick
+}
+
+test "a plant whose old place a pup has taken goes beside it, and the page says so" {
+  tab = open_paused()
+  drag(tab, leaves(2, 905), leaves(1, 400))
+  drag(tab, leaves(1, 400), leaves(3, 900))
+  tab.click("Plant Aechmea")
+  tab.press("z")
+  expect is_at(tab, 3, 1, 484) and is_at(tab, 4, 1, 380)
+  expect tab.is_visible("Pool D’s old place is taken, so it’s as close as it can be.")
+  tab.click("Undo the move of pool D")
+  expect is_at(tab, 3, 2, 905) and notices(tab).size == 1
+}
+
+test "a plant stays where it is if its old limb has filled up, and the page says so" {
+  var world = World()
+  world.move(2, Perch { limb: 1, x: 560 })
+  world.move(3, Perch { limb: 1, x: 905 })
+  _ = world.plant(:cup, Perch { limb: 1, x: 740 })
+  world.move(1, Perch { limb: 1, x: 380 })
+  tab = open_saved(world)
+  tab.click("Move up")
+  tab.click("Plant Aechmea")
+  tab.click("Undo the move of pool B")
+  expect is_at(tab, 1, 2, 380) and is_at(tab, 5, 1, 380) and has_nothing_to_undo(tab)
+  expect tab.is_visible("There’s no room for pool B on its old limb, so it stays here.")
 }

@@ -67,6 +67,20 @@ pub fn undo(change: Change) -> Text {
   "Undo {deed} pool {pool_letter(change.pool)}"
 }
 
+// Why a plant isn't as it was before a change, though that has just been undone.
+pub fn undo_hindrance(change: Change, plant: Plant) -> Text? {
+  letter = pool_letter(change.pool)
+  match change.was {
+    :kind(kind) if kind != plant.kind =>
+      "A tadpole lives in pool {letter}, so it can’t be swapped back."
+    :place(perch) if perch.limb != plant.perch.limb =>
+      "There’s no room for pool {letter} on its old limb, so it stays here."
+    :place(perch) if perch != plant.perch =>
+      "Pool {letter}’s old place is taken, so it’s as close as it can be."
+    else => none
+  }
+}
+
 pub fn descent(frog: Frog) -> Text {
   mother = frog.mother else return "{frog.line.label}, first of her line"
   "{frog.line.label}, daughter of {frog_name(mother)}"
