@@ -1,6 +1,6 @@
 import json
 import test_tabs { BrowserTab, becomes_true, css, wait }
-import ./helpers { drag, open_game, open_saved, point_at, pool_title }
+import ./helpers { drag, open_game, open_saved, point_at, pool_facts, pool_title }
 import ./rules/plant { Plant }
 import ./rules/tree { Perch }
 import ./rules/world { World }
@@ -377,4 +377,76 @@ test "a plant stays where it is if its old limb has filled up, and the page says
   tab.click("Undo the move of pool B")
   expect is_at(tab, 1, 2, 380) and is_at(tab, 5, 1, 380) and has_nothing_to_undo(tab)
   expect tab.is_visible("There’s no room for pool B on its old limb, so it stays here.")
+}
+
+test "a reload forgets the changes, and so does starting over, but not thinking better of it" {
+  tab = open_paused()
+  drag(tab, leaves(2, 540), leaves(1, 760))
+  tab.reload()
+  tab.press("z")
+  expect is_at(tab, 2, 1, 760) and has_nothing_to_undo(tab)
+
+  tab.click("Plant Aechmea")
+  tab.click("Move right")
+  tab.click("Start over")
+  tab.click("Cancel")
+  expect undo_label(tab) == "Undo the move of pool E"
+  tab.click("Start over")
+  tab.click("Start a new branch")
+  expect has_nothing_to_undo(tab)
+}
+
+test "another window shows an undo, and the one that follows forgets its changes" {
+  (first, second) = (open_paused(), open_paused())
+  second.click("Next pool")
+  height = pool_facts(second)[1]
+  drag(first, leaves(2, 540), leaves(1, 760))
+  wait(2s)
+  expect pool_facts(second)[1] != height and has_nothing_to_undo(second)
+  first.click("Undo the move of pool C")
+  expect pool_facts(second)[1] == height and is_at(second, 2, 2, 540)
+
+  drag(first, leaves(2, 540), leaves(1, 760))
+  for _ in 0..2 { second.click("Previous pool") }
+  second.click("Hang a wick")
+  expect has_nothing_to_undo(first)
+  second.click("Undo hanging a wick on pool A")
+  expect not plant_at(second, 0).has_wick and is_at(second, 2, 1, 760)
+}
+
+test "while one window plays and another follows it, the first keeps its changes" {
+  (first, second) = (open_game(), open_game())
+  first.click("Move right")
+  first.click("1×")
+  wait(3s)
+  expect is_paused(second) and not is_paused(first)
+  first.click("Undo the move of pool B")
+  wait(2s)
+  expect is_at(second, 1, 3, 450) and not is_paused(first)
+}
+
+test "an undo isn't lost to a save that was already on its way" {
+  var theirs = World()
+  for _ in 0..80 { theirs.advance() }
+
+  tab = open_saved(theirs)
+  tab.click("Pause")
+  for _ in 0..2 { tab.click("Move right") }
+  tab.press("z")
+  for _ in 0..80 { theirs.advance() }
+
+  tab.store(:local, "branch", json.encode(theirs))
+  expect is_at(tab, 1, 3, 465) and undo_label(tab) == "Undo the move of pool B"
+}
+
+test "an undo in a window that has been asleep doesn't save over what was done in another" {
+  tab = open_paused()
+  tab.click("Plant Aechmea")
+  tab.click("Move right")
+  var theirs = World()
+  theirs.tilt(1, 15)
+  tab.store(:local, "branch", json.encode(theirs), is_heard: false)
+  tab.press("z")
+  wait(1s)
+  expect saved(tab) == theirs and tab.value("Tilt") == "15" and has_nothing_to_undo(tab)
 }
