@@ -30,7 +30,7 @@ pub live anywhere: List<Command<Action>> = [
   Command { id: Action.lean(1), label: "Tilt it right", keys: "e" },
   Command { id: Action.wick, label: "Hang a wick on it, or take it off", keys: "w" },
   Command { id: Action.undo, label: "Undo the latest change", keys: "z" },
-  Command { id: Action.undo, label: "Undo it, as in other programs", keys: "mod+z" },
+  Command { id: Action.undo, label: "Another way to undo", keys: "mod+z" },
   Command { id: Action.select(1), label: "Select the next pool", keys: "n" },
   Command { id: Action.select(-1), label: "Select the one before", keys: "b" },
   Command { id: Action.pause, label: "Pause or play", keys: "p" },

@@ -450,3 +450,10 @@ test "an undo in a window that has been asleep doesn't save over what was done i
   wait(1s)
   expect saved(tab) == theirs and tab.value("Tilt") == "15" and has_nothing_to_undo(tab)
 }
+
+test "the help explains Undo, and lists its keys" {
+  tab = open_game()
+  tab.click("How to play")
+  expect tab.texts(css(".help h3")).has("Undo")
+  expect tab.has_text(css(".help .shortcuts"), "Undo the latest change")
+}

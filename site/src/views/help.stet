@@ -53,6 +53,16 @@ pub view Help() {
       "green while it works, and the color of straw while it rests. Mothers know nothing of wicks, "
       "so one can leave a pool too shallow to be chosen."
     </p>
+    <h3>"Undo"</h3>
+    <p>
+      "The Undo button, Z or Ctrl+Z (⌘Z on a Mac) takes back your latest move, tilt, swap or wick, "
+      "and then the one before, as far as the last twenty. A whole drag or a held key is one change. "
+      "There’s no redo. Reloading, starting over or playing in another window forgets them."
+    </p>
+    <p>
+      "It doesn’t turn back time, dig up a pup or bring back water. A plant whose old place is taken "
+      "goes as close as it can, and a swap is passed over if a tadpole now lives in the plant."
+    </p>
     <h3>"Keys"</h3>
     <p>"The arrows work once you’ve clicked or tabbed to the picture."</p>
     <shortcuts.Sheet commands={keys.all}/>
