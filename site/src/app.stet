@@ -8,6 +8,7 @@ import ./hand
 import ./keys
 import ./saving
 import ./sound
+import ./undoing
 import ./views/clock { Forecast, SpeedButtons }
 import ./views/goal { Celebration, GoalPanel }
 import ./views/help { Help }
@@ -27,6 +28,9 @@ claim never uses game.load except [saving.start_over, saving.load_saved]
 
 // No control sets the game going without taking it over from any other tab.
 claim never uses game.play_at except [saving.play_at, saving.start_over]
+
+// No control undoes anything without asking whether a drag or a dialog is under way.
+claim never uses game.undo except [undoing.undo]
 
 view Page() {
   // A menu or a dialog can swallow a release, so the next click anywhere makes up for it.
