@@ -128,6 +128,16 @@ rules/colony_rules.stet).
 - Only tested: that a home does come free in the end, which takes a mother who can finish a brood,
   and when the three strangers come and what they like.
 
+**Undo changes only the plant that it names** (rules/history.stet).
+- Proved: taking back a change never alters the clock, a frog, a tadpole, the goals that have been
+  met, the record or any other plant.
+- Proved: it takes the latest change on the list, which holds the last twenty, and leaves the rest in
+  order. The plant gets its old place if there's room, its old kind if it has no tadpole, and its
+  old tilt or wick in any case. Nothing else about it changes, but for water that no longer fits.
+- Only tested: what the page puts on the list, where a drag or a press ends, the button's words, that
+  Undo waits for drags and dialogs, when the list is forgotten, and where a plant lands if its place
+  is taken.
+
 **A branch isn't lost or spoiled** (rules/world.stet, app.stet).
 - Proved: plants are never crowded, taken away, planted unearned, or swapped with a tadpole in them.
   Nothing that a player does to a plant directly changes a frog or a tadpole.
@@ -186,12 +196,18 @@ errors and to stop when time does, and nobody has listened to it.
   the player did. A tab that was asleep takes up the newer save when it wakes, and drops any change
   to a plant that's made in the second before it notices.
 - If the site's storage is cleared while the game is open, it plays on and is saved again.
+- Holding Z, or Enter on the Undo button, undoes only one change, since there's no redo.
+- Keys that are pressed during a drag are counted with it. Each place, tilt, kind or wick that's
+  different at its end is one change, in the order that they were first touched.
+- On an upright phone, Undo is under the picture and stays in view with it. On the narrowest, the
+  forecast has no icons.
 - The up and down arrows take a plant past any limb that has no room for it.
 
 ## The code
 
 It's all in site/src. rules/ is the game, with no vars or views. draw/ paints it, and views/ has the
-panels. game.stet holds the state, and hand.stet, keys.stet, saving.stet and sound.stet work on that.
+panels. game.stet holds the state, and hand.stet, keys.stet, undoing.stet, saving.stet and sound.stet
+work on that.
 
 In rules/, conduct.stet, colony_rules.stet and garden_rules.stet say what a tick may do, and only the
 proofs use them. Keep them apart from the code that they check. A new claim on a saved type has to be
@@ -199,4 +215,5 @@ true of the games that people already have, or those won't load.
 
 The page uses Stet's look, icons, dialog, toasts, tabs, tooltips, shortcuts and data_table. It
 leaves extra/zoomable and extra/gestures, since a drag here moves a plant and not the picture, and
-the side panel has a close-up in place of zooming.
+the side panel has a close-up in place of zooming. It leaves extra/undo, which swaps in whole earlier
+copies of a value and can't show its next step, since here time goes on and the button names that.
