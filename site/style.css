@@ -141,7 +141,7 @@ body { background: var(--night); }
 .game > aside > .goal { border-color: #6d6a35; background: #25301f; font-size: 13px; }
 .game .goal > header { margin-bottom: 3px; }
 .goal small { white-space: nowrap; }
-.toasts { --toasts-inset: 140px auto auto 28px; }
+.toasts { --toasts-inset: 110px auto auto 28px; }
 
 .game dialog { border: 1px solid var(--edge); background: var(--bark); color: var(--cream); }
 .game dialog h2 { font-size: 1.5rem; }
@@ -163,6 +163,11 @@ body { background: var(--night); }
 .pups button { display: grid; gap: 0; height: auto; padding: 5px 9px; line-height: 1.25; }
 .pups button small { color: var(--soft); font-size: 11px; font-weight: 400; }
 .game h2 small { color: var(--soft); font: 12px var(--font-sans); }
+
+/* The header is taller here, and a toast mustn't cover Undo. */
+@media (max-width: 1020px) {
+  .toasts { --toasts-inset: 140px auto auto 28px; }
+}
 
 @media (max-width: 900px) {
   .game { display: flex; flex-direction: column; justify-content: start; gap: 8px; padding-inline: 8px; }
