@@ -1,6 +1,7 @@
 import json
 import test_tabs { BrowserTab, becomes_true, css, wait }
 import ./helpers { drag, open_game, open_saved, point_at, pool_facts, pool_title }
+import ./rules/gardener
 import ./rules/plant { Plant }
 import ./rules/tree { Perch }
 import ./rules/world { World }
@@ -449,6 +450,24 @@ test "an undo in a window that has been asleep doesn't save over what was done i
   tab.press("z")
   wait(1s)
   expect saved(tab) == theirs and tab.value("Tilt") == "15" and has_nothing_to_undo(tab)
+}
+
+test "on a full branch at top speed, twenty changes to sixteen plants are all taken back" {
+  set_time_limit(2m)
+  world = gardener.play_until(it => it.tick == 17_100)
+  expect world.garden.plants.size == 16
+  tab = open_saved(world)
+  tab.click("4×")
+  for count in 0..20 {
+    tab.press_in(css("#branch"), ["e", "w", "q"][count % 3])
+    tab.press("n")
+  }
+
+  wait(2s)
+  for _ in 0..20 { tab.press("z") }
+  expect has_nothing_to_undo(tab) and saved(tab).tick == 17_260
+  expect saved(tab).garden.plants.map(it => Plant { ..it, water: 0 })
+    == world.garden.plants.map(it => Plant { ..it, water: 0 })
 }
 
 test "the help explains Undo, and lists its keys" {
