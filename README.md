@@ -57,47 +57,50 @@ The ticket didn't cover these cases, so **the owner may want to look at them:**
 
 ## The rules that it keeps
 
-The proofs cover one tick of the world and each thing that a player can do to it, in any state. They
-are about calls that return, so it's only tested that nothing panics. None covers what's drawn, or
-how many ticks the page plays in a second. Most take the game's figures, such as a frog's pace or an
-egg's worth, from its own constants, so only the tests would notice if one of those changed.
+The proofs cover the game's rules: one tick of the clock, and each change that a player can make, on
+any branch. These things are only tested, for all of the rules below:
+
+- That each button, key or drag, including Undo, asks for the right change and does nothing else.
+- What the page draws and says, how fast it plays, and that it never stops with an error.
+- Most of the game's figures, such as a frog's pace, an egg's worth or how much a plant can hold.
 
 **Every drop is counted once** (rules/garden.stet, rules/garden_rules.stet).
 - Proved: the rain that has fallen always equals what's held, on its way down, spilled and
   evaporated, whatever the player or the weather does. No pool holds more than it can.
-- Proved: water falls straight down, into the first pool in its way. That keeps what fits, and the
+- Proved: water falls straight down, into the first pool in its way. The pool keeps what fits, and the
   rest leaves by its spout, below its rim. Water is spilled only when it falls out of the picture.
-- Proved: each tick has the rain that's forecast, and at most one stray drop besides. A player can
-  pour water out of a pool, but can't add any or take any away.
-- Only tested: where a plant's mouth and spout are, that overflow ends up where the dashed line says,
-  how much rain each kind of day has, and how fast pools dry.
+- Proved: a player can't make or destroy water. What's poured out of a pool goes into the air.
+- Only tested: that the rain matches the forecast, how fast pools dry, where a plant's mouth and
+  spout are, and that overflow ends up where the dashed line says.
 
 **A wick never takes a drop from a pool with a tadpole in it** (rules/wicks.stet, rules/weather.stet).
 - Proved: in a tick, a pool that has a tadpole, or has no wick, loses no more than evaporates.
-- Proved: on every tenth tick each wick draws exactly one drop, in letter order, unless it has one of
-  the four reasons to rest. What's drawn goes into the air, at the spout of a pool that it came from.
+- Proved: when it's time to draw, each wick takes exactly one drop, in letter order, unless it has one
+  of the four reasons to rest. What's drawn leaves by the spout.
 - Proved: hanging a wick or taking it off changes nothing else about any plant.
-- Only tested: that wicks draw after evaporation, and which reason the panel gives.
+- Only tested: that wicks draw on every tenth tick, after evaporation, and which reason the panel
+  gives.
 
 **A season counts each froglet and each loss once** (rules/record.stet).
-- Proved: just days 19 to 24 are misty, and so on every 18 days. A pool's rate of drying is then
-  twice a rainy day's.
+- Proved: mist is forecast for days 19 to 24, again every 18 days, and on no other day. A pool's rate
+  of drying in mist is twice its rate in rain.
 - Proved: a tally starts from nothing on a season's first tick, and each tick adds exactly the froglets
-  and losses of that tick. It's listed once, on the last, and nothing changes it after that. Nothing
-  is counted between seasons, or in one that had begun without a tally.
+  and losses of that tick. It's listed once, as the season ends, and never changes after that.
+  Nothing is counted between seasons, or in a season that an old save had already begun.
 - Proved: no season on record beats the one that's picked as best.
 - Only tested: that a tally is the same after a reload, and that the page shows the right one.
 
 **A mother never knowingly puts a second tadpole in a pool** (rules/mother.stet, rules/conduct.stet).
 - Proved: she never sets out to leave a tadpole in a pool that she remembers as occupied. Nor does
-  she put one in an occupied pool unknowingly, or displace another. One that she couldn't leave rides
-  on her back while she feeds the rest.
+  she put one in an occupied pool unknowingly, or displace another. If she can't leave one, she keeps
+  it and goes on to feed the rest.
 - Proved: she learns who's in a pool only by going there and looking, and no tadpole in any other
   pool changes what she does. She always notes what she finds. She remembers her own tadpole until
-  she next looks, and another's until that sighting runs out.
+  she next looks, and another's for a minute.
 - Proved: when she's ready to set out, she takes a tadpole whenever there's a pool that she likes and
-  doesn't remember as occupied, and she picks the closest to her taste. She leaves it there just if
-  the pool is vacant and she still likes it, which means within 8 mm and 2.2 m of her ideal.
+  doesn't remember as occupied, and she picks the closest to her taste. She leaves it if the pool
+  is vacant and she still likes it, and not otherwise. She likes any pool within 8 mm of her ideal
+  depth and 2.2 m of her ideal height.
 - Only tested: how depth is weighed against height in "closest", and how high a plant is.
 
 **She orders her rounds by the hunger that she last observed** (rules/memory.stet, rules/colony.stet).
@@ -114,9 +117,9 @@ egg's worth, from its own constants, so only the tests would notice if one of th
 - Proved: on each tick she pauses, acts where she has arrived, or makes one hop of at most her pace,
   which brings her closer. She keeps to the limbs, the trunk and the liana, and stops for a set time
   at each pool and at home.
-- Proved: she leaves each tadpole with a first egg and no hunger, and notes the 30% that she found.
+- Proved: she leaves each tadpole with a first egg and no hunger, and notes that it was 30% hungry.
 - Proved: a tadpole's hunger rises on every tick, and only its mother's visit lowers it. Hunger and
-  shallow water slow its growth. It leaves its pool just when it's grown, starved or dried out.
+  shallow water slow its growth. It stays in its pool until it's grown, starves or dries out.
 - Only tested: that her way is the shortest, and the estimate of a round's length.
 
 **Froglets inherit their mother's preferences, and come back** (rules/family.stet,
@@ -131,12 +134,12 @@ rules/colony_rules.stet).
 **Undo changes only the plant that it names** (rules/history.stet).
 - Proved: taking back a change never alters the clock, a frog, a tadpole, the goals that have been
   met, the record or any other plant.
-- Proved: it takes the latest change on the list, which holds the last twenty, and leaves the rest in
-  order. The plant gets its old place if there's room, its old kind if it has no tadpole, and its
-  old tilt or wick in any case. Nothing else about it changes, but for water that no longer fits.
-- Only tested: what the page puts on the list, where a drag or a press ends, the button's words, that
-  Undo waits for drags and dialogs, when the list is forgotten, and where a plant lands if its place
-  is taken.
+- Proved: Undo takes the latest change from a list of the last twenty, and leaves the rest in order.
+  The plant gets its old place if there's room, its old kind if it has no tadpole, and its old tilt
+  or wick in any case. Nothing else about it changes, but for water that no longer fits.
+- Only tested: that the list has each of your changes, with the plant's right old setting, and one
+  for each drag or press; when the list is forgotten; and that Undo does nothing during a drag or a
+  dialog.
 
 **A branch isn't lost or spoiled** (rules/world.stet, app.stet).
 - Proved: plants are never crowded, taken away, planted unearned, or swapped with a tadpole in them.
@@ -145,15 +148,16 @@ rules/colony_rules.stet).
   room. Tilting or swapping one changes only that, and pours out what no longer fits. None of these,
   nor planting, changes any other plant.
 - Proved: there are three pups to begin with, and every froglet earns one more, until the plants and
-  pups come to sixteen. A pup can be planted wherever there's room, and only that uses it up.
-- Proved: Start over only goes ahead after a yes, and only that or loading the save calls
-  `game.load` to replace the game. Loading never puts a new branch in place of a missing save.
-- Checked as a save is read: the claims on the saved types, such as that the water adds up and no
-  tadpole is orphaned. One that breaks them is set aside. It's proved that play never breaks them.
+  pups come to sixteen. A pup is used up only by being planted.
+- Proved: Start over goes ahead only after a yes, and a save that goes missing isn't taken for a new
+  branch. It's only tested that nothing else wipes your branch.
+- Checked as a save is read: that it makes sense, as in that the water adds up and no tadpole is
+  orphaned. A save that fails is set aside. It's proved that play never leads to such a branch.
 - Only tested: that a save reads back the same, including three from older releases, that one
   which failed or was erased is made again, that the window in which play was last pressed is the one
   that plays, and that no window saves over what the player did in another.
-- Only tested: which place a drag or an arrow asks for, and where a plant lands if that's taken.
+- Only tested: that a place is found for each pup, and where a plant lands if it's moved, or put back
+  by Undo, to a place that's taken.
 
 The goals and what the journal says are only tested. Page tests cover dragging, the keys, the figures
 in the panels, parts of the picture, saving and two tabs. The sound is only tested to play without
