@@ -46,14 +46,7 @@ tried only in Chromium.
   expire, but they aren't saved: reloading, Start over and following another window forget them. To
   another window, an undo is a change to a plant.
 
-Undo can't always put a plant back just as it was, since the rules in the next section come first.
-The ticket didn't cover these cases, so **the owner may want to look at them:**
-
-- **A swap isn't taken back while a tadpole lives in the plant.** That press selects the plant, says
-  why, and drops the swap from the list, so that the changes before it can still be reached.
-- **If a plant's old place has been taken,** as by a pup, it goes as close as there's room on that
-  limb, or stays put if there's none. The page says so, and that change is used up too.
-- **Water isn't put back.** A plant keeps what it holds now, and pours out what no longer fits.
+Undo can't always put a plant back just as it was. "What the owner has decided" says when.
 
 ## The rules that it keeps
 
@@ -177,6 +170,12 @@ errors and to stop when time does, and nobody has listened to it.
   clutch, so if all four are stuck, nobody else comes. Finding her a pool is the player's puzzle.
 - **A save that can't be read isn't offered back.** The page says so, and starts a new branch. The
   text is kept in storage as "branch.unread".
+- **Poured water stays poured.** Neither Undo nor calling off a drag gives it back. A plant keeps what
+  it holds now, and pours out what no longer fits.
+- **Undo doesn't swap a plant that has a tadpole,** and puts a plant whose old place is taken as close
+  as there's room on that limb, or leaves it if there's none. Either way it selects the plant and says
+  why, and that change is used up, so that those before it can still be reached.
+- **A new tab may pause for one that's hidden.** Pressing play is enough.
 
 ## Where the brief was silent
 
