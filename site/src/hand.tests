@@ -1,7 +1,8 @@
 import json
-import test_tabs { css, wait }
+import test_tabs { BrowserTab, css, wait }
 import ./helpers {
-  color_at, drag, in_pixels, is_water, open_game, open_saved, point_at, pool_facts, pool_title,
+  color_at, drag, drag_finger, in_pixels, is_water, open_game, open_on_phone, open_saved, plant_at,
+  point_at, pool_facts, pool_title, saved, twentieth_day, undo_label,
 }
 import ./rules/gardener
 import ./rules/tree { Perch }
@@ -118,4 +119,38 @@ test "a dialog that opens during a drag ends it, and leaves the plant where it h
   tab.press("escape")
   point_at(tab, 800, 200)
   expect pool_facts(tab)[1] == "6.9 m"
+}
+
+// On day 20 pool E is right under pool C, so its handle is at the foot of C's cup.
+fn select_e_on_day_20(width: Int, height: Int) -> BrowserTab {
+  tab = open_on_phone(twentieth_day.utf8_lossy(), width, height)
+  drag_finger(tab, (540, 625), (540, 625))
+  expect pool_title(tab) == "Pool E"
+  tab
+}
+
+test "on a phone, a cup that's beside another plant's handle can be tapped or dragged" {
+  (width, height) = each((390, 844), (320, 640))
+  (x, label) = each((660, "Undo the move of pool C"), (540, "Undo"))
+  tab = select_e_on_day_20(width, height)
+  var wanted = copy saved(tab).garden.plants
+  drag_finger(tab, (540, 492), (x, 492))
+  wanted[2].perch = Perch { limb: 2, x }
+  expect pool_title(tab) == "Pool C" and undo_label(tab) == label
+  expect saved(tab).garden.plants == wanted
+  expect wanted[4].tilt == 0 and wanted[4].depth_mm() == 46
+}
+
+test "on a phone, the handle is grabbed inside its circle, even by another plant's cup" {
+  tab = select_e_on_day_20(390, 844)
+  drag_finger(tab, (540, 530), (660, 530))
+  expect tab.texts(css("#tilt")) == ["30° right"] and pool_facts(tab)[0] == "27 of 27 mm"
+  expect pool_title(tab) == "Pool E" and plant_at(tab, 2).perch.x == 540
+}
+
+test "on a phone, the handle is grabbed from beside its circle, where there's no cup" {
+  tab = open_on_phone(json.encode(World()))
+  drag_finger(tab, (485, 268), (530, 268))
+  expect tab.texts(css("#tilt")) == ["15° right"] and pool_facts(tab)[0] == "25 of 25 mm"
+  expect pool_title(tab) == "Pool B"
 }

@@ -1,7 +1,10 @@
 // What the page tests share. Points are in the picture's units, whatever size it's shown at.
 import json
 import test_tabs { BrowserTab, TestColor, css, open_blank_tab, wait }
+import ./rules/plant { Plant }
 import ./rules/world { World }
+
+pub const twentieth_day: [u8] = embed "rules/saves/twentieth_day.json"
 
 // Opens the page with few frames a second, so that a test can wait for minutes.
 pub fn open_game(has_touch: Bool = false) -> BrowserTab {
@@ -15,14 +18,29 @@ pub fn open_game(has_touch: Bool = false) -> BrowserTab {
 
 pub fn open_saved(world: World) -> BrowserTab { open_saved_text(json.encode(world)) }
 
-pub fn open_saved_text(saved: Str) -> BrowserTab {
+pub fn open_saved_text(text: Str, has_touch: Bool = false) -> BrowserTab {
   tab = open_blank_tab()
   tab.resize(1280, 800)
+  if has_touch { tab.add_touch_screen() }
   tab.set_frame_rate(4)
-  tab.store(:local, "branch", saved)
+  tab.store(:local, "branch", text)
   tab.visit("/")
   tab
 }
+
+// Opens a save on a touch screen of this size, and pauses it before its next tick.
+pub fn open_on_phone(text: Str, width: Int = 390, height: Int = 844) -> BrowserTab {
+  tab = open_saved_text(text, has_touch: true)
+  tab.resize(width, height)
+  tab.tap("Pause")
+  tab
+}
+
+// Each change is saved at once, and the save has the figures that the page doesn't show.
+pub fn saved(tab: BrowserTab) -> World { json.decode<World>(tab.stored(:local, "branch") else "") }
+pub fn plant_at(tab: BrowserTab, pool: Size) -> Plant { saved(tab).garden.plants[pool] }
+
+pub fn undo_label(tab: BrowserTab) -> Text { tab.texts(css(".undo")).join("") }
 
 pub fn in_pixels(tab: BrowserTab, units: Int) -> F64 {
   F64(units) * tab.bounding_box(css("#branch")).width / 1100.0
@@ -38,6 +56,12 @@ pub fn drag(tab: BrowserTab, from: (Int, Int), to: (Int, Int)) {
   point_at(tab, to.0, to.1)
   tab.pointer_up()
   wait(250ms)
+}
+
+pub fn drag_finger(tab: BrowserTab, from: (Int, Int), to: (Int, Int)) {
+  tab.finger_down(css("#branch"), in_pixels(tab, from.0), in_pixels(tab, from.1))
+  if to != from { tab.finger_move(css("#branch"), in_pixels(tab, to.0), in_pixels(tab, to.1)) }
+  tab.finger_up()
 }
 
 pub fn color_at(tab: BrowserTab, x: Int, y: Int) -> TestColor {

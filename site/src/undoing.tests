@@ -1,6 +1,6 @@
 import json
 import test_tabs { BrowserTab, becomes_true, css, wait }
-import ./helpers { drag, open_game, open_saved, point_at, pool_facts, pool_title }
+import ./helpers { drag, open_game, open_saved, plant_at, point_at, pool_facts, pool_title, saved, undo_label }
 import ./rules/gardener
 import ./rules/plant { Plant }
 import ./rules/tree { Perch }
@@ -15,10 +15,6 @@ fn open_paused() -> BrowserTab {
   tab
 }
 
-// Each change is saved at once, and the save has the figures that the page doesn't show.
-fn saved(tab: BrowserTab) -> World { json.decode<World>(tab.stored(:local, "branch") else "") }
-fn plant_at(tab: BrowserTab, pool: Size) -> Plant { saved(tab).garden.plants[pool] }
-
 fn is_at(tab: BrowserTab, pool: Size, limb: tree.Limb, x: tree.PerchX) -> Bool {
   plant_at(tab, pool).perch == Perch { limb, x }
 }
@@ -29,7 +25,6 @@ fn leaves(limb: Int, x: Int) -> (Int, Int) { (x, tree.limb_y(limb, x) - 28) }
 fn point_to(tab: BrowserTab, limb: Int, x: Int) { point_at(tab, x, leaves(limb, x).1) }
 fn click_on(tab: BrowserTab, limb: Int, x: Int) { drag(tab, leaves(limb, x), leaves(limb, x)) }
 
-fn undo_label(tab: BrowserTab) -> Text { tab.texts(css(".undo")).join("") }
 fn has_nothing_to_undo(tab: BrowserTab) -> Bool { tab.is_disabled("Undo") }
 fn is_paused(tab: BrowserTab) -> Bool { tab.attribute("Pause", "aria-pressed") == "true" }
 

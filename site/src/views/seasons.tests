@@ -1,5 +1,5 @@
 import test_tabs { BrowserTab, css, role, wait }
-import ../helpers { open_saved, open_saved_text }
+import ../helpers { open_saved, open_saved_text, twentieth_day }
 import ../rules/world { World }
 
 with test_tabs
@@ -67,8 +67,6 @@ test "wicks, the record and the tally outlast a reload, but not starting over" {
   expect status(tab) == "Next dry season: 18 days off"
   expect listed(tab).is_empty() and tab.is_visible("Hang a wick")
 }
-
-const twentieth_day: [u8] = embed "../rules/saves/twentieth_day.json"
 
 test "an old save of day 20 loads into mist, and the page says that the season isn't counted" {
   tab = open_saved_text(twentieth_day.utf8_lossy())
