@@ -1,10 +1,11 @@
 import json
-import test_tabs { BrowserTab, css, wait }
+import test_tabs { BrowserTab, TestColor, css, wait }
 import ./helpers {
   color_at, drag, drag_finger, in_pixels, is_water, open_game, open_on_phone, open_saved, plant_at,
   point_at, pool_facts, pool_title, saved, twentieth_day, undo_label,
 }
 import ./rules/gardener
+import ./rules/plant { Kind }
 import ./rules/tree { Perch }
 import ./rules/world { World }
 
@@ -153,4 +154,59 @@ test "on a phone, the handle is grabbed from beside its circle, where there's no
   drag_finger(tab, (485, 268), (530, 268))
   expect tab.texts(css("#tilt")) == ["15° right"] and pool_facts(tab)[0] == "25 of 25 mm"
   expect pool_title(tab) == "Pool B"
+}
+
+// Whether a drag from this point tilts the selected plant. It's then called off.
+fn is_handle_taken(tab: BrowserTab, x: Int, y: Int) -> Bool {
+  point_at(tab, x, y)
+  tab.pointer_down()
+  point_at(tab, x + 60, y)
+  is_tilted = undo_label(tab).starts_with("Undo the tilt")
+  tab.press("escape")
+  tab.pointer_up()
+  is_tilted
+}
+
+// This goes by the picture's own pixels, so it knows nothing of how a press is worked out.
+test "wherever a pool or the handle is drawn, a press there takes what's seen" {
+  set_time_limit(2m)
+  (width, kind, tilt, x_below) = each(
+    (320, Kind.cup, 0, 905),
+    (320, Kind.saucer, 30, 935),
+    (390, Kind.vase, -30, 885),
+    (590, Kind.saucer, 0, 880),
+    (620, Kind.cup, 15, 905),
+    (1280, Kind.cup, 0, 905),
+  )
+
+  // Pool D has water, and the selected Aechmea under it has none.
+  var world = World()
+  world.replant(3, kind)
+  world.tilt(3, tilt)
+  _ = world.plant(:vase, Perch { limb: 1, x: x_below })
+  tab = open_on_phone(json.encode(world), width, 900)
+  for _ in 0..2 { tab.press("b") }
+  wait(250ms)
+
+  cream = TestColor { r: 255, g: 248, b: 220, a: 255 }
+  handle_y = tree.limb_y(1, x_below) - 124
+  var on_water = List<(Int, Int)>(), on_handle = List<(Int, Int)>()
+  for y in 460..=540 by 10 {
+    for x in 865..=945 by 16 {
+      color = color_at(tab, x, y)
+      if is_water(color) { on_water.push((x, y)) }
+      if color == cream and (x - x_below).abs() + (y - handle_y).abs() < 35 {
+        on_handle.push((x, y))
+      }
+    }
+  }
+
+  expect not on_water.is_empty() and not on_handle.is_empty()
+  for (x, y) in on_handle { expect is_handle_taken(tab, x, y) }
+  for (x, y) in on_water {
+    expect pool_title(tab) == "Pool E"
+    drag_finger(tab, (x, y), (x, y))
+    expect pool_title(tab) == "Pool D"
+    tab.press("n")
+  }
 }
