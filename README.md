@@ -20,6 +20,12 @@ tried only in Chromium.
     stet prove          # proves the claims
     stet release        # writes the site to site/dist
 
+## Touch, the keys and the screen
+
+- **Where a handle and a cup overlap,** a press inside the handle's drawn circle takes the handle.
+  Outside that circle, a press on another plant's cup takes that plant. Anywhere else, the handle can
+  be grabbed from a little way off, and from further on a small screen.
+
 ## Seasons and wicks
 
 - **The dry season** is days 19 to 24, and comes again every 18 days. Its weather is mist: one drop a

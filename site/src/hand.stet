@@ -44,14 +44,19 @@ fn in_picture(event: PointerEvent) -> Point {
   point(event.x, event.y) * (F64(tree.width) / event.width)
 }
 
-fn grip_under(event: PointerEvent) -> Grip? {
+fn grip_under(event: PointerEvent, is_small: Bool) -> Grip? {
   spot = in_picture(event)
   plants = game.world.garden.plants
-
-  // On a small screen, the handle can be grabbed from further off than it's drawn.
-  reach = max(20.0, 14.0 * F64(tree.width) / event.width)
   handle = marks.handle_at(game.selected_plant)
-  if spot.distance_to(handle) <= reach {
+
+  // Where two cups overlap, the later one is drawn in front.
+  cup = plants.find_last_where(plant => bromeliad.is_on_cup(plant, spot))
+  is_on_other_cup = cup is not none and cup != game.selected
+
+  // The handle can be grabbed from further off than it's drawn, and more so on a small screen.
+  is_near_handle = spot.distance_to(handle) <= max(20.0, 14.0 * F64(tree.width) / event.width)
+  if marks.is_on_handle(game.selected_plant, spot, is_small)
+      or (is_near_handle and not is_on_other_cup) {
     return Grip {
       pointer: event.id,
       pool: game.selected,
@@ -61,19 +66,24 @@ fn grip_under(event: PointerEvent) -> Grip? {
     }
   }
 
+  pool = cup else try pool_near(plants, spot)
+  offset = bromeliad.base(plants[pool]) - spot
+  Grip { pointer: event.id, pool, part: :leaves, offset, before: plants[pool] }
+}
+
+fn pool_near(plants: [Plant], spot: Point) -> Size? {
   nearest = try plants.min_by(plant => gap(plant, spot))
   if gap(nearest, spot) > 64 { return none }
-  offset = bromeliad.base(nearest) - spot
-  Grip { pointer: event.id, pool: try plants.find(nearest), part: :leaves, offset, before: nearest }
+  plants.find(nearest)
 }
 
 fn gap(plant: Plant, spot: Point) -> Int {
   spot.distance_to(bromeliad.place(plant, 0.0, -28.0)).to_int_clamped()
 }
 
-pub fn press(event: PointerEvent) {
+pub fn press(event: PointerEvent, is_small: Bool) {
   if event.button != 0 or @is_holding { return }
-  @grip = grip_under(event)
+  @grip = grip_under(event, is_small)
   if @grip is some(grip) {
     game.select(grip.pool)
     game.begin_change()
@@ -89,9 +99,9 @@ fn mother_under(event: PointerEvent) -> Size? {
   })?.id
 }
 
-pub fn follow(event: PointerEvent) {
+pub fn follow(event: PointerEvent, is_small: Bool) {
   held = @grip else {
-    @is_over_something = grip_under(event) is not none
+    @is_over_something = grip_under(event, is_small) is not none
     return
   }
 

@@ -98,6 +98,19 @@ fn trace_cup(pen: CanvasRenderingContext2D, plant: Plant) {
   pen.quadratic_curve_to(back.x, back.y, left.x, left.y)
 }
 
+// Whether a point of the picture is on the cup that `trace_cup` draws, or on its walls.
+pub fn is_on_cup(plant: Plant, spot: Point) -> Bool {
+  (sin, cos) = (lean(plant).sin(), lean(plant).cos())
+  from_base = spot - base(plant)
+  (across, up) = (from_base.x * cos + from_base.y * sin, from_base.x * sin - from_base.y * cos)
+  (mouth, stature) = (F64(plant.kind.mouth), F64(plant.kind.stature))
+
+  // The back of the rim arches a little above the lips.
+  if up < 0.0 or up > stature + 5.0 { return false }
+  along_wall = (up / stature).sqrt()
+  across.abs() <= mouth * along_wall * (2.0 - along_wall)
+}
+
 // The overlapping leaves that make the back of the cup.
 fn paint_lining(pen: CanvasRenderingContext2D, plant: Plant) {
   Colors { heart, shade, .. } = colors(plant.kind)

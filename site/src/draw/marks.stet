@@ -15,11 +15,14 @@ pub const ink = "#0a1a19"
 
 pub const origin = Point { x: 0.0, y: 0.0 }
 
-// Calls `paint` with the origin at `center`. In a small picture, it's enlarged to stay legible.
+// In a small picture, marks are enlarged to stay legible.
+const enlargement = 1.9
+
+// Calls `paint` with the origin at `center`, and at the size for this picture.
 pub fn stamp(pen: CanvasRenderingContext2D, center: Point, is_small: Bool, paint: fn()) {
   pen.save()
   pen.translate(center.x, center.y)
-  if is_small { pen.scale(1.9, 1.9) }
+  if is_small { pen.scale(enlargement, enlargement) }
   paint()
   pen.restore()
 }
@@ -27,11 +30,18 @@ pub fn stamp(pen: CanvasRenderingContext2D, center: Point, is_small: Bool, paint
 // The handle that tilts a plant swings further than the plant does, so that it's easy to set.
 pub const handle_swing = 1.5
 
+const handle_radius = 15.0
+
 fn handle_reach(plant: Plant) -> F64 { F64(plant.kind.stature) + 56.0 }
 
 pub fn handle_at(plant: Plant) -> Point {
   angle = (F64(plant.tilt) * handle_swing).to_radians()
   bromeliad.base(plant) + point(angle.sin(), -angle.cos()) * handle_reach(plant)
+}
+
+// Whether a point is inside the circle that's drawn for a plant's handle.
+pub fn is_on_handle(plant: Plant, spot: Point, is_small: Bool) -> Bool {
+  spot.distance_to(handle_at(plant)) <= handle_radius * if is_small { enlargement } else { 1.0 }
 }
 
 pub fn paint_handle(pen: CanvasRenderingContext2D, plant: Plant, is_small: Bool) {
@@ -44,8 +54,8 @@ pub fn paint_handle(pen: CanvasRenderingContext2D, plant: Plant, is_small: Bool)
   pen.stroke()
 
   stamp(pen, handle_at(plant), is_small, () => {
-    disc(pen, "rgb(10 26 25 / 0.4)", origin, 15.0)
-    disc(pen, cream, origin, 13.0)
+    disc(pen, "rgb(10 26 25 / 0.4)", origin, handle_radius)
+    disc(pen, cream, origin, handle_radius - 2.0)
     for side in [-1.0, 1.0] {
       line(pen, ink, 2.0, [point(side * 3.5, -4.0), point(side * 7.5, 0.0), point(side * 3.5, 4.0)])
     }

@@ -67,8 +67,8 @@ pub view Stage() {
       aria-label="The branch. The arrow keys move the selected plant, Q and E tilt it, and W hangs a wick."
       class.can-grab={hand.is_over_something}
       class.holding={hand.is_holding}
-      on.pointerdown={hand.press(event)}
-      on.pointermove={hand.follow(event)}
+      on.pointerdown={hand.press(event, @is_small)}
+      on.pointermove={hand.follow(event, @is_small)}
       on.pointerup={hand.release(event)}
       on.pointercancel={hand.interrupt(event)}
       on.keydown={keys.press(event, keys.in_picture)}
