@@ -1,8 +1,8 @@
 import json
 import test_tabs { BrowserTab, TestColor, css, wait }
 import ./helpers {
-  color_at, drag, drag_finger, in_pixels, is_water, open_game, open_on_phone, open_saved, plant_at,
-  point_at, pool_facts, pool_title, saved, twentieth_day, undo_label,
+  color_at, drag, drag_finger, in_pixels, is_water, on_slider, open_game, open_on_phone, open_saved,
+  plant_at, point_at, pool_facts, pool_title, saved, twentieth_day, undo_label,
 }
 import ./rules/gardener
 import ./rules/plant { Kind }
@@ -209,4 +209,45 @@ test "wherever a pool or the handle is drawn, a press there takes what's seen" {
     expect pool_title(tab) == "Pool D"
     tab.press("n")
   }
+}
+
+fn select_d_on_phone() -> BrowserTab {
+  tab = open_on_phone(json.encode(World()))
+  for _ in 0..2 { tab.tap("Next pool") }
+  tab
+}
+
+// The selected plant's tilt, where the slider's thumb is, and the pool's depth.
+fn shown(tab: BrowserTab) -> Text {
+  "{tab.texts(css("#tilt"))[0]}, {tab.value("Tilt")}, {pool_facts(tab)[0]}"
+}
+
+fn scrolled(tab: BrowserTab) -> F64 { -tab.bounding_box(css(".game")).y }
+
+test "a swipe up from either end of the slider scrolls the page, and doesn't tilt" {
+  tab = select_d_on_phone()
+  (x, y) = on_slider(tab, each(25, -25))
+  tab.finger_down("Tilt", x, y)
+  expect shown(tab) == "upright, 0, 32 of 32 mm"
+  tab.finger_move("Tilt", x, y - 130.0)
+  expect shown(tab) == "upright, 0, 32 of 32 mm"
+  tab.finger_up()
+  expect shown(tab) == "upright, 0, 32 of 32 mm" and tab.is_disabled("Undo")
+  expect scrolled(tab) > 100.0
+}
+
+test "a finger's drag along the slider tilts, and so does a tap, as one change" {
+  tab = select_d_on_phone()
+  from = each(0, 30)
+  (start, end) = (on_slider(tab, from), on_slider(tab, 30))
+  tab.finger_down("Tilt", start.0, start.1)
+  if from != 30 {
+    tab.finger_move("Tilt", end.0, end.1)
+    expect shown(tab) == "30° right, 30, 19 of 19 mm"
+  }
+
+  tab.finger_up()
+  expect shown(tab) == "30° right, 30, 19 of 19 mm"
+  tab.tap("Undo the tilt of pool D")
+  expect shown(tab) == "upright, 0, 19 of 32 mm" and tab.is_disabled("Undo")
 }

@@ -64,6 +64,12 @@ pub fn drag_finger(tab: BrowserTab, from: (Int, Int), to: (Int, Int)) {
   tab.finger_up()
 }
 
+// How far along the slider its thumb is at this tilt, and how far down.
+pub fn on_slider(tab: BrowserTab, tilt: Int) -> (F64, F64) {
+  box = tab.bounding_box("Tilt")
+  (8.0 + (box.width - 16.0) * F64(tilt + 30) / 60.0, box.height / 2.0)
+}
+
 pub fn color_at(tab: BrowserTab, x: Int, y: Int) -> TestColor {
   tab.color_at(css("#branch"), in_pixels(tab, x), in_pixels(tab, y))
 }

@@ -1,6 +1,6 @@
 import json
 import test_tabs { BrowserTab, becomes_true, css, wait }
-import ./helpers { drag, open_game, open_saved, plant_at, point_at, pool_facts, pool_title, saved, undo_label }
+import ./helpers { drag, on_slider, open_game, open_saved, plant_at, point_at, pool_facts, pool_title, saved, undo_label }
 import ./rules/gardener
 import ./rules/plant { Plant }
 import ./rules/tree { Perch }
@@ -167,12 +167,6 @@ test "a pup stays planted, and the move before it can still be undone" {
   tab.click("Undo the move of pool D")
   expect is_at(tab, 3, 2, 905) and is_at(tab, 4, 1, 380)
   expect tab.is_visible("2 left") and has_nothing_to_undo(tab)
-}
-
-// How far along the slider its thumb is at this tilt, and how far down.
-fn on_slider(tab: BrowserTab, tilt: Int) -> (F64, F64) {
-  box = tab.bounding_box("Tilt")
-  (8.0 + (box.width - 16.0) * F64(tilt + 30) / 60.0, box.height / 2.0)
 }
 
 // Takes hold of the slider at the first tilt, and drags it through the rest.
