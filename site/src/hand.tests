@@ -251,3 +251,59 @@ test "a finger's drag along the slider tilts, and so does a tap, as one change" 
   tab.tap("Undo the tilt of pool D")
   expect shown(tab) == "upright, 0, 19 of 32 mm" and tab.is_disabled("Undo")
 }
+
+test "no swipe that scrolls the page changes a plant, from whichever control and at any slant" {
+  set_time_limit(2m)
+  tab = select_d_on_phone()
+  tab.resize(390, 960)
+  (waver, slant) = each((0.0, 0.0), (12.0, 0.0), (0.0, 60.0), (0.0, -130.0), (-9.0, 110.0))
+  controls = css(".pool :is(input, select, button)")
+  for box in tab.bounding_boxes(controls) {
+    panel = tab.bounding_box(css(".pool"))
+    (x, y) = (box.x + box.width * 0.8 - panel.x, box.y + box.height / 2.0 - panel.y)
+    tab.finger_down(css(".pool"), x, y)
+    if waver != 0.0 { tab.finger_move(css(".pool"), x + waver, y) }
+    tab.finger_move(css(".pool"), x + slant, y - 130.0)
+    tab.finger_up()
+    expect scrolled(tab) > 50.0
+    expect saved(tab).garden == World().garden and shown(tab) == "upright, 0, 32 of 32 mm"
+    tab.scroll_by(css("#branch"), 0.0, -500.0)
+  }
+}
+
+test "a finger that catches the page while it's still moving doesn't tap the slider" {
+  tab = select_d_on_phone()
+  (x, y) = on_slider(tab, 25)
+  tab.finger_down("Tilt", x, y)
+  tab.scroll_by(css(".goal"), 0.0, 5.0)
+  tab.finger_up()
+  expect shown(tab) == "upright, 0, 32 of 32 mm" and tab.is_disabled("Undo")
+}
+
+test "a drag changes only the plant that was taken hold of, even if another is selected meanwhile" {
+  set_time_limit(2m)
+  tab = select_d_on_phone()
+  (target, x, y) = each(
+    (css("#branch"), in_pixels(tab, 905), in_pixels(tab, 480)),
+    (css("#branch"), in_pixels(tab, 905), in_pixels(tab, 397)),
+    (css("input[type=range]"), on_slider(tab, 0).0, on_slider(tab, 0).1),
+  )
+
+  is_finger = each(true, false)
+  for step in 0..3 {
+    along = x - 30.0 * F64(step)
+    if not is_finger { tab.point_at(target, along, y) }
+    match (step, is_finger) {
+      (0, true) => tab.finger_down(target, along, y)
+      (0, false) => tab.pointer_down()
+      (_, true) => tab.finger_move(target, along, y)
+      (_, false) => {}
+    }
+
+    if step == 1 { tab.press("n") }
+  }
+
+  if is_finger { tab.finger_up() } else { tab.pointer_up() }
+  (before, after) = (World().garden.plants, saved(tab).garden.plants)
+  expect pool_title(tab) == "Pool A" and after[..3] == before[..3] and after[3] != before[3]
+}
