@@ -25,6 +25,10 @@ tried only in Chromium.
 - **Where a handle and a cup overlap,** a press inside the handle's drawn circle takes the handle.
   Outside that circle, a press on another plant's cup takes that plant. Anywhere else, the handle can
   be grabbed from a little way off, and from further on a small screen.
+- **Scrolling never changes a plant.** A finger on the slider tilts once it has gone 16 pixels along
+  it, or when it's lifted from a tap. One that stops the page from coasting isn't a tap.
+- **A drag changes only the plant that you took hold of.** If another is selected during a drag of
+  the slider, the rest of that drag does nothing.
 
 ## Seasons and wicks
 

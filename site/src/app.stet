@@ -40,7 +40,9 @@ view Page() {
     on.keyup={hand.release_key()}
     on.pointerdown={hand.release_key()}
     on.pointerup={hand.release_slider(event)}
-    on.pointercancel={hand.release_slider(event)}
+    on.pointercancel={hand.interrupt_slider(event)}
+    on.touchend={hand.end_scroll()}
+    on.touchcancel={hand.end_scroll()}
   >
     <header>
       <hgroup>

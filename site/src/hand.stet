@@ -1,4 +1,4 @@
-// Dragging a plant about, or its handle to tilt it, and where each drag or key press ends.
+// Dragging a plant, its handle or the tilt slider, and where each drag or key press ends.
 import ./draw/bromeliad
 import ./draw/marks
 import ./draw/shapes { Point, point }
@@ -18,13 +18,23 @@ var grip: Grip? = none
 pub live is_holding = @grip is not none
 pub var is_over_something = false
 
-// The pointer that's on the tilt slider, which the browser moves.
-var slider_pointer: Int? = none
+// The browser moves the slider as soon as a finger lands on it, even one that goes on to scroll the
+// page. So until it's clear what the finger is doing, the tilt that it asks for is held back.
+type Intent = unclear(asked: Int?) | sliding | scrolling
+
+// A press on the slider. `start` is where it began in the window.
+data Slide { pointer: Int, pool: Size, start: Point, intent: Intent }
+
+var slide: Slide? = none
+
+// In pixels. A browser has begun to scroll before a finger has gone this far, if it's going to.
+const tap_slack = 16.0
 
 // A key that's held also presses the button, or steps the slider or the list, that has the focus.
 var is_key_repeating = false
 
-pub live is_mid_gesture = @is_holding or @slider_pointer is not none or @is_key_repeating
+live is_on_slider = @slide is some(slide) and slide.intent != :scrolling
+pub live is_mid_gesture = @is_holding or @is_on_slider or @is_key_repeating
 
 // The picture may never hear that the pointer was lifted under a dialog, or in another window.
 task let_go_for_sheets {
@@ -37,6 +47,14 @@ task let_go_on_blur {
   loop {
     await Window.wait_for(["blur"])
     let_go()
+  }
+}
+
+// A finger that stops the page from coasting isn't tapping what it lands on.
+task drop_tap_on_scroll {
+  loop {
+    await Window.wait_for(["scroll", "scrollend"])
+    if edit @slide is some(slide) and slide.intent is :unclear(_) { slide.intent = :unclear(none) }
   }
 }
 
@@ -118,14 +136,51 @@ pub fn follow(event: PointerEvent, is_small: Bool) {
 
 fn pixel(position: F64) -> Int { position.round().to_int_clamped(-10_000, 10_000) }
 
+fn in_window(event: PointerEvent) -> Point { point(event.client_x, event.client_y) }
+
 pub fn press_slider(event: PointerEvent) {
   if event.button != 0 { return }
   if not @is_holding { game.begin_change() }
-  @slider_pointer = event.id
+  intent: Intent = if event.touch or event.pen { :unclear(none) } else { :sliding }
+  @slide = Slide { pointer: event.id, pool: game.selected, start: in_window(event), intent }
+}
+
+pub fn follow_slider(event: PointerEvent) {
+  if edit @slide is some(slide) and slide.pointer == event.id and slide.intent is :unclear(_) {
+    moved = in_window(event) - slide.start
+    if moved.x.abs() > max(tap_slack, 1.5 * moved.y.abs()) { slide.intent = :sliding }
+  }
+}
+
+// Hears that the browser has moved the slider, for a pointer or a key.
+pub fn slide_to(degrees: Int) {
+  if edit @slide is some(slide) {
+    if slide.intent is :unclear(_) { slide.intent = :unclear(degrees) }
+
+    // If another plant has been selected since the press, the slider is now that one's.
+    if slide.intent != :sliding or slide.pool != game.selected { return }
+  }
+
+  game.tilt(game.selected, F64(degrees))
 }
 
 pub fn release_slider(event: PointerEvent) {
-  if @slider_pointer == event.id { @slider_pointer = none }
+  held = @slide else return
+  if held.pointer != event.id { return }
+  is_tap = in_window(event).distance_to(held.start) <= tap_slack and held.pool == game.selected
+  if is_tap and held.intent is :unclear(some(degrees)) { game.tilt(held.pool, F64(degrees)) }
+  @slide = none
+}
+
+// The browser has taken a finger for a scroll, but may go on moving the slider until it's lifted.
+pub fn interrupt_slider(event: PointerEvent) {
+  held = @slide else return
+  if held.pointer != event.id { return }
+  @slide = if event.touch or event.pen { Slide { ..held, intent: :scrolling } } else { none }
+}
+
+pub fn end_scroll() {
+  if not @is_on_slider { @slide = none }
 }
 
 pub fn press_key(event: KeyEvent) { @is_key_repeating = event.repeat }
@@ -133,7 +188,7 @@ pub fn release_key() { @is_key_repeating = false }
 
 pub fn let_go() {
   @grip = none
-  @slider_pointer = none
+  @slide = none
   release_key()
 }
 

@@ -256,14 +256,15 @@ test "no swipe that scrolls the page changes a plant, from whichever control and
   set_time_limit(2m)
   tab = select_d_on_phone()
   tab.resize(390, 960)
-  (waver, slant) = each((0.0, 0.0), (12.0, 0.0), (0.0, 60.0), (0.0, -130.0), (-9.0, 110.0))
+  (waver, slant) = each((0.0, 0.0), (12.0, 0.0), (0.0, 60.0), (0.0, 130.0), (-9.0, 110.0))
   controls = css(".pool :is(input, select, button)")
   for box in tab.bounding_boxes(controls) {
     panel = tab.bounding_box(css(".pool"))
     (x, y) = (box.x + box.width * 0.8 - panel.x, box.y + box.height / 2.0 - panel.y)
+    inward = if x < panel.width / 2.0 { 1.0 } else { -1.0 }
     tab.finger_down(css(".pool"), x, y)
-    if waver != 0.0 { tab.finger_move(css(".pool"), x + waver, y) }
-    tab.finger_move(css(".pool"), x + slant, y - 130.0)
+    if waver != 0.0 { tab.finger_move(css(".pool"), x + waver * inward, y) }
+    tab.finger_move(css(".pool"), x + slant * inward, y - 130.0)
     tab.finger_up()
     expect scrolled(tab) > 50.0
     expect saved(tab).garden == World().garden and shown(tab) == "upright, 0, 32 of 32 mm"

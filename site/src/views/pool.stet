@@ -130,7 +130,8 @@ view Controls() {
   live it = game.selected_plant
 
   <div class="controls">
-    <label>
+    // This isn't on the slider, since an element that has both handlers captures the pointer.
+    <label on.pointermove={hand.follow_slider(event)}>
       "Tilt"
       <input
         type="range"
@@ -139,7 +140,7 @@ view Controls() {
         max={plant.most_tilt}
         step={plant.tilt_step}
         value={@it.tilt}
-        on.input={game.tilt(game.selected, F64(value))}
+        on.input={hand.slide_to(value)}
         on.pointerdown={hand.press_slider(event)}
       />
       <span id="tilt">{words.tilt(@it.tilt)}</span>
