@@ -58,3 +58,46 @@ test "the keys go on working when the list that has the focus is disabled" {
   wanted[2] = Plant { ..wanted[2], kind: :vase, tilt: 5, has_wick: true }
   expect saved(tab).garden.plants == wanted
 }
+
+test "whichever control has the focus, the help's letters work, and no letter swaps a plant" {
+  set_time_limit(2m)
+  tab = open_paused(World())
+
+  // This gives Undo something to do, so that it takes the focus in its turn.
+  tab.type("Kind", "Aechmea")
+  tab.focus("Pause")
+  for _ in 0..tab.count(css("button:enabled, select, input, [tabindex='0']")) {
+    for (key, shown) in [
+      ("n", "Pool C, upright, None."),
+      ("b", "Pool B, upright, None."),
+      ("e", "Pool B, 5° right, None."),
+      ("q", "Pool B, upright, None."),
+      ("w", "Pool B, upright, Resting: it would drip to the ground."),
+      ("z", "Pool B, upright, None."),
+    ] {
+      tab.press(key)
+      expect tab.texts(css(".pool h2, #tilt, #wick")).join(", ") == shown
+    }
+
+    for key in ["g", "shift+g", "p"] { tab.press(key) }
+
+    expect not is_paused(tab) and tab.value("Kind") == "vase"
+    for key in ["p", "?"] { tab.press(key) }
+
+    expect is_paused(tab) and tab.is_visible(css(".help"))
+    for key in ["escape", "tab"] { tab.press(key) }
+  }
+}
+
+test "no letter swaps a plant from the closed list, whichever kind it is" {
+  tab = open_paused(World())
+  tab.type("Kind", each("Neoregelia", "Guzmania", "Aechmea"))
+  before = saved(tab).garden.plants.map(it => it.kind)
+  for letter in "abcdefghijklmnopqrstuvwxy".chars {
+    tab.press_in("Kind", "{letter}")
+    expect saved(tab).garden.plants.map(it => it.kind) == before
+
+    // Letters that come quickly are taken for one word.
+    tab.focus("Pause")
+  }
+}
