@@ -29,6 +29,8 @@ tried only in Chromium.
   it, or when it's lifted from a tap. One that stops the page from coasting isn't a tap.
 - **A drag changes only the plant that you took hold of.** If another is selected during a drag of
   the slider, the rest of that drag does nothing.
+- **The help's letters and `?` work whichever control you used last,** unless a dialog or the list of
+  kinds is open. While that list is closed no letter swaps a plant, and the arrows still do.
 
 ## Seasons and wicks
 

@@ -46,9 +46,8 @@ pub fn press(event: KeyEvent, commands: [Command<Action>]) {
   // Shift and its like repeat too on some systems, but they press nothing.
   if shortcuts.keys_of(event) is not none { hand.press_key(event) }
 
-  // The list of kinds keeps letters for itself, but Z has to work straight after a swap.
-  heard = KeyEvent { ..event, in_text_field: event.in_text_field and event.key is not "z" | "Z" }
-  chosen = @listener.press(heard, commands) else return
+  // The list of kinds counts as a text field, but nothing on this page takes typing.
+  chosen = @listener.press(KeyEvent { ..event, in_text_field: false }, commands) else return
   match chosen {
     :nudge(way) => game.nudge(way)
     :lean(steps) =>
@@ -60,4 +59,10 @@ pub fn press(event: KeyEvent, commands: [Command<Action>]) {
     :undo => undoing.undo()
     :help => game.open(:help)
   }
+}
+
+// Keeps a closed list from picking the choice that begins with a letter. Space still opens it.
+pub fn stop_picking_by_letter(event: KeyEvent) {
+  is_letter = event.key.char_count() == 1 and event.key != " "
+  if is_letter and not (event.ctrl or event.meta or event.alt) { event.prevent_default() }
 }

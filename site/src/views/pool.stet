@@ -4,6 +4,7 @@ import icons { Icon }
 import ../draw/scene
 import ../game
 import ../hand
+import ../keys
 import ../rules/garden { Way }
 import ../rules/nursery { Tadpole }
 import ../rules/plant { Kind }
@@ -22,6 +23,7 @@ pub view PoolPanel() {
         disabled={@tadpole is not none}
         value={game.selected_plant.kind}
         on.change={game.replant(game.selected, value)}
+        on.keydown={keys.stop_picking_by_letter(event)}
       >
         for kind in Kind.all {
           <option value={kind.name}>{kind.label}</option>
