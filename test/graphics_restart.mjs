@@ -1,6 +1,6 @@
 #!/usr/bin/env node
 // Restarts Chromium's graphics process under the built page, which wipes its canvases, and checks
-// that the picture comes back by itself. A page test has no step that does this.
+// that every one comes back by itself. A page test has no step that does this.
 import { spawn } from "node:child_process"
 import { once } from "node:events"
 import fs from "node:fs"
@@ -11,9 +11,17 @@ import { setTimeout as sleep } from "node:timers/promises"
 
 const twentiethDay = fs.readFileSync("site/src/rules/saves/twentieth_day.json", "utf8")
 
+// This has every goal but one, which its next tick meets.
+const nearlyDone = twentiethDay.replace(
+  `"goals_met":["three_linked",`,
+  `"goals_met":["first_wick","season_of_eight","season_of_twelve",`,
+)
+
+// A canvas has to come back as it was, unless it's `moving`, when it only has to be painted.
 const scenes = [
   { name: "a new branch, paused", press: "[aria-label=Pause]" },
-  { name: "the dry season, in play", save: twentiethDay },
+  { name: "the dry season, in play", save: twentiethDay, moving: ["branch", "close-up"] },
+  { name: "the celebration", save: nearlyDone, shown: ".celebration" },
 ]
 
 const types = { ".html": "text/html", ".js": "text/javascript" }
@@ -75,7 +83,7 @@ function meanColor(canvas) {
 }
 
 // Gives a line for each canvas that didn't come back.
-async function restartGraphics(send, { name, save, press }) {
+async function restartGraphics(send, { name, save, press, shown = "main", moving = [] }) {
   const { targetId } = await send("Target.createTarget", { url: "about:blank" })
   const { sessionId } = await send("Target.attachToTarget", { targetId, flatten: true })
 
@@ -97,17 +105,23 @@ async function restartGraphics(send, { name, save, press }) {
   await send("Page.enable", {}, sessionId)
   await send("Page.addScriptToEvaluateOnNewDocument", { source }, sessionId)
   await send("Page.navigate", { url: `http://127.0.0.1:${process.env.PORT}/` }, sessionId)
-  await until(`window.branch && meanColor(branch)[3] > 0`)
+  await until(`document.querySelector("${shown}") && meanColor(branch)[3] > 0`)
   if (press) await run(`document.querySelector("${press}").click()`)
   await sleep(1000)
 
-  const before = await run(`meanColor(forest)`)
+  const canvases = `[...document.querySelectorAll("canvas")]`
+  const ids = await run(`${canvases}.map(it => it.id || it.parentElement.className)`)
+  const before = await run(`${canvases}.map(meanColor)`)
   await send("Browser.crashGpuProcess")
   await until(`branch.wasRestored && meanColor(branch)[3] > 0`)
   await sleep(2000)
-  const after = await run(`meanColor(forest)`)
-  const isBack = before[3] > 0 && before.every((value, i) => Math.abs(value - after[i]) < 1)
-  return isBack ? [] : [`${name}: the forest was ${before.map(Math.round)}, and is ${after.map(Math.round)}`]
+  const after = await run(`${canvases}.map(meanColor)`)
+
+  return ids.flatMap((id, n) => {
+    const isSame = before[n].every((value, i) => Math.abs(value - after[n][i]) < 1)
+    if (after[n][3] > 0 && (isSame || moving.includes(id))) return []
+    return [`${name}: ${id} was ${before[n].map(Math.round)}, and is ${after[n].map(Math.round)}`]
+  })
 }
 
 const server = http.createServer(serve).listen(process.env.PORT, "127.0.0.1").unref()
