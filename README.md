@@ -16,7 +16,7 @@ The game is saved in the browser. It's written in Stet, whose pages are experime
 tried only in Chromium.
 
     stet run --watch    # serves it at http://127.0.0.1:8080, and needs Node 22.15 or later
-    stet test           # runs the tests, which need Chromium
+    stet test           # runs the tests, which need Chromium. --scripts adds the one in test/
     stet prove          # proves the claims
     stet release        # writes the site to site/dist
 
@@ -31,6 +31,7 @@ tried only in Chromium.
   the slider, the rest of that drag does nothing.
 - **The help's letters and `?` work whichever control you used last,** unless a dialog or the list of
   kinds is open. While that list is closed no letter swaps a plant, and the arrows still do.
+- **The whole picture comes back by itself** after the browser's graphics restart, in play or paused.
 
 ## Seasons and wicks
 

@@ -60,7 +60,10 @@ pub fn drag(tab: BrowserTab, from: (Int, Int), to: (Int, Int)) {
 
 pub fn drag_finger(tab: BrowserTab, from: (Int, Int), to: (Int, Int)) {
   tab.finger_down(css("#branch"), in_pixels(tab, from.0), in_pixels(tab, from.1))
-  if to != from { tab.finger_move(css("#branch"), in_pixels(tab, to.0), in_pixels(tab, to.1)) }
+  if to != from {
+    tab.finger_move(css("#branch"), in_pixels(tab, to.0), in_pixels(tab, to.1))
+  }
+
   tab.finger_up()
 }
 

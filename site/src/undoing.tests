@@ -1,6 +1,9 @@
 import json
 import test_tabs { BrowserTab, becomes_true, css, wait }
-import ./helpers { drag, on_slider, open_game, open_saved, plant_at, point_at, pool_facts, pool_title, saved, undo_label }
+import ./helpers {
+  drag, on_slider, open_game, open_saved, plant_at, point_at, pool_facts, pool_title, saved,
+  undo_label,
+}
 import ./rules/gardener
 import ./rules/plant { Plant }
 import ./rules/tree { Perch }

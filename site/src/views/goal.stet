@@ -25,7 +25,13 @@ pub view GoalPanel() {
 }
 
 fn paint_portrait(canvas: HTMLCanvasElement) {
-  if canvas.get_context("2d") is some(pen) { scene.paint_portrait(pen) }
+  pen = canvas.get_context("2d") else return
+  loop {
+    scene.paint_portrait(pen)
+
+    // A restart of the browser's graphics wipes it.
+    _ = await canvas.next_contextrestored()
+  }
 }
 
 pub view Celebration() {
@@ -36,7 +42,12 @@ pub view Celebration() {
     aria-label="The branch is thriving"
     on.close={game.close_sheet()}
   >
-    <canvas width="800" height="200" aria-hidden="true" on.mount={paint_portrait(element)}></canvas>
+    <canvas
+      width="800"
+      height="200"
+      aria-hidden="true"
+      on.mount={await paint_portrait(element)}
+    ></canvas>
     <h2>"A nursery in every leaf"</h2>
     <p>"Red, green, gold and blue, they all know this branch as home."</p>
     <dl class="stats">

@@ -28,7 +28,13 @@ task follow_window {
 }
 
 fn paint_backdrop(canvas: HTMLCanvasElement) {
-  if canvas.get_context("2d") is some(pen) { scene.paint_backdrop(pen, game.is_dry_season) }
+  pen = canvas.get_context("2d") else return
+  loop {
+    scene.paint_backdrop(pen, game.is_dry_season)
+
+    // A restart of the browser's graphics wipes it.
+    _ = await canvas.next_contextrestored()
+  }
 }
 
 fn animate(canvas: HTMLCanvasElement) {
@@ -56,7 +62,7 @@ pub view Stage() {
       width={@pixels}
       height={@pixels_down}
       aria-hidden="true"
-      on.mount={paint_backdrop(element)}
+      on.mount={await paint_backdrop(element)}
     ></canvas>
     <canvas
       id="branch"
