@@ -1,5 +1,6 @@
+import json
 import test_tabs { css, wait }
-import ./helpers { color_at, is_in_sight, is_water, open_game, open_saved }
+import ./helpers { color_at, is_in_sight, is_water, open_game, open_saved_text }
 import ./rules/gardener
 
 with test_tabs
@@ -31,8 +32,9 @@ test "the page fits a phone, a tablet and a laptop" {
 
 test "the header and Undo are in sight, even on a narrow phone, whatever the forecast" {
   set_time_limit(2m)
-  day = each(1, 3, 4, 20)
-  tab = open_saved(gardener.play_until(it => it.tick == (day - 1) * 900))
+  day = each(1, 2, 3, 4, 5, 6, 20)
+  world = gardener.play_until(it => it.tick == (day - 1) * 900)
+  tab = open_saved_text(json.encode(world), has_touch: each(true, false))
   tab.click("Pause")
   for (width, height) in [(320, 640), (360, 740), (381, 740), (390, 844), (1280, 720)] {
     tab.resize(width, height)
@@ -41,6 +43,7 @@ test "the header and Undo are in sight, even on a narrow phone, whatever the for
 
     tomorrow = tab.bounding_box(css(".forecast li:nth-child(2)"))
     expect tomorrow.x + tomorrow.width <= tab.bounding_box(css(".segmented")).x
+    expect not tab.overflows_horizontally(css(".forecast, .forecast li"))
   }
 }
 
