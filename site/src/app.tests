@@ -1,6 +1,6 @@
 import json
 import test_tabs { css, wait }
-import ./helpers { color_at, is_in_sight, is_water, open_game, open_saved_text }
+import ./helpers { color_at, is_in_sight, is_water, open_game, open_saved_text, twentieth_day }
 import ./rules/gardener
 
 with test_tabs
@@ -44,6 +44,28 @@ test "the header and Undo are in sight, even on a narrow phone, whatever the for
     tomorrow = tab.bounding_box(css(".forecast li:nth-child(2)"))
     expect tomorrow.x + tomorrow.width <= tab.bounding_box(css(".segmented")).x
     expect not tab.overflows_horizontally(css(".forecast, .forecast li"))
+  }
+}
+
+test "no part of the header covers another, in a window of any size" {
+  set_time_limit(2m)
+
+  // Day 4 has the widest forecast, and day 20 the widest line about the season.
+  text = each(json.encode(gardener.play_until(it => it.tick == 2700)), twentieth_day.utf8_lossy())
+  tab = open_saved_text(text, has_touch: each(true, false))
+  tab.click("Pause")
+  parts = css(".game > header :is(hgroup > *, .season, .forecast li, .segmented, .tools)")
+  for width in [280, 320, 381, 412, 568, 601, 700, 900, 901, 932, 1024, 1100, 1280] {
+    for height in [500, 900] {
+      tab.resize(width, height)
+
+      // Text that spills out of its box could cover something without the boxes' meeting.
+      expect not tab.overflows_horizontally(parts)
+      boxes = tab.bounding_boxes(parts)
+      for i, box in boxes {
+        expect box.x + box.width <= F64(width) and not boxes[..i].any(other => box.overlaps(other))
+      }
+    }
   }
 }
 
