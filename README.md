@@ -32,6 +32,7 @@ tried only in Chromium.
 - **The help's letters and `?` work whichever control you used last,** unless a dialog or the list of
   kinds is open. While that list is closed no letter swaps a plant, and the arrows still do.
 - **The whole picture comes back by itself** after the browser's graphics restart, in play or paused.
+- **No part of the header covers another.** The title shrinks to fit a narrow window.
 
 ## Seasons and wicks
 

@@ -42,9 +42,10 @@ body { background: var(--night); }
 .game > header { grid-area: header; display: flex; flex-wrap: wrap; align-items: center; gap: 8px 18px; }
 .game > aside { grid-area: aside; display: flex; flex-direction: column; gap: 10px; }
 .game > footer { grid-area: footer; display: flex; flex-wrap: wrap; align-self: start; gap: 10px; }
-.game hgroup { flex: 1; margin: 0; }
+/* The title shrinks to the room that the rest leave it. With too little, they take a second row. */
+.game hgroup { flex: 1 160px; margin: 0; container-type: inline-size; }
 .game hgroup p { margin: 0; color: var(--soft); font-size: 13px; line-height: 1.2; }
-.game h1 { margin: 0; font-size: 1.65rem; font-style: italic; font-weight: 500; white-space: nowrap; }
+.game h1 { margin: 0; font-size: min(1.65rem, 9cqi); font-style: italic; font-weight: 500; }
 .game h2 { margin: 0; font: 600 1.15rem/1.3 var(--font-heading); letter-spacing: 0; }
 
 .game > * > section {
@@ -174,7 +175,7 @@ body { background: var(--night); }
   .game > aside, .game > footer { display: contents; }
   .game > header { gap: 6px 12px; }
   .game hgroup { flex: none; width: 100%; }
-  .game h1 { font-size: 1.4rem; white-space: normal; }
+  .game h1 { font-size: 1.4rem; }
   .forecast { flex: 1; }
   .pool, .pups { order: 1; }
   .mothers, .ledger { order: 2; flex: none; }
@@ -196,8 +197,9 @@ body { background: var(--night); }
   .game h1 { font-size: 1.25rem; }
   .game hgroup p, .forecast li:last-child { display: none; }
   .tools { grid-area: 1 / 2; justify-self: end; }
-  .forecast { gap: 8px; }
-  .season { grid-area: 3 / 1 / auto / -1; font-size: 13px; }
+  /* Both days fit on a line at this size. In a wider font, tomorrow goes under today. */
+  .forecast { flex-wrap: wrap; gap: 0 8px; font-size: 13px; }
+  .season { grid-area: 3 / 1 / auto / -1; font-size: 13px; white-space: normal; }
   .season small { display: inline; font-size: inherit; font-weight: 400; }
 }
 
