@@ -203,8 +203,9 @@ body { background: var(--night); }
   .season small { display: inline; font-size: inherit; font-weight: 400; }
 }
 
-/* The narrowest phones have no room for the forecast's icons beside the speeds. */
+/* The narrowest phones have no room for the forecast's icons, or for four counts in a row. */
 @media (max-width: 380px) and (orientation: portrait) {
   .forecast svg { display: none; }
   .segmented button { padding-inline: 8px; }
+  .ledger dl { grid-template-columns: 1fr 1fr; }
 }
