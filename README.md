@@ -22,15 +22,18 @@ tried only in Chromium.
 
 ## Touch, the keys and the screen
 
+These rules are only tested, in Chromium, with its emulated touch.
+
 - **Where a handle and a cup overlap,** a press inside the handle's drawn circle takes the handle.
   Outside that circle, a press on another plant's cup takes that plant. Anywhere else, the handle can
   be grabbed from a little way off, and from further on a small screen.
 - **Scrolling never changes a plant.** A finger on the slider tilts once it has gone 16 pixels along
   it, or when it's lifted from a tap. One that stops the page from coasting isn't a tap.
 - **A drag changes only the plant that you took hold of.** If another is selected during a drag of
-  the slider, the rest of that drag does nothing.
+  the slider, that drag does nothing while it is. A plant that's held in the picture follows the
+  pointer, even if the page is wheeled under it.
 - **The help's letters and `?` work whichever control you used last,** unless a dialog or the list of
-  kinds is open. While that list is closed no letter swaps a plant, and the arrows still do.
+  kinds is open. While that list is closed, the arrows pick from it and letters don't.
 - **The whole picture comes back by itself** after the browser's graphics restart, in play or paused.
 - **No part of the header covers another.** The title shrinks to fit a narrow window.
 
@@ -167,8 +170,9 @@ rules/colony_rules.stet).
   by Undo, to a place that's taken.
 
 The goals and what the journal says are only tested. Page tests cover dragging, the keys, the figures
-in the panels, parts of the picture, saving and two tabs. The sound is only tested to play without
-errors and to stop when time does, and nobody has listened to it.
+in the panels, parts of the picture, saving and two tabs. The script in test/ restarts Chromium's
+graphics under the built page. The sound is only tested to play without errors and to stop when time
+does, and nobody has listened to it.
 
 ## What the owner has decided
 
