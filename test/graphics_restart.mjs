@@ -104,7 +104,7 @@ async function restartGraphics(send, { name, save, press, shown = "main", moving
     ${save ? `localStorage.setItem("branch", ${JSON.stringify(save)})` : ""}`
   await send("Page.enable", {}, sessionId)
   await send("Page.addScriptToEvaluateOnNewDocument", { source }, sessionId)
-  await send("Page.navigate", { url: `http://127.0.0.1:${process.env.PORT}/` }, sessionId)
+  await send("Page.navigate", { url: `http://127.0.0.1:${server.address().port}/` }, sessionId)
   await until(`document.querySelector("${shown}") && meanColor(branch)[3] > 0`)
   if (press) await run(`document.querySelector("${press}").click()`)
   await sleep(1000)
@@ -124,7 +124,8 @@ async function restartGraphics(send, { name, save, press, shown = "main", moving
   })
 }
 
-const server = http.createServer(serve).listen(process.env.PORT, "127.0.0.1").unref()
+const server = http.createServer(serve).listen(0, "127.0.0.1")
+await once(server, "listening")
 for (const scene of scenes) {
   for (const failure of await withChromium(send => restartGraphics(send, scene))) {
     console.error(failure)

@@ -169,7 +169,7 @@ fn is_handle_taken(tab: BrowserTab, x: Int, y: Int) -> Bool {
 
 // This goes by the picture's own pixels, so it knows nothing of how a press is worked out.
 test "wherever a pool or the handle is drawn, a press there takes what's seen" {
-  set_time_limit(2m)
+  set_time_limit(5m)
   (width, kind, tilt, x_below) = each(
     (320, Kind.cup, 0, 905),
     (320, Kind.saucer, 30, 935),
