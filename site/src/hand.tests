@@ -308,3 +308,19 @@ test "a drag changes only the plant that was taken hold of, even if another is s
   (before, after) = (World().garden.plants, saved(tab).garden.plants)
   expect pool_title(tab) == "Pool A" and after[..3] == before[..3] and after[3] != before[3]
 }
+
+test "scrolling the page doesn't move a plant or a handle that's held still" {
+  tab = open_saved(World())
+  tab.resize(800, 600)
+  tab.click("Pause")
+  y = each(360, 275)
+  point_at(tab, 466, y)
+  tab.pointer_down()
+  for down in [3, 0] { point_at(tab, 466, y + down) }
+
+  tab.press("pagedown")
+  wait(1s)
+  expect scrolled(tab) > 50.0
+  tab.pointer_up()
+  expect saved(tab).garden == World().garden
+}
