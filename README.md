@@ -28,10 +28,10 @@ These rules are only tested, in Chromium, with its emulated touch.
   Outside that circle, a press on another plant's cup takes that plant. Anywhere else, the handle can
   be grabbed from a little way off, and from further on a small screen.
 - **Scrolling never changes a plant.** A finger on the slider tilts once it has gone 16 pixels along
-  it, or when it's lifted from a tap. One that stops the page from coasting isn't a tap.
+  it, or when it's lifted from a tap. One that stops the page from coasting isn't a tap. A plant
+  that's held while the page scrolls stays put until the pointer next moves.
 - **A drag changes only the plant that you took hold of.** If another is selected during a drag of
-  the slider, that drag does nothing while it is. A plant that's held in the picture follows the
-  pointer, even if the page is wheeled under it.
+  the slider, that drag does nothing while it is.
 - **The help's letters and `?` work whichever control you used last,** unless a dialog or the list of
   kinds is open. While that list is closed, the arrows pick from it and letters don't.
 - **The whole picture comes back by itself** after the browser's graphics restart, in play or paused.

@@ -15,6 +15,9 @@ data Grip { pointer: Int, pool: Size, part: Part, offset: Point, before: Plant }
 
 var grip: Grip? = none
 
+// Where in the window the pointer that has the grip was last heard of.
+var held_at = marks.origin
+
 pub live is_holding = @grip is not none
 pub var is_over_something = false
 
@@ -57,6 +60,8 @@ task drop_tap_on_scroll {
     if edit @slide is some(slide) and slide.intent is :unclear(_) { slide.intent = :unclear(none) }
   }
 }
+
+fn in_window(event: PointerEvent) -> Point { point(event.client_x, event.client_y) }
 
 fn in_picture(event: PointerEvent) -> Point {
   point(event.x, event.y) * (F64(tree.width) / event.width)
@@ -102,6 +107,7 @@ fn gap(plant: Plant, spot: Point) -> Int {
 pub fn press(event: PointerEvent, is_small: Bool) {
   if event.button != 0 or @is_holding { return }
   @grip = grip_under(event, is_small)
+  @held_at = in_window(event)
   if @grip is some(grip) {
     game.select(grip.pool)
     game.begin_change()
@@ -123,7 +129,9 @@ pub fn follow(event: PointerEvent, is_small: Bool) {
     return
   }
 
-  if held.pointer != event.id { return }
+  // The picture also hears of a move when it's scrolled under a pointer that's still.
+  if held.pointer != event.id or in_window(event) == @held_at { return }
+  @held_at = in_window(event)
   target = in_picture(event) + held.offset
   match held.part {
     :leaves => game.move(held.pool, tree.perch_near(pixel(target.x), pixel(target.y)))
@@ -135,8 +143,6 @@ pub fn follow(event: PointerEvent, is_small: Bool) {
 }
 
 fn pixel(position: F64) -> Int { position.round().to_int_clamped(-10_000, 10_000) }
-
-fn in_window(event: PointerEvent) -> Point { point(event.client_x, event.client_y) }
 
 pub fn press_slider(event: PointerEvent) {
   if event.button != 0 { return }
