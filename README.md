@@ -34,6 +34,8 @@ These rules are only tested, in Chromium, with its emulated touch.
   the slider, that drag does nothing while it is.
 - **The help's letters and `?` work whichever control you used last,** unless a dialog or the list of
   kinds is open. While that list is closed, the arrows pick from it and letters don't.
+- **Page Down, Home and End** work the slider or the list of kinds while it has the focus, and don't
+  scroll.
 - **The whole picture comes back by itself** after the browser's graphics restart, in play or paused.
 - **No part of the header covers another.** The title shrinks to fit a narrow window.
 
@@ -223,6 +225,13 @@ does, and nobody has listened to it.
 - On an upright phone, Undo is under the picture and stays in view with it. On the narrowest, the
   forecast has no icons.
 - The up and down arrows take a plant past any limb that has no room for it.
+
+## Known limits
+
+- On a small phone held sideways, such as 568 by 320, Undo can cover a handle on the top limb.
+- Holding P flips between pause and play.
+- In a narrow window, Shift+Tab can reach controls that are hidden under the picture.
+- On a touch tablet about 900 to 1,100 pixels wide, a toast can overlap Undo.
 
 ## The code
 
