@@ -87,6 +87,75 @@ test "Escape puts a dragged plant back, and it then stays put" {
   expect pool_facts(tab)[1] == "9.8 m"
 }
 
+test "Escape stands a tilted plant up again, but the water that it poured stays poured" {
+  tab = open_game()
+  tab.click("Pause")
+  point_at(tab, 450, 268)
+  tab.pointer_down()
+  point_at(tab, 650, 268)
+  expect shown(tab) == "30° right, 30, 19 of 19 mm"
+  tab.press("escape")
+  point_at(tab, 300, 268)
+  tab.pointer_up()
+  expect shown(tab) == "upright, 0, 19 of 32 mm" and tab.is_disabled("Undo")
+  expect tab.texts(css(".ledger dd"))[..2] == ["272", "159"]
+}
+
+test "hiding the tab ends a drag, and leaves the plant where it had got to" {
+  tab = open_game()
+  tab.click("Pause")
+  point_at(tab, 905, 480)
+  tab.pointer_down()
+  point_at(tab, 450, 635)
+  tab.hide()
+  tab.show()
+  point_at(tab, 800, 200)
+  tab.pointer_up()
+  expect plant_at(tab, 3).perch == Perch { limb: 1, x: 450 } and plant_at(tab, 3).depth_mm() == 32
+  expect undo_label(tab) == "Undo the move of pool D"
+}
+
+test "where two cups overlap, a click takes the one that's drawn in front" {
+  (spot, title) = each(((853, 485), "Pool D"), ((840, 490), "Pool C"))
+  var world = World()
+  for pool in [2, 3] { world.replant(pool, :saucer) }
+  world.move(2, Perch { limb: 2, x: 801 })
+  world.tilt(2, 30)
+  world.tilt(3, -30)
+  tab = open_saved(world)
+  tab.click("Pause")
+  drag(tab, spot, spot)
+  expect pool_title(tab) == title
+}
+
+test "a right click selects nothing and changes no plant" {
+  tab = open_saved(World())
+  tab.click("Pause")
+  point_at(tab, 905, 480)
+  tab.right_click(css("#branch"))
+  expect pool_title(tab) == "Pool B" and saved(tab).garden == World().garden
+}
+
+// A test can't see the pointer, so this goes by the class that style.css shapes it by.
+fn pointer_shape(tab: BrowserTab) -> Str {
+  if tab.count(css("#branch.holding")) == 1 { return "closed hand" }
+  if tab.count(css("#branch.can-grab")) == 1 { "open hand" } else { "ordinary" }
+}
+
+test "the pointer is an open hand over a plant or the handle, and a closed one while it holds" {
+  tab = open_game()
+  tab.click("Pause")
+  for (x, y, shape) in [(450, 268, "open hand"), (760, 130, "ordinary"), (905, 480, "open hand")] {
+    point_at(tab, x, y)
+    expect pointer_shape(tab) == shape
+  }
+
+  tab.pointer_down()
+  expect pointer_shape(tab) == "closed hand"
+  tab.pointer_up()
+  expect pointer_shape(tab) == "open hand"
+}
+
 test "a second finger is ignored, and an interrupted touch puts the plant back" {
   tab = open_game(has_touch: true)
   canvas = css("#branch")

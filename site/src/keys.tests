@@ -1,4 +1,4 @@
-import test_tabs { BrowserTab, css }
+import test_tabs { BrowserTab, css, wait }
 import ./helpers { open_saved, pool_facts, pool_title, saved }
 import ./rules/plant { Plant }
 import ./rules/world { World }
@@ -39,6 +39,19 @@ test "the arrows work the list of kinds while it's closed" {
   for _ in 0..2 { tab.click("Next pool") }
   tab.press_in("Kind", "down")
   expect pool_title(tab) == "Pool D" and saved(tab).garden.plants[3].kind == :vase
+}
+
+test "Page Down, Home and End work the slider or the list that has the focus, and don't scroll" {
+  (control, values) = each(("Tilt", ["-30", "30", "25"]), ("Kind", ["saucer", "vase", "vase"]))
+  tab = open_paused(World())
+  tab.resize(1280, 600)
+  tab.focus(control)
+  top = tab.bounding_box(css(".game")).y
+  for step, key in ["home", "end", "pagedown"] {
+    tab.press(key)
+    wait(1s)
+    expect tab.value(control) == values[step] and tab.bounding_box(css(".game")).y == top
+  }
 }
 
 test "the keys go on working when the list that has the focus is disabled" {

@@ -1,8 +1,8 @@
 import json
 import test_tabs { BrowserTab, becomes_true, css, wait }
 import ./helpers {
-  drag, on_slider, open_game, open_saved, plant_at, point_at, pool_facts, pool_title, saved,
-  undo_label,
+  drag, on_slider, open_game, open_saved, open_saved_text, plant_at, point_at, pool_facts,
+  pool_title, saved, twentieth_day, undo_label,
 }
 import ./rules/gardener
 import ./rules/plant { Plant }
@@ -405,6 +405,37 @@ test "another window shows an undo, and the one that follows forgets its changes
   expect has_nothing_to_undo(first)
   second.click("Undo hanging a wick on pool A")
   expect not plant_at(second, 0).has_wick and is_at(second, 2, 1, 760)
+}
+
+test "on an old save in two windows, only the one that made the latest change can undo" {
+  first = open_saved_text(twentieth_day.utf8_lossy())
+  first.click("Pause")
+  second = open_paused()
+  expect is_paused(first) and is_paused(second)
+  first.click("Move left")
+  expect undo_label(first) == "Undo the move of pool B"
+  second.click("Hang a wick")
+  expect has_nothing_to_undo(first)
+
+  before = saved(first)
+  first.press("z")
+  expect saved(first) == before and first.is_visible("Take it off")
+  expect is_at(first, 1, 3, 435) and plant_at(first, 1).has_wick
+  expect undo_label(second) == "Undo hanging a wick on pool B"
+}
+
+test "a swap that's undone on an old save leaves all sixteen plants as they were loaded" {
+  loaded = json.decode<World>(twentieth_day).garden.plants
+  tab = open_saved_text(twentieth_day.utf8_lossy())
+  tab.click("Pause")
+  for _ in 0..8 { tab.click("Next pool") }
+  tab.type("Kind", "Aechmea")
+  expect pool_title(tab) == "Pool J" and plant_at(tab, 9).kind == :vase
+
+  tab.press("z")
+  expect loaded.size == 16 and saved(tab).garden.plants == loaded
+  expect tab.value("Kind") == "cup" and pool_facts(tab)[0] == "32 of 32 mm"
+  expect plant_at(tab, 0).tilt == 10 and saved(tab).tick == 17_500 and has_nothing_to_undo(tab)
 }
 
 test "while one window plays and another follows it, the first keeps its changes" {
