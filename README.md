@@ -236,8 +236,7 @@ does, and nobody has listened to it.
 ## The code
 
 It's all in site/src. rules/ is the game, with no vars or views. draw/ paints it, and views/ has the
-panels. game.stet holds the state, and hand.stet, keys.stet, undoing.stet, saving.stet and sound.stet
-work on that.
+panels. game.stet holds the state, and the other files beside it work on that.
 
 In rules/, conduct.stet, colony_rules.stet and garden_rules.stet say what a tick may do, and only the
 proofs use them. Keep them apart from the code that they check. A new claim on a saved type has to be

@@ -4,9 +4,9 @@ import widgets/dialog
 import widgets/toasts
 import widgets/tooltips
 import ./game
-import ./hand
 import ./keys
 import ./saving
+import ./slider
 import ./sound
 import ./undoing
 import ./views/clock { Forecast, SpeedButtons }
@@ -37,12 +37,12 @@ view Page() {
   <main
     class="game dark"
     on.keydown={keys.press(event, keys.anywhere)}
-    on.keyup={hand.release_key()}
-    on.pointerdown={hand.release_key()}
-    on.pointerup={hand.release_slider(event)}
-    on.pointercancel={hand.interrupt_slider(event)}
-    on.touchend={hand.end_scroll()}
-    on.touchcancel={hand.end_scroll()}
+    on.keyup={keys.release()}
+    on.pointerdown={keys.release()}
+    on.pointerup={slider.release(event)}
+    on.pointercancel={slider.interrupt(event)}
+    on.touchend={slider.end_scroll()}
+    on.touchcancel={slider.end_scroll()}
   >
     <header>
       <hgroup>

@@ -1,7 +1,7 @@
-// The keyboard's shortcuts.
+// The keyboard's shortcuts, and whether a key is being held.
 import widgets/shortcuts { Command }
+import ./dragging
 import ./game
-import ./hand
 import ./rules/garden { Way }
 import ./rules/plant
 import ./saving
@@ -42,9 +42,12 @@ pub live all = @in_picture + @anywhere
 
 var listener = shortcuts.Listener()
 
+// A key that's held also presses the button, or steps the slider or the list, that has the focus.
+pub var is_repeating = false
+
 pub fn press(event: KeyEvent, commands: [Command<Action>]) {
   // Shift and its like repeat too on some systems, but they press nothing.
-  if shortcuts.keys_of(event) is not none { hand.press_key(event) }
+  if shortcuts.keys_of(event) is not none { @is_repeating = event.repeat }
 
   // The list of kinds counts as a text field, but nothing on this page takes typing.
   chosen = @listener.press(KeyEvent { ..event, in_text_field: false }, commands) else return
@@ -55,11 +58,13 @@ pub fn press(event: KeyEvent, commands: [Command<Action>]) {
     :wick => if not event.repeat { game.toggle_wick() }
     :select(step) => game.select_next(step)
     :pause => saving.toggle_pause()
-    :put_back => hand.put_back()
+    :put_back => dragging.put_back()
     :undo => undoing.undo()
     :help => game.open(:help)
   }
 }
+
+pub fn release() { @is_repeating = false }
 
 // Keeps a closed list from picking the choice that begins with a letter. Space still opens it.
 pub fn stop_picking_by_letter(event: KeyEvent) {

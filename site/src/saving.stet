@@ -2,6 +2,7 @@
 import storage
 import widgets/dialog
 import widgets/toasts
+import ./dragging
 import ./game { Speed }
 import ./hand
 import ./rules/world { World }
@@ -73,7 +74,7 @@ fn give_way(theirs: World) {
     toasts.show("Paused, since this branch is being tended in another tab.")
   }
 
-  if hand.is_holding and not game.world.soon_becomes(theirs) { hand.let_go() }
+  if dragging.is_holding and not game.world.soon_becomes(theirs) { hand.let_go() }
   load_saved()
 }
 

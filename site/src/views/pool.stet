@@ -3,13 +3,13 @@ import browser
 import icons { Icon }
 import ../draw/scene
 import ../game
-import ../hand
 import ../keys
 import ../rules/garden { Way }
 import ../rules/nursery { Tadpole }
 import ../rules/plant { Kind }
 import ../rules/weather
 import ../rules/wicks
+import ../slider
 import ../words
 
 pub view PoolPanel() {
@@ -133,7 +133,7 @@ view Controls() {
 
   <div class="controls">
     // This isn't on the slider, since an element that has both handlers captures the pointer.
-    <label on.pointermove={hand.follow_slider(event)}>
+    <label on.pointermove={slider.follow(event)}>
       "Tilt"
       <input
         type="range"
@@ -142,8 +142,8 @@ view Controls() {
         max={plant.most_tilt}
         step={plant.tilt_step}
         value={@it.tilt}
-        on.input={hand.slide_to(value)}
-        on.pointerdown={hand.press_slider(event)}
+        on.input={slider.slide_to(value)}
+        on.pointerdown={slider.press(event)}
       />
       <span id="tilt">{words.tilt(@it.tilt)}</span>
     </label>

@@ -1,8 +1,8 @@
 // The picture. The forest is on one canvas, and all that moves is on another in front of it.
 import browser
+import ../dragging
 import ../draw/scene
 import ../game
-import ../hand
 import ../keys
 import ../rules/tree
 import ./notebook { News }
@@ -43,7 +43,7 @@ fn animate(canvas: HTMLCanvasElement) {
     focus = scene.Focus {
       pool: game.selected,
       mother: game.followed,
-      is_dragging: hand.is_holding,
+      is_dragging: dragging.is_holding,
       is_small: @is_small,
     }
 
@@ -71,12 +71,12 @@ pub view Stage() {
       tabindex="0"
       role="application"
       aria-label="The branch. The arrow keys move the selected plant, Q and E tilt it, and W hangs a wick."
-      class.can-grab={hand.is_over_something}
-      class.holding={hand.is_holding}
-      on.pointerdown={hand.press(event, @is_small)}
-      on.pointermove={hand.follow(event, @is_small)}
-      on.pointerup={hand.release(event)}
-      on.pointercancel={hand.interrupt(event)}
+      class.can-grab={dragging.is_over_something}
+      class.holding={dragging.is_holding}
+      on.pointerdown={dragging.press(event, @is_small)}
+      on.pointermove={dragging.follow(event, @is_small)}
+      on.pointerup={dragging.release(event)}
+      on.pointercancel={dragging.interrupt(event)}
       on.keydown={keys.press(event, keys.in_picture)}
       on.mount={await animate(element)}
     ></canvas>
