@@ -1,6 +1,7 @@
 import test_tabs { BrowserTab, css, wait }
 import ./helpers { open_saved, pool_facts, pool_title, saved }
 import ./rules/plant { Plant }
+import ./rules/playing { untouched_until }
 import ./rules/world { World }
 
 with test_tabs
@@ -55,9 +56,7 @@ test "Page Down, Home and End work the slider or the list that has the focus, an
 }
 
 test "the keys go on working when the list that has the focus is disabled" {
-  var world = World()
-  for _ in 0..900 { world.advance() }
-
+  world = untouched_until(900)
   tab = open_paused(world)
   tab.click("Next pool")
   tab.type("Kind", "Aechmea")

@@ -4,6 +4,7 @@ import test_tabs { BrowserTab, becomes_true, css, open_blank_tab, open_tab, wait
 import ./helpers { open_game, open_saved, point_at, pool_facts, pool_title }
 import ./game { Speed }
 import ./rules/gardener
+import ./rules/playing { untouched_until }
 import ./rules/tree { Perch }
 import ./rules/world { World }
 
@@ -252,10 +253,7 @@ test "whatever is done in two windows, just the right one plays, and both show a
 
 // Saves what another window would, that has played a new branch for this long.
 fn save_elsewhere(tab: BrowserTab, ticks: Int, is_heard: Bool = true) {
-  var world = World()
-  for _ in 0..ticks { world.advance() }
-
-  tab.store(:local, "branch", json.encode(world), is_heard: is_heard)
+  tab.store(:local, "branch", json.encode(untouched_until(ticks)), is_heard: is_heard)
 }
 
 fn open_following() -> BrowserTab {
@@ -319,9 +317,7 @@ test "a touch here doesn't save over a plant or a minute that was added there" {
   (touch, is_planted) = (each(Touch.pause_button, :tilt), each(true, false))
   tab = open_following()
   perform(tab, touch)
-  var theirs = World()
-  for _ in 0..if is_planted { 100 } else { 1200 } { theirs.advance() }
-
+  var theirs = untouched_until(if is_planted { 100 } else { 1200 })
   if is_planted { _ = theirs.plant(:vase, Perch { limb: 1, x: 540 }) }
   tab.store(:local, "branch", json.encode(theirs))
   wait(1s)

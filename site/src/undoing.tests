@@ -6,6 +6,7 @@ import ./helpers {
 }
 import ./rules/gardener
 import ./rules/plant { Plant }
+import ./rules/playing { untouched_until }
 import ./rules/tree { Perch }
 import ./rules/world { World }
 
@@ -450,16 +451,11 @@ test "while one window plays and another follows it, the first keeps its changes
 }
 
 test "an undo isn't lost to a save that was already on its way" {
-  var theirs = World()
-  for _ in 0..80 { theirs.advance() }
-
-  tab = open_saved(theirs)
+  tab = open_saved(untouched_until(80))
   tab.click("Pause")
   for _ in 0..2 { tab.click("Move right") }
   tab.press("z")
-  for _ in 0..80 { theirs.advance() }
-
-  tab.store(:local, "branch", json.encode(theirs))
+  tab.store(:local, "branch", json.encode(untouched_until(160)))
   expect is_at(tab, 1, 3, 465) and undo_label(tab) == "Undo the move of pool B"
 }
 

@@ -1,6 +1,7 @@
 import json
 import ./gardener
 import ./journal { Event }
+import ./playing { play_to }
 import ./tree { Perch }
 import ./world { World }
 
@@ -151,7 +152,7 @@ test "a mother with a short round has no warning on account of another's tadpole
   // Miel, who is frog 11, loses a tadpole on tick 14,473, and the other three lose none.
   (tick, warned) = each((14_273, "11"), (14_483, ""))
   var world = json.decode<World>(seventh_day)
-  while world.tick < tick { world.advance() }
+  play_to(edit world, tick)
 
   expect world.colony.mothers.all(frog => frog.round_ticks(world.garden.plants) <= 650)
   at_risk = world.colony.mothers.filter(frog => {

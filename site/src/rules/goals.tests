@@ -1,5 +1,6 @@
 import json
 import ./gardener
+import ./playing { play_to, untouched_until }
 import ./record { Tally }
 import ./weather
 import ./world { World }
@@ -19,7 +20,7 @@ test "the first seven goals need no wicks" {
 test "four wicks raise ten froglets, which meets a goal only as the season ends, reload or not" {
   var world = gardener.play_until(it => it.tick == 18_450, plan: :four_wicks)
   if each(true, false) { world = json.decode<World>(json.encode(world)) }
-  while world.tick < 21_599 { world.advance() }
+  play_to(edit world, 21_599)
   expect world.next_goal() == :season_of_eight
   world.advance()
   expect world.next_goal() == :season_of_twelve
@@ -48,8 +49,7 @@ test "eight froglets are enough whatever was lost, but twelve only if none was" 
 }
 
 test "a branch that's left alone raises frogs, but doesn't thrive" {
-  var world = World()
-  for _ in 0..20 * weather.ticks_per_day { world.advance() }
+  world = untouched_until(20 * weather.ticks_per_day)
 
   // The third tadpole is a golden stranger's, since she likes the high pool that nobody else does.
   expect world.goals_met == [:first_froglet, :granddaughter, :three_housed]

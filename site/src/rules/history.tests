@@ -1,4 +1,5 @@
 import ./gardener
+import ./playing { play_to }
 
 // Gives a plant a setting as the page does, as part of whatever drag or press is under way.
 fn set(edit history: History, edit world: World, pool: Size, setting: Setting) {
@@ -55,7 +56,7 @@ test "undoing matches a stack of the last twenty whole gardens" (steps: List<(u8
 test "a move that's undone on tick 900 leaves the clock and the tadpoles as they are" {
   var world = World(), history = History()
   press(edit history, edit world, 2, :place(Perch { limb: 1, x: 760 }))
-  for _ in 0..900 { world.advance() }
+  play_to(edit world, 900)
 
   expect history.undo(edit world)?.pool == 2
   expect world.garden.plants[2] == Plant { kind: :cup, perch: Perch { limb: 2, x: 540 } }

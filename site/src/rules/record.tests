@@ -1,10 +1,11 @@
 import json
 import ./gardener
 import ./journal { Entry }
+import ./playing { play_to }
 import ./world { World }
 
 // Plays up to a tick, and returns all that the journal told meanwhile, the oldest first.
-fn play_to(edit world: World, end: Int) -> List<Entry> {
+fn entries_until(edit world: World, end: Int) -> List<Entry> {
   var told = List<Entry>()
   while world.tick < end {
     latest = world.colony.journal.latest_number()
@@ -21,7 +22,7 @@ fn figures(record: Record) -> List<(Int, Int, Int)> {
 
 test "an untouched branch loses a tadpole in its first season, which is its best of four" {
   var world = World()
-  told = play_to(edit world, 21_600)
+  told = entries_until(edit world, 21_600)
   expect told.any(entry => entry.tick == 18_873 and entry.event is :died(_, 0, :dried_out))
 
   first = Tally { first_day: 19, froglets: 5, lost: 1 }
@@ -29,7 +30,7 @@ test "an untouched branch loses a tadpole in its first season, which is its best
   expect of_seasons.map(entry => entry.tick) == [16_200, 21_599]
   expect of_seasons.map(entry => entry.event) == [:season_began, :season_ended(first)]
 
-  _ = play_to(edit world, 72_000)
+  play_to(edit world, 72_000)
   expect figures(world.record) == [(19, 5, 1), (37, 4, 0), (55, 3, 0), (73, 5, 2)]
   expect world.record.best() == first
 }
@@ -37,7 +38,7 @@ test "an untouched branch loses a tadpole in its first season, which is its best
 test "the gardener's first season has five froglets, however often it's saved and reloaded" {
   var world = gardener.play_until(it => it.tick == 16_199)
   for tick in [16_200, 16_201, 18_000, 21_599, 21_600, 21_601] {
-    _ = play_to(edit world, tick)
+    play_to(edit world, tick)
     world = json.decode<World>(json.encode(world))
   }
 
@@ -73,8 +74,8 @@ test "an old save's season is counted, if none of it had been played" {
   var world = json.decode<World>(each(seventh_day, eighteen_days))
   expect world.record == Record() and not world.garden.plants.any(p => p.has_wick)
 
-  _ = play_to(edit world, 16_200)
-  told = play_to(edit world, 21_600)
+  play_to(edit world, 16_200)
+  told = entries_until(edit world, 21_600)
   froglets = told.count(entry => entry.event is :emerged(_, _))
   lost = told.count(entry => entry.event is :died(_, _, _))
   expect froglets > 0 and figures(world.record) == [(19, froglets, lost)]
@@ -83,9 +84,9 @@ test "an old save's season is counted, if none of it had been played" {
 test "an old save's season isn't counted if it had begun, but the next one is" {
   var world = json.decode<World>(twentieth_day)
   expect world.record.so_far(world.tick) is none
-  expect play_to(edit world, 21_600).last()?.event == :season_ended(none)
+  expect entries_until(edit world, 21_600).last()?.event == :season_ended(none)
   expect world.record.finished.is_empty()
-  _ = play_to(edit world, 37_800)
+  play_to(edit world, 37_800)
   expect world.record.finished.map(tally => tally.first_day) == [37]
 }
 

@@ -1,3 +1,4 @@
+import ./playing { untouched_until }
 import ./tree { Perch }
 import ./world { World }
 
@@ -18,8 +19,7 @@ fn wick_on(world: World, pool: Size) -> Wick? { on_pool(world.garden, world.colo
 fn waters(garden: Garden) -> List<Int> { garden.plants.map(p => Int(p.water)) }
 
 test "a wick draws a drop every ten ticks, until a tadpole moves in" {
-  var world = World()
-  _ = draws_until(edit world, 400)
+  var world = untouched_until(400)
   _ = world.plant(:saucer, Perch { limb: 1, x: 450 })
   world.set_wick(1, true)
   expect wick_on(world, 1) == :filling(4) and wick_on(world, 4) is none
@@ -30,8 +30,7 @@ test "a wick draws a drop every ten ticks, until a tadpole moves in" {
 }
 
 test "a wick starts by itself once the froglet has left" {
-  var world = World()
-  _ = draws_until(edit world, 1250)
+  var world = untouched_until(1250)
   _ = world.plant(:saucer, Perch { limb: 1, x: 905 })
   world.set_wick(3, true)
   expect draws_until(edit world, 1800).first() == 1370
@@ -46,14 +45,13 @@ test "a wick rests until the pool below is 2 mm short of full" {
 }
 
 test "wicks that hang over the ground change nothing" {
-  var world = World(), without = World()
+  var world = World()
   for pool in [1, 3] { world.set_wick(pool, true) }
   expect wick_on(world, 1) == :resting(:over_ground)
   expect draws_until(edit world, 3000).is_empty()
 
-  _ = draws_until(edit without, 3000)
   for pool in [1, 3] { world.set_wick(pool, false) }
-  expect world == without
+  expect world == untouched_until(3000)
 }
 
 // Upright cups with wicks, one above another. Each is given as its limb and its drops, of 128.

@@ -3,6 +3,7 @@ import ./garden { Way }
 import ./gardener
 import ./journal { Entry, Event }
 import ./memory { Note }
+import ./playing { play_for, play_to, with_three_housed }
 
 // What a player can do. A pool's number is taken modulo the number of plants.
 type Deed =
@@ -21,12 +22,8 @@ fn perform(edit world: World, deed: Deed) {
     :tilt(pool, tilt) => world.tilt(Int(pool) % count, tilt)
     :replant(pool, kind) => world.replant(Int(pool) % count, kind)
     :set_wick(pool, has_wick) => world.set_wick(Int(pool) % count, has_wick)
-    :wait(ticks) => run(edit world, ticks)
+    :wait(ticks) => play_for(edit world, ticks)
   }
-}
-
-fn run(edit world: World, ticks: Int) {
-  for _ in 0..ticks { world.advance() }
 }
 
 // Every tadpole is on its mother's rounds, so none is forgotten.
@@ -64,7 +61,7 @@ test "a froglet earns a pup, and comes back to house tadpoles of her own" {
   daughter = world.colony.family.frogs[1]
   expect daughter.mother == 0 and daughter.taste == world.colony.family.frogs[0].taste
 
-  run(edit world, 12 * weather.ticks_per_day)
+  play_for(edit world, 12 * weather.ticks_per_day)
   expect world.colony.family.daughter_count(1) > 0
 }
 
@@ -132,7 +129,7 @@ test "a game from the first release still loads, and plays on" {
   expect world.colony.nursery.tadpoles[4].hunger == 453
   expect world.colony.nursery.tadpoles[4].fed_at is none
   froglets = world.colony.family.froglet_count()
-  run(edit world, 2 * weather.ticks_per_day)
+  play_for(edit world, 2 * weather.ticks_per_day)
   expect world.colony.family.froglet_count() > froglets
 }
 
@@ -176,8 +173,8 @@ test "whatever a player does to a busy branch, a save reads back and plays on in
   for deed in deeds { perform(edit world, deed) }
 
   var reloaded = json.decode<World>(json.encode(world))
-  run(edit world, 200)
-  run(edit reloaded, 200)
+  play_for(edit world, 200)
+  play_for(edit reloaded, 200)
   expect reloaded == world
 }
 
@@ -206,7 +203,7 @@ test "a world soon becomes what 160 ticks make of it, but nothing that a player 
 ) {
   start = json.decode<World>(seventh_day)
   var later = copy start
-  run(edit later, ticks)
+  play_for(edit later, ticks)
   expect start.soon_becomes(later) == (ticks <= 160) and later.soon_becomes(start) == (ticks == 0)
 
   var touched = copy later
@@ -220,7 +217,7 @@ test "a world soon becomes what 160 ticks make of it, but nothing that a player 
 }
 
 // Plays until the journal has a new entry of this kind, and returns that.
-fn play_to(edit world: World, is_wanted: fn(Event) -> Bool) -> Entry {
+fn next_entry(edit world: World, is_wanted: fn(Event) -> Bool) -> Entry {
   start = world.tick
   loop {
     expect world.tick < start + 3000
@@ -232,7 +229,7 @@ fn play_to(edit world: World, is_wanted: fn(Event) -> Bool) -> Entry {
 
 test "on a new branch, the first tadpole has an egg at once, and is a froglet on tick 1,367" {
   var world = World()
-  expect play_to(edit world, event => event is :housed(0, 3)).tick == 267
+  expect next_entry(edit world, event => event is :housed(0, 3)).tick == 267
   expect world.colony.nursery.tadpoles[3].hunger == 0
   expect world.colony.mothers[0].memory.brood() == [Note { pool: 3, hunger: 300, seen_at: 267 }]
 
@@ -240,33 +237,25 @@ test "on a new branch, the first tadpole has an egg at once, and is a froglet on
   expect world.colony.mothers[0].memory.visited.last()
     == Note { pool: 3, hunger: 480, seen_at: 747 }
 
-  first = play_to(edit world, event => event is :emerged(_, _))
+  first = next_entry(edit world, event => event is :emerged(_, _))
   expect first.tick == 1367 and first.event == :emerged(1, 3)
-}
-
-fn with_three_housed() -> World {
-  var world = World()
-  world.tilt(1, 15)
-  while world.colony.nursery.tadpoles.size < 3 { world.advance() }
-
-  world
 }
 
 fn is_leaving_pool_c(event: Event) -> Bool { event is :emerged(_, 2) | :died(_, 2, _) }
 
 test "a third tadpole lives to be a froglet, though it comes last in her round" {
   var world = with_three_housed()
-  left = play_to(edit world, is_leaving_pool_c)
+  left = next_entry(edit world, is_leaving_pool_c)
   expect left.tick == 2345 and left.event is :emerged(_, _)
 }
 
 test "a scattered nursery can still starve, after a warning" {
   var world = with_three_housed()
   world.move(3, Perch { limb: 4, x: 1000 })
-  while world.tick < 1982 - 200 { world.advance() }
+  play_to(edit world, 1982 - 200)
   expect world.colony.risks_starving(world.colony.mothers[0], world.garden.plants, world.tick)
 
-  left = play_to(edit world, is_leaving_pool_c)
+  left = next_entry(edit world, is_leaving_pool_c)
   expect left.tick == 1982 and left.event == :died(0, 2, :starved)
 }
 
@@ -298,7 +287,7 @@ test "whatever a player does in a dry season, and however often it's reloaded, i
   for deed in deeds {
     if world.tick > 21_000 { break }
     perform(edit world, deed)
-    run(edit world, 200)
+    play_for(edit world, 200)
     world = json.decode<World>(json.encode(world))
     for entry in world.colony.journal.entries {
       if entry.tick >= 16_200 and entry.event is :died(_, _, _) { deaths.add(entry.number) }

@@ -2,6 +2,7 @@ import json
 import test_tabs { BrowserTab, TestColor, becomes_true, css, wait }
 import ../helpers { color_at, drag, open_game, open_saved }
 import ../rules/gardener
+import ../rules/playing { play_to, with_three_housed }
 import ../rules/tree { Perch }
 import ../rules/world { World }
 
@@ -83,7 +84,7 @@ const seventh_day: [u8] = embed "../rules/saves/seventh_day.json"
 
 test "a mother whose tadpole is about to starve has a warning, though her round is a short one" {
   var world = json.decode<World>(seventh_day)
-  while world.tick < 14_273 { world.advance() }
+  play_to(edit world, 14_273)
 
   tab = open_saved(world)
   tab.click("Pause")
@@ -91,19 +92,16 @@ test "a mother whose tadpole is about to starve has a warning, though her round 
   expect facts(tab)[4] == "about 31 s, and a tadpole may starve"
 
   // Her tadpole in pool F does starve, ten seconds from now.
-  while world.tick <= 14_473 { world.advance() }
-
+  play_to(edit world, 14_474)
   expect world.colony.journal.entries[0].event == :died(11, 5, :starved)
 }
 
 test "her panel warns before a tadpole starves in a nursery that has been scattered" {
-  var world = World()
-  world.tilt(1, 15)
-  while world.colony.nursery.tadpoles.size < 3 { world.advance() }
+  var world = with_three_housed()
   world.move(3, Perch { limb: 4, x: 1000 })
 
   // The one in pool C starves on tick 1,982.
-  while world.tick < 1782 { world.advance() }
+  play_to(edit world, 1782)
   tab = open_saved(world)
   expect facts(tab)[4].ends_with(", and a tadpole may starve")
 }

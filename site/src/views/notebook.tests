@@ -1,19 +1,15 @@
 import test_tabs { css, role, wait }
 import ../helpers { open_saved }
+import ../rules/playing { untouched_until }
 import ../rules/world { World }
 
 with test_tabs
 
-// A branch that's left alone until Pumi has two daughters, and the first of them has come back.
-fn third_day() -> World {
-  var world = World()
-  for _ in 0..2200 { world.advance() }
-
-  world
-}
+// By this tick of day 3, Pumi has two daughters, and the first of them has come back.
+const first_daughter_back = 2200
 
 test "the journal lists what has happened, the newest first, and the picture has the latest" {
-  tab = open_saved(third_day())
+  tab = open_saved(untouched_until(first_daughter_back))
   tab.click("Field notebook")
   entries = tab.texts(css(".journal li")).reversed()
   expect entries[..4] == [
@@ -28,7 +24,7 @@ test "the journal lists what has happened, the newest first, and the picture has
 }
 
 test "the family has every frog, with her mother and her froglets" {
-  tab = open_saved(third_day())
+  tab = open_saved(untouched_until(first_daughter_back))
   tab.click("Field notebook")
   tab.click(role(:tab, "Family"))
   expect tab.texts(css("tbody td")).chunks(6).map(row => row.join(", ")) == [

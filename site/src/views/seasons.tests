@@ -1,15 +1,9 @@
 import test_tabs { BrowserTab, css, role, wait }
 import ../helpers { open_saved, open_saved_text, twentieth_day }
+import ../rules/playing { untouched_until }
 import ../rules/world { World }
 
 with test_tabs
-
-fn untouched_until(tick: Int) -> World {
-  var world = World()
-  while world.tick < tick { world.advance() }
-
-  world
-}
 
 fn status(tab: BrowserTab) -> Text { tab.texts(css(".season")).join("") }
 

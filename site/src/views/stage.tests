@@ -3,14 +3,11 @@ import json
 import test_tabs { BrowserTab, TestColor, css, wait }
 import ../helpers { color_at, drag, in_pixels, is_water, open_game, open_saved }
 import ../rules/garden { Garden }
+import ../rules/playing { untouched_until }
 import ../rules/tree { Perch }
 import ../rules/world { World }
 
 with test_tabs
-
-fn run(edit world: World, ticks: Int) {
-  for _ in 0..ticks { world.advance() }
-}
 
 fn open_paused(world: World) -> BrowserTab {
   tab = open_saved(world)
@@ -37,9 +34,8 @@ test "a pool that's partly full is drawn to its depth" {
 
 test "a tadpole is drawn in its own pool, over a bar that's as long as it's hungry" {
   // The tadpole in pool D is at 30% by now, and this puts it at 60%.
-  var world = World()
-  run(edit world, 567)
-  hungrier = json.encode(world).replace(`"mother":0,"hunger":299`, `"mother":0,"hunger":599`)
+  hungrier =
+    json.encode(untouched_until(567)).replace(`"mother":0,"hunger":299`, `"mother":0,"hunger":599`)
   tab = open_paused(json.decode<World>(hungrier))
   expect color_at(tab, 907, 542) == yellow and color_at(tab, 918, 542) == ink
   across = [895, 900, 905, 910, 915]
@@ -48,9 +44,7 @@ test "a tadpole is drawn in its own pool, over a bar that's as long as it's hung
 }
 
 test "a tadpole that has just been left has an egg in its pool, until it has eaten it" {
-  var world = World()
-  run(edit world, 268)
-  tab = open_paused(world)
+  tab = open_paused(untouched_until(268))
   for _ in 0..2 { tab.click("Next pool") }
   expect tab.texts(css("#hunger")) == ["0%"]
   expect tab.texts(css(".round li")) == ["Pool D was 30% hungry"]
@@ -65,8 +59,7 @@ test "a tadpole that has just been left has an egg in its pool, until it has eat
 }
 
 test "the stops of her round are marked in her color, and other pools aren't" {
-  var world = World()
-  run(edit world, 900)
+  var world = untouched_until(900)
   tab = open_paused(world)
   red = TestColor { r: 255, g: 74, b: 50, a: 255 }
   expect color_at(tab, 960, 528) == red and color_at(tab, 505, 399) == red
@@ -85,9 +78,7 @@ fn ink_near(tab: BrowserTab, x: Int, y: Int) -> Int {
 
 test "an arrow marks where one pool's overflow would land in another" {
   // The rain is over, so there's no real water at pool B's rim, under pool A's spout.
-  var world = World()
-  run(edit world, 567)
-  tab = open_paused(world)
+  tab = open_paused(untouched_until(567))
   expect color_at(tab, 445, 322).b > 150
   tab.click("Previous pool")
   tab.type("Tilt", "-10")
@@ -97,8 +88,8 @@ test "an arrow marks where one pool's overflow would land in another" {
 
 test "a tadpole whose pool has dried up is flagged, and its death is in the news" {
   // The first shower is over and pool D has its tadpole, when every pool is emptied.
-  var wet = World(), dry = Garden()
-  run(edit wet, 330)
+  wet = untouched_until(330)
+  var dry = Garden()
   for plant in wet.garden.plants { _ = dry.plant(plant.kind, plant.perch) }
 
   var world =
@@ -128,8 +119,7 @@ test "a wick is drawn in straw under a pause sign while it rests, and under a dr
   green = TestColor { r: 63, g: 220, b: 143, a: 255 }
 
   // Pool D's wick hangs from its left lip, and has nothing to fill until pool E is moved under it.
-  var world = World()
-  run(edit world, 1400)
+  var world = untouched_until(1400)
   _ = world.plant(:saucer, Perch { limb: 1, x: 850 })
   world.set_wick(3, true)
   tab = open_paused(world)
@@ -149,9 +139,7 @@ fn is_forest_green(tab: BrowserTab) -> Bool {
 
 test "the forest is parched and misty for just as long as the dry season lasts" {
   (tick, is_dry_at_first) = each((16_190, false), (21_590, true))
-  var world = World()
-  run(edit world, tick)
-  tab = open_saved(world)
+  tab = open_saved(untouched_until(tick))
   expect is_forest_green(tab) != is_dry_at_first
   wait(2s)
   expect is_forest_green(tab) == is_dry_at_first
