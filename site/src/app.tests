@@ -1,7 +1,8 @@
 import json
 import test_tabs { css, wait }
-import ./helpers { color_at, is_in_sight, is_water, open_game, open_saved_text, twentieth_day }
+import ./helpers { color_at, is_in_sight, is_water, open_game, open_saved_text }
 import ./rules/gardener
+import ./rules/saves { twentieth_day }
 
 with test_tabs
 
@@ -51,7 +52,7 @@ test "no part of the header covers another, in a window of any size" {
   set_time_limit(2m)
 
   // Day 4 has the widest forecast, and day 20 the widest line about the season.
-  text = each(json.encode(gardener.play_until(it => it.tick == 2700)), twentieth_day.utf8_lossy())
+  text = each(json.encode(gardener.play_until(it => it.tick == 2700)), twentieth_day)
   tab = open_saved_text(text, has_touch: each(true, false))
   tab.click("Pause")
   parts = css(".game > header :is(hgroup > *, .season, .forecast li, .segmented, .tools)")

@@ -2,10 +2,11 @@ import json
 import test_tabs { BrowserTab, TestColor, css, wait }
 import ./helpers {
   color_at, drag, drag_finger, in_pixels, is_water, on_slider, open_game, open_on_phone, open_saved,
-  plant_at, point_at, pool_facts, pool_title, saved, twentieth_day, undo_label,
+  plant_at, point_at, pool_facts, pool_title, saved, undo_label,
 }
 import ./rules/gardener
 import ./rules/plant { Kind }
+import ./rules/saves { twentieth_day }
 import ./rules/tree { Perch }
 import ./rules/world { World }
 
@@ -193,7 +194,7 @@ test "a dialog that opens during a drag ends it, and leaves the plant where it h
 
 // On day 20 pool E is right under pool C, so its handle is at the foot of C's cup.
 fn select_e_on_day_20(width: Int, height: Int) -> BrowserTab {
-  tab = open_on_phone(twentieth_day.utf8_lossy(), width, height)
+  tab = open_on_phone(twentieth_day, width, height)
   drag_finger(tab, (540, 625), (540, 625))
   expect pool_title(tab) == "Pool E"
   tab

@@ -4,8 +4,6 @@ import test_tabs { BrowserTab, TestColor, css, open_blank_tab, wait }
 import ./rules/plant { Plant }
 import ./rules/world { World }
 
-pub const twentieth_day: [u8] = embed "rules/saves/twentieth_day.json"
-
 // Opens the page with few frames a second, so that a test can wait for minutes.
 pub fn open_game(has_touch: Bool = false) -> BrowserTab {
   tab = open_blank_tab()

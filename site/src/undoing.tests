@@ -2,11 +2,12 @@ import json
 import test_tabs { BrowserTab, becomes_true, css, wait }
 import ./helpers {
   drag, on_slider, open_game, open_saved, open_saved_text, plant_at, point_at, pool_facts,
-  pool_title, saved, twentieth_day, undo_label,
+  pool_title, saved, undo_label,
 }
 import ./rules/gardener
 import ./rules/plant { Plant }
 import ./rules/playing { untouched_until }
+import ./rules/saves { twentieth_day }
 import ./rules/tree { Perch }
 import ./rules/world { World }
 
@@ -409,7 +410,7 @@ test "another window shows an undo, and the one that follows forgets its changes
 }
 
 test "on an old save in two windows, only the one that made the latest change can undo" {
-  first = open_saved_text(twentieth_day.utf8_lossy())
+  first = open_saved_text(twentieth_day)
   first.click("Pause")
   second = open_paused()
   expect is_paused(first) and is_paused(second)
@@ -427,7 +428,7 @@ test "on an old save in two windows, only the one that made the latest change ca
 
 test "a swap that's undone on an old save leaves all sixteen plants as they were loaded" {
   loaded = json.decode<World>(twentieth_day).garden.plants
-  tab = open_saved_text(twentieth_day.utf8_lossy())
+  tab = open_saved_text(twentieth_day)
   tab.click("Pause")
   for _ in 0..8 { tab.click("Next pool") }
   tab.type("Kind", "Aechmea")

@@ -2,6 +2,7 @@ import json
 import ./gardener
 import ./journal { Event }
 import ./playing { play_to }
+import ./saves { seventh_day }
 import ./tree { Perch }
 import ./world { World }
 
@@ -122,8 +123,6 @@ test "the journal tells just what happened, through good times, drought and fami
   expect all_told.any(event => event is :retired(_))
   expect all_told.any(event => event is :arrived(_))
 }
-
-const seventh_day: [u8] = embed "saves/seventh_day.json"
 
 test "wherever the plants are put, no tadpole starves without ten seconds' warning" (
   moves: List<(u8, Perch)>,

@@ -2,6 +2,7 @@ import json
 import ./gardener
 import ./journal { Entry }
 import ./playing { play_to }
+import ./saves { eighteen_days, seventh_day, twentieth_day }
 import ./world { World }
 
 // Plays up to a tick, and returns all that the journal told meanwhile, the oldest first.
@@ -63,12 +64,6 @@ test "the best season has the most froglets, then the fewest lost, and then is t
   )
   expect Record { finished }.best()?.first_day == 55 and Record().best() is none
 }
-
-const seventh_day: [u8] = embed "saves/seventh_day.json"
-const eighteen_days: [u8] = embed "saves/eighteen_days.json"
-
-// The last release without seasons saved this, after the gardener's first 17,500 ticks.
-const twentieth_day: [u8] = embed "saves/twentieth_day.json"
 
 test "an old save's season is counted, if none of it had been played" {
   var world = json.decode<World>(each(seventh_day, eighteen_days))

@@ -4,6 +4,7 @@ import ./gardener
 import ./journal { Entry, Event }
 import ./memory { Note }
 import ./playing { play_for, play_to, with_three_housed }
+import ./saves { eighteen_days, seventh_day }
 
 // What a player can do. A pool's number is taken modulo the number of plants.
 type Deed =
@@ -115,10 +116,6 @@ test "a tilted plant that's moved on a busy branch keeps its kind, tilt and wate
   expect world.garden.plants == wanted
 }
 
-// The first release saved this. A save that breaks a type's claim can't be read, so a new claim has
-// to be true of the games that people already have.
-const seventh_day: [u8] = embed "saves/seventh_day.json"
-
 test "a game from the first release still loads, and plays on" {
   var world = json.decode<World>(seventh_day)
   expect world.tick == 5753 and world.colony.mothers.size == 4
@@ -153,8 +150,8 @@ test "a save that mentions what isn't there, or that breaks a rule, isn't read" 
     (`"carrying":6`, `"carrying":2`),
   )
 
-  saved = seventh_day.utf8_lossy()
-  expect saved.contains(from) and json.try_decode<World>(saved.replace(from, to)) is none
+  expect seventh_day.contains(from)
+  expect json.try_decode<World>(seventh_day.replace(from, to)) is none
 }
 
 test "a save with too few plants, or with more than have been earned, isn't read" {
@@ -271,9 +268,6 @@ test "in half an hour of a well-planted branch, 90 tadpoles are housed and one d
 
   expect housed == 90 and starved == 0 and dried_out == 1
 }
-
-// The last release without seasons saved this, after the gardener's first 16,200 ticks.
-const eighteen_days: [u8] = embed "saves/eighteen_days.json"
 
 test "the first 18 days play just as they did before there were seasons" {
   expect gardener.play_until(it => it.tick == 16_200) == json.decode<World>(eighteen_days)

@@ -1,6 +1,7 @@
 import test_tabs { css, wait }
 import ../helpers { open_game, open_saved, open_saved_text }
 import ../rules/gardener
+import ../rules/saves { seventh_day }
 
 with test_tabs
 
@@ -41,9 +42,7 @@ test "the seventh goal isn't celebrated, and leads on to the wicks" {
   expect tab.count(css(".celebration")) == 0
 }
 
-const seventh_day: [u8] = embed "../rules/saves/seventh_day.json"
-
 test "a save from the first release keeps its goals, and has no wicks" {
-  tab = open_saved_text(seventh_day.utf8_lossy())
+  tab = open_saved_text(seventh_day)
   expect tab.is_visible("5 of 10 done") and tab.is_visible("Hang a wick")
 }

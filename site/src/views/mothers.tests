@@ -3,6 +3,7 @@ import test_tabs { BrowserTab, TestColor, becomes_true, css, wait }
 import ../helpers { color_at, drag, open_game, open_saved }
 import ../rules/gardener
 import ../rules/playing { play_to, with_three_housed }
+import ../rules/saves { seventh_day }
 import ../rules/tree { Perch }
 import ../rules/world { World }
 
@@ -79,8 +80,6 @@ test "the verdict on a pool and its heart go by the taste of the mother who's fo
   wait(250ms)
   expect color_at(tab, 586, 675) == TestColor { r: 63, g: 220, b: 122, a: 255 }
 }
-
-const seventh_day: [u8] = embed "../rules/saves/seventh_day.json"
 
 test "a mother whose tadpole is about to starve has a warning, though her round is a short one" {
   var world = json.decode<World>(seventh_day)
