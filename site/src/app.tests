@@ -1,6 +1,6 @@
 import json
 import test_tabs { css, wait }
-import ./helpers { color_at, is_in_sight, is_water, open_game, open_saved_text }
+import ./helpers { color_at, is_in_sight, is_water, open_game, paused }
 import ./rules/gardener
 import ./rules/saves { twentieth_day }
 
@@ -35,8 +35,7 @@ test "the header and Undo are in sight, even on a narrow phone, whatever the for
   set_time_limit(2m)
   day = each(1, 2, 3, 4, 5, 6, 20)
   world = gardener.play_until(it => it.tick == (day - 1) * 900)
-  tab = open_saved_text(json.encode(world), has_touch: each(true, false))
-  tab.click("Pause")
+  tab = paused(open_game(save: json.encode(world), has_touch: each(true, false)))
   for (width, height) in [(320, 640), (360, 740), (381, 740), (390, 844), (1280, 720)] {
     tab.resize(width, height)
     expect not tab.overflows_horizontally(css("html"))
@@ -53,8 +52,7 @@ test "no part of the header covers another, in a window of any size" {
 
   // Day 4 has the widest forecast, and day 20 the widest line about the season.
   text = each(json.encode(gardener.play_until(it => it.tick == 2700)), twentieth_day)
-  tab = open_saved_text(text, has_touch: each(true, false))
-  tab.click("Pause")
+  tab = paused(open_game(save: text, has_touch: each(true, false)))
   parts = css(".game > header :is(hgroup > *, .season, .forecast li, .segmented, .tools)")
   for width in [280, 320, 381, 412, 568, 601, 700, 900, 901, 932, 1024, 1100, 1280] {
     for height in [500, 900] {
@@ -84,8 +82,7 @@ test "on a phone that's held sideways, the picture isn't taller than the screen"
 }
 
 test "in a window of any shape, there's a finger's width beside the picture to scroll by" {
-  tab = open_game()
-  tab.click("Pause")
+  tab = paused(open_game())
   for width in [320, 568, 667, 844, 900, 932, 1280] {
     for height in [320, 390, 600, 900] {
       tab.resize(width, height)

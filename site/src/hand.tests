@@ -2,7 +2,7 @@ import json
 import test_tabs { BrowserTab, TestColor, css, wait }
 import ./helpers {
   color_at, drag, drag_finger, in_pixels, is_water, on_slider, open_game, open_on_phone, open_saved,
-  plant_at, point_at, pool_facts, pool_title, saved, undo_label,
+  paused, plant_at, point_at, pool_facts, pool_title, saved, undo_label,
 }
 import ./rules/gardener
 import ./rules/plant { Kind }
@@ -30,13 +30,12 @@ test "a plant that's dragged under another's spout catches its overflow, and kee
 test "a drag changes only where a plant stands" {
   var world = gardener.play_until(it => it.garden.plants.size == 10)
   world.tilt(5, 15)
-  tab = open_saved(world)
-  tab.click("Pause")
+  tab = paused(open_saved(world))
   var wanted = copy world.garden.plants
   (from, to) = (wanted[5].perch, Perch { limb: 1, x: 800 })
   drag(tab, (from.x, from.y() - 28), (to.x, to.y() - 28))
   wanted[5].perch = to
-  expect json.decode<World>(tab.stored(:local, "branch") else "").garden.plants == wanted
+  expect saved(tab).garden.plants == wanted
 }
 
 test "the handle tilts the selected plant, no further than it can go" {
@@ -89,8 +88,7 @@ test "Escape puts a dragged plant back, and it then stays put" {
 }
 
 test "Escape stands a tilted plant up again, but the water that it poured stays poured" {
-  tab = open_game()
-  tab.click("Pause")
+  tab = paused(open_game())
   point_at(tab, 450, 268)
   tab.pointer_down()
   point_at(tab, 650, 268)
@@ -103,8 +101,7 @@ test "Escape stands a tilted plant up again, but the water that it poured stays 
 }
 
 test "hiding the tab ends a drag, and leaves the plant where it had got to" {
-  tab = open_game()
-  tab.click("Pause")
+  tab = paused(open_game())
   point_at(tab, 905, 480)
   tab.pointer_down()
   point_at(tab, 450, 635)
@@ -123,15 +120,13 @@ test "where two cups overlap, a click takes the one that's drawn in front" {
   world.move(2, Perch { limb: 2, x: 801 })
   world.tilt(2, 30)
   world.tilt(3, -30)
-  tab = open_saved(world)
-  tab.click("Pause")
+  tab = paused(open_saved(world))
   drag(tab, spot, spot)
   expect pool_title(tab) == title
 }
 
 test "a right click selects nothing and changes no plant" {
-  tab = open_saved(World())
-  tab.click("Pause")
+  tab = paused(open_saved(World()))
   point_at(tab, 905, 480)
   tab.right_click(css("#branch"))
   expect pool_title(tab) == "Pool B" and saved(tab).garden == World().garden
@@ -144,8 +139,7 @@ fn pointer_shape(tab: BrowserTab) -> Str {
 }
 
 test "the pointer is an open hand over a plant or the handle, and a closed one while it holds" {
-  tab = open_game()
-  tab.click("Pause")
+  tab = paused(open_game())
   for (x, y, shape) in [(450, 268, "open hand"), (760, 130, "ordinary"), (905, 480, "open hand")] {
     point_at(tab, x, y)
     expect pointer_shape(tab) == shape

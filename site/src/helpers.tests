@@ -4,35 +4,36 @@ import test_tabs { BrowserTab, TestColor, css, open_blank_tab, wait }
 import ./rules/plant { Plant }
 import ./rules/world { World }
 
-// Opens the page with few frames a second, so that a test can wait for minutes.
-pub fn open_game(has_touch: Bool = false) -> BrowserTab {
+// Opens the page with few frames a second, so that a test can wait for minutes. Without a `save`,
+// it finds whatever another window has stored, or else starts a new branch.
+pub fn open_game(save: Str? = none, has_touch: Bool = false) -> BrowserTab {
   tab = open_blank_tab()
   tab.resize(1280, 800)
   if has_touch { tab.add_touch_screen() }
   tab.set_frame_rate(4)
+  if save is some(text) { tab.store(:local, "branch", text) }
   tab.visit("/")
   tab
 }
 
-pub fn open_saved(world: World) -> BrowserTab { open_saved_text(json.encode(world)) }
-
-pub fn open_saved_text(text: Str, has_touch: Bool = false) -> BrowserTab {
-  tab = open_blank_tab()
-  tab.resize(1280, 800)
-  if has_touch { tab.add_touch_screen() }
-  tab.set_frame_rate(4)
-  tab.store(:local, "branch", text)
-  tab.visit("/")
-  tab
-}
+pub fn open_saved(world: World) -> BrowserTab { open_game(save: json.encode(world)) }
 
 // Opens a save on a touch screen of this size, and pauses it before its next tick.
-pub fn open_on_phone(text: Str, width: Int = 390, height: Int = 844) -> BrowserTab {
-  tab = open_saved_text(text, has_touch: true)
+pub fn open_on_phone(save: Str, width: Int = 390, height: Int = 844) -> BrowserTab {
+  tab = open_game(save: save, has_touch: true)
   tab.resize(width, height)
   tab.tap("Pause")
   tab
 }
+
+// Pauses a game that has just been opened, before its next tick, and waits for a frame to be drawn.
+pub fn paused(tab: BrowserTab) -> BrowserTab {
+  tab.click("Pause")
+  wait(250ms)
+  tab
+}
+
+pub fn is_paused(tab: BrowserTab) -> Bool { tab.attribute("Pause", "aria-pressed") == "true" }
 
 // Each change is saved at once, and the save has the figures that the page doesn't show.
 pub fn saved(tab: BrowserTab) -> World { json.decode<World>(tab.stored(:local, "branch") else "") }

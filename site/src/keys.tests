@@ -1,21 +1,13 @@
 import test_tabs { BrowserTab, css, wait }
-import ./helpers { open_saved, pool_facts, pool_title, saved }
+import ./helpers { is_paused, open_saved, paused, pool_facts, pool_title, saved }
 import ./rules/plant { Plant }
 import ./rules/playing { untouched_until }
 import ./rules/world { World }
 
 with test_tabs
 
-fn open_paused(world: World) -> BrowserTab {
-  tab = open_saved(world)
-  tab.click("Pause")
-  tab
-}
-
-fn is_paused(tab: BrowserTab) -> Bool { tab.attribute("Pause", "aria-pressed") == "true" }
-
 test "straight after a swap, the help's keys do what it says, and other letters do nothing" {
-  tab = open_paused(World())
+  tab = paused(open_saved(World()))
   for _ in 0..2 { tab.click("Next pool") }
   tab.type("Kind", "Aechmea")
   tab.press_in("Kind", "g")
@@ -36,7 +28,7 @@ test "straight after a swap, the help's keys do what it says, and other letters 
 }
 
 test "the arrows work the list of kinds while it's closed" {
-  tab = open_paused(World())
+  tab = paused(open_saved(World()))
   for _ in 0..2 { tab.click("Next pool") }
   tab.press_in("Kind", "down")
   expect pool_title(tab) == "Pool D" and saved(tab).garden.plants[3].kind == :vase
@@ -44,7 +36,7 @@ test "the arrows work the list of kinds while it's closed" {
 
 test "Page Down, Home and End work the slider or the list that has the focus, and don't scroll" {
   (control, values) = each(("Tilt", ["-30", "30", "25"]), ("Kind", ["saucer", "vase", "vase"]))
-  tab = open_paused(World())
+  tab = paused(open_saved(World()))
   tab.resize(1280, 600)
   tab.focus(control)
   top = tab.bounding_box(css(".game")).y
@@ -57,7 +49,7 @@ test "Page Down, Home and End work the slider or the list that has the focus, an
 
 test "the keys go on working when the list that has the focus is disabled" {
   world = untouched_until(900)
-  tab = open_paused(world)
+  tab = paused(open_saved(world))
   tab.click("Next pool")
   tab.type("Kind", "Aechmea")
   tab.focus("Kind")
@@ -73,7 +65,7 @@ test "the keys go on working when the list that has the focus is disabled" {
 
 test "whichever control has the focus, the help's letters work, and no letter swaps a plant" {
   set_time_limit(2m)
-  tab = open_paused(World())
+  tab = paused(open_saved(World()))
 
   // This gives Undo something to do, so that it takes the focus in its turn.
   tab.type("Kind", "Aechmea")
@@ -102,7 +94,7 @@ test "whichever control has the focus, the help's letters work, and no letter sw
 }
 
 test "no letter swaps a plant from the closed list, whichever kind it is" {
-  tab = open_paused(World())
+  tab = paused(open_saved(World()))
   tab.type("Kind", each("Neoregelia", "Guzmania", "Aechmea"))
   before = saved(tab).garden.plants.map(it => it.kind)
   for letter in "abcdefghijklmnopqrstuvwxy".chars {

@@ -1,12 +1,13 @@
 import json
 import random
 import test_tabs { BrowserTab, becomes_true, css, open_blank_tab, open_tab, wait }
-import ./helpers { open_game, open_saved, point_at, pool_facts, pool_title }
+import ./helpers {
+  is_paused, open_game, open_saved, paused, point_at, pool_facts, pool_title, saved,
+}
 import ./game { Speed }
 import ./rules/gardener
 import ./rules/playing { untouched_until }
 import ./rules/tree { Perch }
-import ./rules/world { World }
 
 with test_tabs
 
@@ -63,8 +64,7 @@ test "nothing that was chosen on the old branch is still chosen on a new one" {
 
 test "a save that's damaged, or whose water doesn't add up, is set aside" {
   (from, to) = each((`"tick"`, "tick"), (`"fallen":`, `"fallen":1`), (`"id":0`, `"id":9`))
-  tab = open_game()
-  tab.click("Pause")
+  tab = paused(open_game())
   tab.click("Plant Aechmea")
   damaged = (tab.stored(:local, "branch") else "").replace(from, to)
   tab.close()
@@ -81,7 +81,7 @@ test "with two tabs open, the one that was changed last plays and the other foll
   second.set_frame_rate(4)
   second.click("Plant Aechmea")
   wait(2s)
-  expect first.is_visible("2 left") and first.attribute("Pause", "aria-pressed") == "true"
+  expect first.is_visible("2 left") and is_paused(first)
   first.click("Plant Aechmea")
   wait(2s)
   expect second.is_visible("1 left") and first.is_visible("1 left")
@@ -121,10 +121,6 @@ fn open_and_leave(doing: Doing) -> BrowserTab {
   tab
 }
 
-fn stored_world(tab: BrowserTab) -> World? {
-  json.try_decode<World>(try tab.stored(:local, "branch"))
-}
-
 test "whatever this tab is doing, it takes up another's save, whether or not it heard of it" {
   set_time_limit(2m)
   (doing, is_heard, is_touched) = (each(Doing.all), each(true, false), each(true, false))
@@ -134,8 +130,8 @@ test "whatever this tab is doing, it takes up another's save, whether or not it 
   tab.show()
   if is_touched { tab.click("Move right") }
   wait(1500ms)
-  expect stored_world(tab)?.garden.plants.size == 7 and tab.is_disabled("Plant Aechmea")
-  expect tab.attribute("Pause", "aria-pressed") == "true"
+  expect saved(tab).garden.plants.size == 7 and tab.is_disabled("Plant Aechmea")
+  expect is_paused(tab)
 }
 
 test "a game in play isn't started over when its save is erased" {
@@ -171,10 +167,8 @@ test "whatever goes wrong with storage, it has the game on the screen soon after
   wait(1s)
   tab.set_storage_full(false)
   wait(1s)
-  expect stored_world(tab)?.garden.plants.size == if doing is :hidden { 5 } else { 6 }
+  expect saved(tab).garden.plants.size == if doing is :hidden { 5 } else { 6 }
 }
-
-fn is_paused(tab: BrowserTab) -> Bool { tab.attribute("Pause", "aria-pressed") == "true" }
 
 // The second is opened half a second after the first, so that they save at different moments. A pup
 // is planted in it, so it plays and the first follows.
@@ -280,7 +274,7 @@ test "starting over isn't undone by a save that was already on its way" {
   tab.click("Start over")
   tab.click("Start a new branch")
   save_elsewhere(tab, 160)
-  expect not is_paused(tab) and stored_world(tab)?.tick == 0
+  expect not is_paused(tab) and saved(tab).tick == 0
 }
 
 test "a plant stays in the hand while the other window only plays on" {
@@ -321,7 +315,7 @@ test "a touch here doesn't save over a plant or a minute that was added there" {
   if is_planted { _ = theirs.plant(:vase, Perch { limb: 1, x: 540 }) }
   tab.store(:local, "branch", json.encode(theirs))
   wait(1s)
-  expect is_paused(tab) and stored_world(tab) == theirs
+  expect is_paused(tab) and saved(tab) == theirs
 }
 
 test "hanging a wick or taking it off pauses the other window, which shows it too" {

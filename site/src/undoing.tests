@@ -1,7 +1,7 @@
 import json
 import test_tabs { BrowserTab, becomes_true, css, wait }
 import ./helpers {
-  drag, on_slider, open_game, open_saved, open_saved_text, plant_at, point_at, pool_facts,
+  drag, is_paused, on_slider, open_game, open_saved, paused, plant_at, point_at, pool_facts,
   pool_title, saved, undo_label,
 }
 import ./rules/gardener
@@ -12,13 +12,6 @@ import ./rules/tree { Perch }
 import ./rules/world { World }
 
 with test_tabs
-
-// A new branch, before its first tick.
-fn open_paused() -> BrowserTab {
-  tab = open_game()
-  tab.click("Pause")
-  tab
-}
 
 fn is_at(tab: BrowserTab, pool: Size, limb: tree.Limb, x: tree.PerchX) -> Bool {
   plant_at(tab, pool).perch == Perch { limb, x }
@@ -31,10 +24,9 @@ fn point_to(tab: BrowserTab, limb: Int, x: Int) { point_at(tab, x, leaves(limb, 
 fn click_on(tab: BrowserTab, limb: Int, x: Int) { drag(tab, leaves(limb, x), leaves(limb, x)) }
 
 fn has_nothing_to_undo(tab: BrowserTab) -> Bool { tab.is_disabled("Undo") }
-fn is_paused(tab: BrowserTab) -> Bool { tab.attribute("Pause", "aria-pressed") == "true" }
 
 test "a whole drag is one change, which the button names and takes back" {
-  tab = open_paused()
+  tab = paused(open_game())
   tab.press("z")
   expect has_nothing_to_undo(tab) and pool_title(tab) == "Pool B"
   point_to(tab, 2, 540)
@@ -52,7 +44,7 @@ test "a whole drag is one change, which the button names and takes back" {
 }
 
 test "two drags of a handle are two changes, and one that ends where it began is none" {
-  tab = open_paused()
+  tab = paused(open_game())
   drag(tab, (450, 268), (492, 276))
   drag(tab, (492, 276), (100, 600))
   drag(tab, leaves(2, 905), leaves(2, 800))
@@ -71,7 +63,7 @@ test "two drags of a handle are two changes, and one that ends where it began is
 }
 
 test "a click, a drag that's called off and a Z in the help leave a wick as the latest change" {
-  tab = open_paused()
+  tab = paused(open_game())
   tab.click("Previous pool")
   tab.click("Hang a wick")
   click_on(tab, 2, 905)
@@ -90,7 +82,7 @@ test "a click, a drag that's called off and a Z in the help leave a wick as the 
 }
 
 test "Z, Ctrl+Z and ⌘Z each undo one change, even straight after a swap, but redo's keys don't" {
-  tab = open_paused()
+  tab = paused(open_game())
   for _ in 0..2 { tab.press("w") }
   tab.type("Kind", "Aechmea")
   tab.press_in("Kind", "ctrl+shift+z")
@@ -104,7 +96,7 @@ test "Z, Ctrl+Z and ⌘Z each undo one change, even straight after a swap, but r
 }
 
 test "Undo does nothing during a drag, or in any dialog" {
-  tab = open_paused()
+  tab = paused(open_game())
   tab.press("w")
   point_to(tab, 2, 540)
   tab.pointer_down()
@@ -125,7 +117,7 @@ test "Undo does nothing during a drag, or in any dialog" {
 }
 
 test "what's done with the keys during a drag can be undone too" {
-  tab = open_paused()
+  tab = paused(open_game())
   point_to(tab, 2, 540)
   tab.pointer_down()
   point_to(tab, 1, 700)
@@ -140,7 +132,7 @@ test "what's done with the keys during a drag can be undone too" {
 
 test "a move can be undone 900 ticks later, without going back in time" {
   set_time_limit(2m)
-  tab = open_paused()
+  tab = paused(open_game())
   drag(tab, leaves(2, 540), leaves(1, 760))
   tab.click("4×")
   wait(11250ms)
@@ -165,7 +157,7 @@ test "Undo works in play, and doesn't pause it" {
 }
 
 test "a pup stays planted, and the move before it can still be undone" {
-  tab = open_paused()
+  tab = paused(open_game())
   drag(tab, leaves(2, 905), leaves(1, 900))
   tab.click("Plant Aechmea")
   expect pool_title(tab) == "Pool E" and is_at(tab, 3, 1, 900)
@@ -185,7 +177,7 @@ fn slide(tab: BrowserTab, tilts: [Int]) {
 }
 
 test "a slide, a wick, a swap and an arrow are taken back in turn, the latest first" {
-  tab = open_paused()
+  tab = paused(open_game())
   tab.click("Next pool")
   slide(tab, [0, 5, 10, 15, 20])
   tab.pointer_up()
@@ -210,7 +202,7 @@ test "a slide, a wick, a swap and an arrow are taken back in turn, the latest fi
 }
 
 test "each drag of the slider is a change, wherever it's let go, and Z waits for it to end" {
-  tab = open_paused()
+  tab = paused(open_game())
   slide(tab, [0, 5, 10])
   tab.pointer_up()
   slide(tab, [10, 20, 10])
@@ -255,7 +247,7 @@ fn hold(tab: BrowserTab, key: Str, repeats: Int) {
 
 test "the last twenty presses can be undone, and a key that's held is one press" {
   set_time_limit(2m)
-  tab = open_paused()
+  tab = paused(open_game())
   for _ in 0..25 { tab.press_in(css("#branch"), "right") }
   expect is_at(tab, 1, 3, 825)
   for _ in 0..20 { tab.click("Undo the move of pool B") }
@@ -273,7 +265,7 @@ test "the last twenty presses can be undone, and a key that's held is one press"
 
 test "a key that's held on any control is one change" {
   set_time_limit(2m)
-  tab = open_paused()
+  tab = paused(open_game())
   tab.type("Kind", "Neoregelia")
   before = Plant { ..plant_at(tab, 1), water: 0 }
   for (control, key) in [
@@ -293,7 +285,7 @@ test "a key that's held on any control is one change" {
 }
 
 test "clicks after a held key, or with Shift held, are changes of their own" {
-  tab = open_paused()
+  tab = paused(open_game())
   tab.focus(css("#branch"))
   hold(tab, "right", 1)
   tab.click("Move right")
@@ -308,7 +300,7 @@ test "clicks after a held key, or with Shift held, are changes of their own" {
 }
 
 test "the button works even if a key's release was never heard" {
-  tab = open_paused()
+  tab = paused(open_game())
   tab.focus(css("#branch"))
   tab.key_down("right")
   tab.key_repeat("right")
@@ -317,7 +309,7 @@ test "the button works even if a key's release was never heard" {
 }
 
 test "holding Z, or Enter on the button, undoes only one change" {
-  tab = open_paused()
+  tab = paused(open_game())
   for _ in 0..3 { tab.click("Move right") }
 
   tab.focus(css(".undo"))
@@ -330,7 +322,7 @@ test "holding Z, or Enter on the button, undoes only one change" {
 fn notices(tab: BrowserTab) -> List<Text> { tab.texts(css(".toast[data-kind=warning]")) }
 
 test "a swap that a tadpole is in the way of is passed over, and the page says why" {
-  tab = open_paused()
+  tab = paused(open_game())
   tab.press("w")
   click_on(tab, 2, 905)
   for kind in ["Neoregelia", "Guzmania"] { tab.type("Kind", kind) }
@@ -349,7 +341,7 @@ test "a swap that a tadpole is in the way of is passed over, and the page says w
 }
 
 test "a plant whose old place a pup has taken goes beside it, and the page says so" {
-  tab = open_paused()
+  tab = paused(open_game())
   drag(tab, leaves(2, 905), leaves(1, 400))
   drag(tab, leaves(1, 400), leaves(3, 900))
   tab.click("Plant Aechmea")
@@ -375,7 +367,7 @@ test "a plant stays where it is if its old limb has filled up, and the page says
 }
 
 test "a reload forgets the changes, and so does starting over, but not thinking better of it" {
-  tab = open_paused()
+  tab = paused(open_game())
   drag(tab, leaves(2, 540), leaves(1, 760))
   tab.reload()
   tab.press("z")
@@ -392,7 +384,7 @@ test "a reload forgets the changes, and so does starting over, but not thinking 
 }
 
 test "another window shows an undo, and the one that follows forgets its changes" {
-  (first, second) = (open_paused(), open_paused())
+  (first, second) = (paused(open_game()), paused(open_game()))
   second.click("Next pool")
   height = pool_facts(second)[1]
   drag(first, leaves(2, 540), leaves(1, 760))
@@ -410,9 +402,8 @@ test "another window shows an undo, and the one that follows forgets its changes
 }
 
 test "on an old save in two windows, only the one that made the latest change can undo" {
-  first = open_saved_text(twentieth_day)
-  first.click("Pause")
-  second = open_paused()
+  first = paused(open_game(save: twentieth_day))
+  second = paused(open_game())
   expect is_paused(first) and is_paused(second)
   first.click("Move left")
   expect undo_label(first) == "Undo the move of pool B"
@@ -428,8 +419,7 @@ test "on an old save in two windows, only the one that made the latest change ca
 
 test "a swap that's undone on an old save leaves all sixteen plants as they were loaded" {
   loaded = json.decode<World>(twentieth_day).garden.plants
-  tab = open_saved_text(twentieth_day)
-  tab.click("Pause")
+  tab = paused(open_game(save: twentieth_day))
   for _ in 0..8 { tab.click("Next pool") }
   tab.type("Kind", "Aechmea")
   expect pool_title(tab) == "Pool J" and plant_at(tab, 9).kind == :vase
@@ -452,8 +442,7 @@ test "while one window plays and another follows it, the first keeps its changes
 }
 
 test "an undo isn't lost to a save that was already on its way" {
-  tab = open_saved(untouched_until(80))
-  tab.click("Pause")
+  tab = paused(open_saved(untouched_until(80)))
   for _ in 0..2 { tab.click("Move right") }
   tab.press("z")
   tab.store(:local, "branch", json.encode(untouched_until(160)))
@@ -461,7 +450,7 @@ test "an undo isn't lost to a save that was already on its way" {
 }
 
 test "an undo in a window that has been asleep doesn't save over what was done in another" {
-  tab = open_paused()
+  tab = paused(open_game())
   tab.click("Plant Aechmea")
   tab.click("Move right")
   var theirs = World()

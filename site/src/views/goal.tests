@@ -1,5 +1,5 @@
 import test_tabs { css, wait }
-import ../helpers { open_game, open_saved, open_saved_text }
+import ../helpers { open_game, open_saved }
 import ../rules/gardener
 import ../rules/saves { seventh_day }
 
@@ -43,6 +43,6 @@ test "the seventh goal isn't celebrated, and leads on to the wicks" {
 }
 
 test "a save from the first release keeps its goals, and has no wicks" {
-  tab = open_saved_text(seventh_day)
+  tab = open_game(save: seventh_day)
   expect tab.is_visible("5 of 10 done") and tab.is_visible("Hang a wick")
 }

@@ -1,5 +1,5 @@
 import test_tabs { BrowserTab, css, wait }
-import ../helpers { open_game }
+import ../helpers { open_game, paused }
 
 with test_tabs
 
@@ -25,8 +25,7 @@ test "the four shares add up to the rain that has fallen, during a shower and af
 }
 
 test "tipping a full plant moves what it pours from Held to Passing down" {
-  tab = open_game()
-  tab.click("Pause")
+  tab = paused(open_game())
   before = figures(tab, ".ledger dd")
   tab.type("Tilt", "30")
 

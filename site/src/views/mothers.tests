@@ -1,6 +1,6 @@
 import json
 import test_tabs { BrowserTab, TestColor, becomes_true, css, wait }
-import ../helpers { color_at, drag, open_game, open_saved }
+import ../helpers { color_at, drag, open_game, open_saved, paused }
 import ../rules/gardener
 import ../rules/playing { play_to, with_three_housed }
 import ../rules/saves { seventh_day }
@@ -69,8 +69,7 @@ test "a froglet comes back with her mother's tastes, and can be followed" {
 
 test "the verdict on a pool and its heart go by the taste of the mother who's followed" {
   // Gota likes the deep pool E on the lowest limb, and hasn't yet put a tadpole in it.
-  tab = open_saved(gardener.play_until(it => it.colony.mother(2) is not none))
-  tab.click("Pause")
+  tab = paused(open_saved(gardener.play_until(it => it.colony.mother(2) is not none)))
   for _ in 0..3 { tab.click("Next pool") }
   expect tab.has_text(css(".tenant"), "It’s too deep and too low for Pumi.")
   wait(250ms)
@@ -85,8 +84,7 @@ test "a mother whose tadpole is about to starve has a warning, though her round 
   var world = json.decode<World>(seventh_day)
   play_to(edit world, 14_273)
 
-  tab = open_saved(world)
-  tab.click("Pause")
+  tab = paused(open_saved(world))
   tab.click("Miel")
   expect facts(tab)[4] == "about 31 s, and a tadpole may starve"
 

@@ -1,5 +1,5 @@
 import test_tabs { BrowserTab, css, role, wait }
-import ../helpers { open_saved, open_saved_text }
+import ../helpers { open_game, open_saved }
 import ../rules/playing { untouched_until }
 import ../rules/saves { twentieth_day }
 import ../rules/world { World }
@@ -64,7 +64,7 @@ test "wicks, the record and the tally outlast a reload, but not starting over" {
 }
 
 test "an old save of day 20 loads into mist, and the page says that the season isn't counted" {
-  tab = open_saved_text(twentieth_day)
+  tab = open_game(save: twentieth_day)
   expect tab.texts(css(".forecast li"))[0] == "Day 20 Mist"
   expect status(tab) == "Dry season, day 2 of 6: this one isn’t counted"
 }

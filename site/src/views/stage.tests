@@ -1,7 +1,7 @@
 // These read the picture back, a pixel at a time.
 import json
 import test_tabs { BrowserTab, TestColor, css, wait }
-import ../helpers { color_at, drag, in_pixels, is_water, open_game, open_saved }
+import ../helpers { color_at, drag, in_pixels, is_water, open_game, open_saved, paused }
 import ../rules/garden { Garden }
 import ../rules/playing { untouched_until }
 import ../rules/tree { Perch }
@@ -9,19 +9,11 @@ import ../rules/world { World }
 
 with test_tabs
 
-fn open_paused(world: World) -> BrowserTab {
-  tab = open_saved(world)
-  tab.click("Pause")
-  wait(250ms)
-  tab
-}
-
 const yellow = TestColor { r: 242, g: 193, b: 75, a: 255 }
 const ink = TestColor { r: 10, g: 26, b: 25, a: 255 }
 
 test "a pool that's partly full is drawn to its depth" {
-  tab = open_game()
-  tab.click("Pause")
+  tab = paused(open_game())
 
   // Pool D's floor is at 502 and its brim at 455. As a Neoregelia it keeps 20 mm of its 32.
   tab.click("Next pool")
@@ -36,7 +28,7 @@ test "a tadpole is drawn in its own pool, over a bar that's as long as it's hung
   // The tadpole in pool D is at 30% by now, and this puts it at 60%.
   hungrier =
     json.encode(untouched_until(567)).replace(`"mother":0,"hunger":299`, `"mother":0,"hunger":599`)
-  tab = open_paused(json.decode<World>(hungrier))
+  tab = paused(open_saved(json.decode<World>(hungrier)))
   expect color_at(tab, 907, 542) == yellow and color_at(tab, 918, 542) == ink
   across = [895, 900, 905, 910, 915]
   expect across.any(x => color_at(tab, x, 478).b < 60)
@@ -44,7 +36,7 @@ test "a tadpole is drawn in its own pool, over a bar that's as long as it's hung
 }
 
 test "a tadpole that has just been left has an egg in its pool, until it has eaten it" {
-  tab = open_paused(untouched_until(268))
+  tab = paused(open_saved(untouched_until(268)))
   for _ in 0..2 { tab.click("Next pool") }
   expect tab.texts(css("#hunger")) == ["0%"]
   expect tab.texts(css(".round li")) == ["Pool D was 30% hungry"]
@@ -60,7 +52,7 @@ test "a tadpole that has just been left has an egg in its pool, until it has eat
 
 test "the stops of her round are marked in her color, and other pools aren't" {
   var world = untouched_until(900)
-  tab = open_paused(world)
+  tab = paused(open_saved(world))
   red = TestColor { r: 255, g: 74, b: 50, a: 255 }
   expect color_at(tab, 960, 528) == red and color_at(tab, 505, 399) == red
   expect color_at(tab, 595, 548) != red
@@ -69,7 +61,7 @@ test "the stops of her round are marked in her color, and other pools aren't" {
   as_second = ink_near(tab, 498, 399)
   tab.close()
   while world.colony.mothers[0].memory.round.map(note => Int(note.pool)) != [1] { world.advance() }
-  expect ink_near(open_paused(world), 498, 399) < as_second
+  expect ink_near(paused(open_saved(world)), 498, 399) < as_second
 }
 
 fn ink_near(tab: BrowserTab, x: Int, y: Int) -> Int {
@@ -78,7 +70,7 @@ fn ink_near(tab: BrowserTab, x: Int, y: Int) -> Int {
 
 test "an arrow marks where one pool's overflow would land in another" {
   // The rain is over, so there's no real water at pool B's rim, under pool A's spout.
-  tab = open_paused(untouched_until(567))
+  tab = paused(open_saved(untouched_until(567)))
   expect color_at(tab, 445, 322).b > 150
   tab.click("Previous pool")
   tab.type("Tilt", "-10")
@@ -95,7 +87,7 @@ test "a tadpole whose pool has dried up is flagged, and its death is in the news
   var world =
     json.decode<World>(json.encode(wet).replace(json.encode(wet.garden), json.encode(dry)))
   while world.colony.nursery.tadpoles[3].stranded_ticks < 380 { world.advance() }
-  tab = open_paused(world)
+  tab = paused(open_saved(world))
   expect color_at(tab, 870, 528) == TestColor { r: 255, g: 143, b: 125, a: 255 }
   tab.click("Previous pool")
   tab.click("Previous pool")
@@ -108,7 +100,7 @@ test "a tadpole whose pool has dried up is flagged, and its death is in the news
 test "clicking a frog follows her" {
   var world = World()
   while world.colony.mother(2)?.errand != :resting { world.advance() }
-  tab = open_paused(world)
+  tab = paused(open_saved(world))
   home = world.colony.mother(2)?.home else panic("Gota has gone")
   drag(tab, (home.x, home.y() - 15), (home.x, home.y() - 15))
   expect tab.texts(css(".choices [aria-pressed=true]")) == ["Gota"]
@@ -122,7 +114,7 @@ test "a wick is drawn in straw under a pause sign while it rests, and under a dr
   var world = untouched_until(1400)
   _ = world.plant(:saucer, Perch { limb: 1, x: 850 })
   world.set_wick(3, true)
-  tab = open_paused(world)
+  tab = paused(open_saved(world))
   expect color_at(tab, 865, 491) == straw and color_at(tab, 869, 450) == ink
   for control in ["Previous pool", "Previous pool", "Move right"] { tab.click(control) }
   wait(250ms)
