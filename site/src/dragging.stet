@@ -40,7 +40,7 @@ pub fn press(event: PointerEvent, is_small: Bool) {
   if part_under(event, is_small) is some((pool, part)) {
     @grip = grip_on(pool, part, event)
     game.select(pool)
-    game.begin_change()
+    game.end_change()
   }
 
   if mother_under(event) is some(id) { game.follow(id) }
@@ -57,11 +57,11 @@ pub fn follow(event: PointerEvent, is_small: Bool) {
   @grip = Grip { ..held, held_at: in_window(event) }
   target = in_picture(event) + held.offset
   match held.part {
-    :leaves => game.move(held.pool, tree.perch_near(pixel(target.x), pixel(target.y)))
+    :leaves => game.set(held.pool, :place(tree.perch_near(rounded(target.x), rounded(target.y))))
     :handle => {
       arm = target - bromeliad.base(held.before)
       swing = arm.x.atan2(max(-arm.y, least_handle_height)).to_degrees()
-      game.tilt(held.pool, swing / marks.handle_swing)
+      game.tilt(held.pool, rounded(swing / marks.handle_swing))
     }
   }
 }
@@ -79,8 +79,8 @@ pub fn put_back() {
   held = @grip else return
 
   // It's put back before it's let go, so that this is part of the drag and leaves nothing to undo.
-  game.move(held.pool, held.before.perch)
-  game.tilt(held.pool, F64(held.before.tilt))
+  game.set(held.pool, :place(held.before.perch))
+  game.tilt(held.pool, held.before.tilt)
   let_go()
 }
 
@@ -137,4 +137,4 @@ fn in_picture(event: PointerEvent) -> Point {
   point(event.x, event.y) * (F64(tree.width) / event.width)
 }
 
-fn pixel(position: F64) -> Int { position.round().to_int_clamped(-10_000, 10_000) }
+fn rounded(number: F64) -> Int { number.round().to_int_clamped(-10_000, 10_000) }

@@ -2,10 +2,9 @@
 import widgets/toasts
 import ./hand
 import ./rules/garden { Way }
-import ./rules/history { Change, History, Setting }
+import ./rules/history { History, Setting }
 import ./rules/mother { Mother }
 import ./rules/plant { Kind }
-import ./rules/tree { Perch }
 import ./rules/weather
 import ./rules/world { World }
 import ./words
@@ -13,8 +12,9 @@ import ./words
 pub var world = World()
 pub live is_dry_season = weather.is_dry_season(@world.tick)
 
-// How many times the player has changed the garden.
-pub var change_count = 0
+// How many times the player has edited the garden. Each step of a drag counts, and so does an undo
+// or a pup.
+pub var edit_count = 0
 
 var history = History()
 pub live latest_change = @history.latest(@world.garden.plants)
@@ -92,56 +92,37 @@ pub fn select_next(step: Int) {
   @selected = (@selected + step).floor_mod(@world.garden.plants.size)
 }
 
-pub fn nudge(way: Way) { move(@selected, @world.garden.step_from(@selected, way)) }
-
-// What's changed from now on is undone separately from what came before.
-pub fn begin_change() { @history.settle(@world.garden.plants) }
-
-fn note_change(pool: Size, was: Setting) {
-  if not hand.is_mid_gesture { begin_change() }
-  @history.note(Change { pool, was }, @world.garden.plants)
+// Every move, tilt, swap and wick goes through here, so that it's saved and can be undone.
+pub fn set(pool: Size, setting: Setting) {
+  if not hand.is_mid_gesture { end_change() }
+  @history.set(edit @world, pool, setting)
+  @edit_count += 1
 }
+
+pub fn nudge(way: Way) { set(@selected, :place(@world.garden.step_from(@selected, way))) }
+
+// Tilts a plant to the step that's nearest to `degrees`.
+pub fn tilt(pool: Size, degrees: Int) { set(pool, :tilt(plant.nearest_tilt(degrees))) }
+
+// Hangs a wick on the selected plant, or takes off the one that it has.
+pub fn toggle_wick() { set(@selected, :wick(not @selected_plant.has_wick)) }
+
+// What's set from now on is undone separately from what came before.
+pub fn end_change() { @history.settle(@world.garden.plants) }
 
 // Takes back the latest change, and selects its plant.
 pub fn undo() {
   change = @history.undo(edit @world) else return
   @selected = change.pool
-  @change_count += 1
+  @edit_count += 1
   if words.undo_hindrance(change, @selected_plant) is some(why) { toasts.show(why, kind: :warning) }
-}
-
-pub fn move(pool: Size, perch: Perch) {
-  note_change(pool, :place(@world.garden.plants[pool].perch))
-  @world.move(pool, perch)
-  @change_count += 1
-}
-
-pub fn replant(pool: Size, kind: Kind) {
-  note_change(pool, :kind(@world.garden.plants[pool].kind))
-  @world.replant(pool, kind)
-  @change_count += 1
-}
-
-// Tilts a plant to the step that's nearest to `degrees`.
-pub fn tilt(pool: Size, degrees: F64) {
-  steps = (degrees / F64(plant.tilt_step)).round().to_int_clamped(-100, 100)
-  note_change(pool, :tilt(@world.garden.plants[pool].tilt))
-  @world.tilt(pool, (steps * plant.tilt_step).clamp(-plant.most_tilt, plant.most_tilt))
-  @change_count += 1
-}
-
-// Hangs a wick on the selected plant, or takes off the one that it has.
-pub fn toggle_wick() {
-  note_change(@selected, :wick(@selected_plant.has_wick))
-  @world.set_wick(@selected, not @selected_plant.has_wick)
-  @change_count += 1
 }
 
 // A pup goes wherever there's room, for the player to move it from there.
 pub fn plant_pup(kind: Kind) {
   perch = @world.garden.free_perch() else return
   if @world.plant(kind, perch) is some(pool) { @selected = pool }
-  @change_count += 1
+  @edit_count += 1
 }
 
 // Goes back to the pool, the mother and the speed that a first visit has.

@@ -53,8 +53,7 @@ pub fn press(event: KeyEvent, commands: [Command<Action>]) {
   chosen = @listener.press(KeyEvent { ..event, in_text_field: false }, commands) else return
   match chosen {
     :nudge(way) => game.nudge(way)
-    :lean(steps) =>
-      game.tilt(game.selected, F64(game.selected_plant.tilt + steps * plant.tilt_step))
+    :lean(steps) => game.tilt(game.selected, game.selected_plant.tilt + steps * plant.tilt_step)
     :wick => if not event.repeat { game.toggle_wick() }
     :select(step) => game.select_next(step)
     :pause => saving.toggle_pause()

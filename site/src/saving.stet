@@ -35,10 +35,10 @@ task keep_saving {
   }
 }
 
-task save_each_change {
-  restart on game.change_count
+task save_each_edit {
+  restart on game.edit_count
 
-  if game.change_count > 0 and game.world != @saved.value { take_over() }
+  if game.edit_count > 0 and game.world != @saved.value { take_over() }
 }
 
 fn save() {

@@ -31,7 +31,7 @@ task drop_tap_on_scroll {
 
 pub fn press(event: PointerEvent) {
   if event.button != 0 { return }
-  if not dragging.is_holding { game.begin_change() }
+  if not dragging.is_holding { game.end_change() }
   intent: Intent = if event.touch or event.pen { :unclear(none) } else { :sliding }
   @slide = Slide { pointer: event.id, pool: game.selected, start: in_window(event), intent }
 }
@@ -52,14 +52,14 @@ pub fn slide_to(degrees: Int) {
     if slide.intent != :sliding or slide.pool != game.selected { return }
   }
 
-  game.tilt(game.selected, F64(degrees))
+  game.tilt(game.selected, degrees)
 }
 
 pub fn release(event: PointerEvent) {
   held = @slide else return
   if held.pointer != event.id { return }
   is_tap = in_window(event).distance_to(held.start) <= tap_slack and held.pool == game.selected
-  if is_tap and held.intent is :unclear(some(degrees)) { game.tilt(held.pool, F64(degrees)) }
+  if is_tap and held.intent is :unclear(some(degrees)) { game.tilt(held.pool, degrees) }
   let_go()
 }
 

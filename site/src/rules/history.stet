@@ -19,6 +19,16 @@ fn Setting.on(self, plant: Plant) -> Setting {
   }
 }
 
+// Gives a plant this setting, as far as the rules allow.
+fn Setting.apply(self, edit world: World, pool: Size) {
+  match self {
+    :place(perch) => world.move(pool, perch)
+    :tilt(tilt) => world.tilt(pool, tilt)
+    :kind(kind) => world.replant(pool, kind)
+    :wick(has_wick) => world.set_wick(pool, has_wick)
+  }
+}
+
 // A change keeps only the setting that it replaced, so that undoing it leaves the others alone.
 pub data Change { pool: Size, was: Setting }
 
@@ -32,8 +42,14 @@ pub type History { pub readonly settled: List<Change> = [], pub readonly open: L
 
 pub fn History.new() -> History { History {} }
 
-// Notes a setting that's about to be replaced. Only its first value in a drag or a press is kept.
-pub fn History.note(edit self, change: Change, plants: [Plant]) {
+// Gives a plant a setting, as part of the latest drag or press, and notes the one that it replaces.
+pub fn History.set(edit self, edit world: World, pool: Size, setting: Setting) {
+  @note(Change { pool, was: setting.on(world.garden.plants[pool]) }, world.garden.plants)
+  setting.apply(edit world, pool)
+}
+
+// Only a setting's first value in a drag or a press is kept.
+fn History.note(edit self, change: Change, plants: [Plant]) {
   is_noted = @open.any(it => it.pool == change.pool and it.was.on(plants[it.pool]) == change.was)
   if not is_noted { @open.push(change) }
 }
@@ -77,13 +93,7 @@ pub fn History.undo(edit self, edit world: World) -> Change? {
 
   @settle(world.garden.plants)
   change = try @settled.pop()
-  match change.was {
-    :place(perch) => world.move(change.pool, perch)
-    :tilt(tilt) => world.tilt(change.pool, tilt)
-    :kind(kind) => world.replant(change.pool, kind)
-    :wick(has_wick) => world.set_wick(change.pool, has_wick)
-  }
-
+  change.was.apply(edit world, change.pool)
   change
 }
 

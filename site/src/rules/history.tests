@@ -1,20 +1,9 @@
 import ./gardener
 import ./playing { play_to }
 
-// Gives a plant a setting as the page does, as part of whatever drag or press is under way.
-fn set(edit history: History, edit world: World, pool: Size, setting: Setting) {
-  history.note(Change { pool, was: setting.on(world.garden.plants[pool]) }, world.garden.plants)
-  match setting {
-    :place(perch) => world.move(pool, perch)
-    :tilt(tilt) => world.tilt(pool, tilt)
-    :kind(kind) => world.replant(pool, kind)
-    :wick(has_wick) => world.set_wick(pool, has_wick)
-  }
-}
-
 fn press(edit history: History, edit world: World, pool: Size, setting: Setting) {
   history.settle(world.garden.plants)
-  set(edit history, edit world, pool, setting)
+  history.set(edit world, pool, setting)
 }
 
 fn without_water(world: World) -> List<Plant> {
@@ -38,9 +27,9 @@ test "undoing matches a stack of the last twenty whole gardens" (steps: List<(u8
     before = without_water(world)
     history.settle(world.garden.plants)
     match step {
-      :drag(perches) => for perch in perches { set(edit history, edit world, pool, :place(perch)) }
-      :slide(tilts) => for tilt in tilts { set(edit history, edit world, pool, :tilt(tilt)) }
-      :press(setting) => set(edit history, edit world, pool, setting)
+      :drag(perches) => for perch in perches { history.set(edit world, pool, :place(perch)) }
+      :slide(tilts) => for tilt in tilts { history.set(edit world, pool, :tilt(tilt)) }
+      :press(setting) => history.set(edit world, pool, setting)
       :undo => {
         _ = history.undo(edit world)
         expect without_water(world) == (earlier.pop() else before)

@@ -19,6 +19,11 @@ pub const most_tilt = 30
 pub const tilt_step = 5
 pub type Tilt = Int where -most_tilt <= it <= most_tilt
 
+// Of the tilts that are a whole number of steps, the one that's nearest to `degrees`.
+pub fn nearest_tilt(degrees: Int) -> Tilt {
+  ((degrees + tilt_step / 2).floor_div(tilt_step) * tilt_step).clamp(-most_tilt, most_tilt)
+}
+
 pub data Plant { kind: Kind, perch: Perch, tilt: Tilt = 0, water: Size = 0, has_wick: Bool = false }
 pub Plant is Json
 

@@ -16,3 +16,9 @@ test "a plant that leans left is the mirror image of one that leans right" (righ
 test "a pool with a single drop in it isn't dry" {
   expect [0, 1, 4, 5].map(water => Plant { ..cup, water }.depth_mm()) == [0, 1, 1, 2]
 }
+
+test "a tilt goes to the nearest step, either way, and no further than a plant can lean" {
+  expect [0, 2, 3, 5, 7, 8, 28, 33, 60].map(it => Int(nearest_tilt(it)))
+    == [0, 0, 5, 5, 5, 10, 30, 30, 30]
+  for degrees in 0..=60 { expect nearest_tilt(-degrees) == -nearest_tilt(degrees) }
+}

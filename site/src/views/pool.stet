@@ -22,7 +22,7 @@ pub view PoolPanel() {
         aria-label="Kind"
         disabled={@tadpole is not none}
         value={game.selected_plant.kind}
-        on.change={game.replant(game.selected, value)}
+        on.change={game.set(game.selected, :kind(value))}
         on.keydown={keys.stop_picking_by_letter(event)}
       >
         for kind in Kind.all {
