@@ -1,9 +1,6 @@
 import json
 import test_tabs { BrowserTab, TestColor, css, wait }
-import ./helpers {
-  color_at, drag, drag_finger, in_pixels, is_water, on_slider, open_game, open_on_phone, open_saved,
-  paused, plant_at, point_at, pool_facts, pool_title, saved, undo_label,
-}
+import ./helpers { color_at, drag, drag_finger, in_pixels, is_water, on_slider, open_game, open_on_phone, open_saved, paused, plant_at, point_at, pool_facts, pool_title, saved, undo_label }
 import ./rules/gardener
 import ./rules/plant { Kind }
 import ./rules/saves { twentieth_day }
@@ -163,16 +160,6 @@ test "a second finger is ignored, and an interrupted touch puts the plant back" 
   expect pool_facts(tab)[1] == "6.9 m"
   tab.cancel_touch()
   expect pool_facts(tab)[1] == "9.8 m"
-}
-
-test "the keys select, move and tilt a plant while the picture has the focus" {
-  tab = open_game()
-  for key in ["e", "e", "e", "e", "q"] { tab.press_in(css("#branch"), key) }
-
-  expect tab.texts(css("#tilt")) == ["15° right"]
-  for key in ["n", "down"] { tab.press(key) }
-
-  expect pool_title(tab) == "Pool C" and pool_facts(tab)[1] == "6.9 m"
 }
 
 test "a dialog that opens during a drag ends it, and leaves the plant where it had got to" {

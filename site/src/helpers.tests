@@ -66,6 +66,13 @@ pub fn drag_finger(tab: BrowserTab, from: (Int, Int), to: (Int, Int)) {
   tab.finger_up()
 }
 
+pub fn hold(tab: BrowserTab, key: Str, repeats: Int) {
+  tab.key_down(key)
+  for _ in 0..repeats { tab.key_repeat(key) }
+
+  tab.key_up(key)
+}
+
 // How far along the slider its thumb is at this tilt, and how far down.
 pub fn on_slider(tab: BrowserTab, tilt: Int) -> (F64, F64) {
   box = tab.bounding_box("Tilt")
@@ -82,6 +89,8 @@ pub fn is_water(color: TestColor) -> Bool { color.a == 255 and color.b > 180 and
 pub fn pool_facts(tab: BrowserTab) -> List<Text> { tab.texts(css(".pool .facts dd")) }
 
 pub fn pool_title(tab: BrowserTab) -> Text { tab.texts(css(".pool h2")).join("") }
+
+pub fn wick_text(tab: BrowserTab) -> Text { tab.texts(css("#wick")).join("") }
 
 // Whether all of an element is in a window of this size.
 pub fn is_in_sight(tab: BrowserTab, target: Str, width: Int, height: Int) -> Bool {

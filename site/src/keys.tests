@@ -1,10 +1,32 @@
 import test_tabs { BrowserTab, css, wait }
-import ./helpers { is_paused, open_saved, paused, pool_facts, pool_title, saved }
+import ./helpers {
+  hold, is_paused, open_game, open_saved, paused, pool_facts, pool_title, saved, wick_text,
+}
 import ./rules/plant { Plant }
 import ./rules/playing { untouched_until }
 import ./rules/world { World }
 
 with test_tabs
+
+test "the keys select, move and tilt a plant while the picture has the focus" {
+  tab = open_game()
+  for key in ["e", "e", "e", "e", "q"] { tab.press_in(css("#branch"), key) }
+
+  expect tab.texts(css("#tilt")) == ["15° right"]
+  for key in ["n", "down"] { tab.press(key) }
+
+  expect pool_title(tab) == "Pool C" and pool_facts(tab)[1] == "6.9 m"
+}
+
+test "W hangs a wick on the selected plant, however long it's held, and takes it off" {
+  tab = open_game()
+  hold(tab, "w", 1)
+  expect tab.is_visible("Take it off")
+  tab.press("n")
+  expect wick_text(tab) == "None."
+  for key in ["b", "w"] { tab.press_in(css("#branch"), key) }
+  expect pool_title(tab) == "Pool B" and wick_text(tab) == "None."
+}
 
 test "straight after a swap, the help's keys do what it says, and other letters do nothing" {
   tab = paused(open_saved(World()))

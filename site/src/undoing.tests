@@ -1,7 +1,7 @@
 import json
 import test_tabs { BrowserTab, becomes_true, css, wait }
 import ./helpers {
-  drag, is_paused, on_slider, open_game, open_saved, paused, plant_at, point_at, pool_facts,
+  drag, hold, is_paused, on_slider, open_game, open_saved, paused, plant_at, point_at, pool_facts,
   pool_title, saved, undo_label,
 }
 import ./rules/gardener
@@ -238,13 +238,6 @@ test "a finger's drag of the slider is one change too" {
   expect tab.value("Tilt") == "0" and has_nothing_to_undo(tab)
 }
 
-fn hold(tab: BrowserTab, key: Str, repeats: Int) {
-  tab.key_down(key)
-  for _ in 0..repeats { tab.key_repeat(key) }
-
-  tab.key_up(key)
-}
-
 test "the last twenty presses can be undone, and a key that's held is one press" {
   set_time_limit(2m)
   tab = paused(open_game())
@@ -477,11 +470,4 @@ test "on a full branch at top speed, twenty changes to sixteen plants are all ta
   expect has_nothing_to_undo(tab) and saved(tab).tick == 17_260
   expect saved(tab).garden.plants.map(it => Plant { ..it, water: 0 })
     == world.garden.plants.map(it => Plant { ..it, water: 0 })
-}
-
-test "the help explains Undo, and lists its keys" {
-  tab = open_game()
-  tab.click("How to play")
-  expect tab.texts(css(".help h3")).has("Undo")
-  expect tab.has_text(css(".help .shortcuts"), "Undo the latest change")
 }

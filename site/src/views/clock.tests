@@ -1,5 +1,6 @@
 import test_tabs { css, wait }
-import ../helpers { open_game }
+import ../helpers { open_game, open_saved }
+import ../rules/world { World }
 
 with test_tabs
 
@@ -14,4 +15,15 @@ test "a day takes 45 seconds, or a quarter of that at top speed, and a pause sto
   tab.click("1×")
   wait(3s)
   expect tab.texts(css(".forecast li")) == ["Day 2 Showers", "Day 3 Drizzle", "Day 4 Downpour"]
+}
+
+test "time stands still while the notebook or the help is open" {
+  tab = open_saved(World())
+  tab.click(each("Field notebook", "How to play"))
+  fallen = tab.texts(css("#fallen"))
+  wait(2s)
+  expect tab.texts(css("#fallen")) == fallen
+  tab.click("Close")
+  wait(2s)
+  expect tab.texts(css("#fallen")) != fallen
 }

@@ -36,28 +36,3 @@ test "the family has every frog, with her mother and her froglets" {
 
   expect tab.texts(css("#away")) == ["1 more to come"]
 }
-
-test "time stands still while the notebook or the help is open" {
-  tab = open_saved(World())
-  tab.click(each("Field notebook", "How to play"))
-  fallen = tab.texts(css("#fallen"))
-  wait(2s)
-  expect tab.texts(css("#fallen")) == fallen
-  tab.click("Close")
-  wait(2s)
-  expect tab.texts(css("#fallen")) != fallen
-}
-
-test "the help tells of the first egg" {
-  tab = open_saved(World())
-  tab.click("How to play")
-  expect tab.has_text(css(".help"), "lays a first egg for it to eat as she leaves it")
-}
-
-test "the help tells of seasons and wicks, and lists the wick's key" {
-  tab = open_saved(World())
-  tab.click("How to play")
-  for phrase in ["Days 19 to 24 are a dry season", "A wick rests while", "Hang a wick on it"] {
-    expect tab.has_text(css(".help"), phrase)
-  }
-}

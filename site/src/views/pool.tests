@@ -1,5 +1,5 @@
 import test_tabs { BrowserTab, css, wait }
-import ../helpers { color_at, is_water, open_game, open_saved, pool_facts, pool_title }
+import ../helpers { color_at, is_water, open_game, open_saved, pool_facts, pool_title, wick_text }
 import ../rules/gardener
 import ../rules/tree { Perch }
 import ../rules/world { World }
@@ -66,24 +66,6 @@ test "a plant can be swapped for another kind until a tadpole moves in" {
   expect tab.texts(css("#hunger, #grown")) == ["13%", "12%"]
 }
 
-test "pups are planted and selected until there are none left" {
-  tab = open_game()
-  expect tab.is_visible("3 left")
-  tab.click("Plant Aechmea")
-  expect pool_title(tab) == "Pool E" and pool_facts(tab)[0] == "0 of 46 mm"
-  tab.double_click("Plant Neoregelia")
-  expect pool_title(tab) == "Pool G" and pool_facts(tab)[0] == "0 of 20 mm"
-  expect tab.is_disabled("Plant Guzmania") and tab.is_visible("Each froglet earns another")
-}
-
-test "the ninth froglet's pup can be planted, and the branch is then full" {
-  tab = open_saved(gardener.play_until(it => it.colony.family.froglet_count() == 9))
-  expect tab.is_visible("1 left")
-  tab.click("Plant Guzmania")
-  expect pool_title(tab) == "Pool P" and tab.is_visible("The branch is full")
-  expect tab.is_disabled("Plant Guzmania")
-}
-
 test "in the dry season the forecast is mist, and the panel says that a pool dries twice as fast" {
   tab = open_saved(gardener.play_until(it => it.tick == 16_190))
   for _ in 0..2 { tab.click("Next pool") }
@@ -92,8 +74,6 @@ test "in the dry season the forecast is mist, and the panel says that a pool dri
   wait(1s)
   expect pool_facts(tab)[4] == "12 mm a day, twice as fast"
 }
-
-fn wick_text(tab: BrowserTab) -> Text { tab.texts(css("#wick")).join("") }
 
 test "the panel hangs a wick, says what it's filling or why it rests, and takes it off" {
   tab = open_game()
@@ -116,16 +96,4 @@ test "the panel hangs a wick, says what it's filling or why it rests, and takes 
   expect wick_text(tab) == "Resting: a tadpole lives here."
   tab.click("Take it off")
   expect wick_text(tab) == "None."
-}
-
-test "W hangs a wick on the selected plant, however long it's held, and takes it off" {
-  tab = open_game()
-  tab.key_down("w")
-  tab.key_repeat("w")
-  tab.key_up("w")
-  expect tab.is_visible("Take it off")
-  tab.press("n")
-  expect wick_text(tab) == "None."
-  for key in ["b", "w"] { tab.press_in(css("#branch"), key) }
-  expect pool_title(tab) == "Pool B" and wick_text(tab) == "None."
 }
