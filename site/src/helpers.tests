@@ -26,6 +26,12 @@ pub fn open_on_phone(save: Str, width: Int = 390, height: Int = 844) -> BrowserT
   tab
 }
 
+pub fn select_d_on_phone() -> BrowserTab {
+  tab = open_on_phone(json.encode(World()))
+  for _ in 0..2 { tab.tap("Next pool") }
+  tab
+}
+
 // Pauses a game that has just been opened, before its next tick, and waits for a frame to be drawn.
 pub fn paused(tab: BrowserTab) -> BrowserTab {
   tab.click("Pause")
@@ -90,7 +96,15 @@ pub fn pool_facts(tab: BrowserTab) -> List<Text> { tab.texts(css(".pool .facts d
 
 pub fn pool_title(tab: BrowserTab) -> Text { tab.texts(css(".pool h2")).join("") }
 
+// The selected plant's tilt, where the slider's thumb is, and the pool's depth.
+pub fn tilt_and_depth(tab: BrowserTab) -> Text {
+  "{tab.texts(css("#tilt"))[0]}, {tab.value("Tilt")}, {pool_facts(tab)[0]}"
+}
+
 pub fn wick_text(tab: BrowserTab) -> Text { tab.texts(css("#wick")).join("") }
+
+// How many pixels the page has been scrolled down.
+pub fn scrolled(tab: BrowserTab) -> F64 { -tab.bounding_box(css(".game")).y }
 
 // Whether all of an element is in a window of this size.
 pub fn is_in_sight(tab: BrowserTab, target: Str, width: Int, height: Int) -> Bool {

@@ -1,6 +1,7 @@
 import test_tabs { BrowserTab, css, wait }
 import ./helpers {
-  hold, is_paused, open_game, open_saved, paused, pool_facts, pool_title, saved, wick_text,
+  hold, is_paused, open_game, open_saved, paused, pool_facts, pool_title, saved, scrolled,
+  wick_text,
 }
 import ./rules/plant { Plant }
 import ./rules/playing { untouched_until }
@@ -61,11 +62,11 @@ test "Page Down, Home and End work the slider or the list that has the focus, an
   tab = paused(open_saved(World()))
   tab.resize(1280, 600)
   tab.focus(control)
-  top = tab.bounding_box(css(".game")).y
+  before = scrolled(tab)
   for step, key in ["home", "end", "pagedown"] {
     tab.press(key)
     wait(1s)
-    expect tab.value(control) == values[step] and tab.bounding_box(css(".game")).y == top
+    expect tab.value(control) == values[step] and scrolled(tab) == before
   }
 }
 

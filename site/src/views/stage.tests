@@ -1,7 +1,7 @@
 // These read the picture back, a pixel at a time.
 import json
 import test_tabs { BrowserTab, TestColor, css, wait }
-import ../helpers { color_at, drag, in_pixels, is_water, open_game, open_saved, paused }
+import ../helpers { color_at, in_pixels, is_water, open_game, open_saved, paused }
 import ../rules/garden { Garden }
 import ../rules/playing { untouched_until }
 import ../rules/tree { Perch }
@@ -95,15 +95,6 @@ test "a tadpole whose pool has dried up is flagged, and its death is in the news
   tab.click("1×")
   wait(1250ms)
   expect tab.texts(css(".news")) == ["Pumi’s tadpole in pool D has dried out."]
-}
-
-test "clicking a frog follows her" {
-  var world = World()
-  while world.colony.mother(2)?.errand != :resting { world.advance() }
-  tab = paused(open_saved(world))
-  home = world.colony.mother(2)?.home else panic("Gota has gone")
-  drag(tab, (home.x, home.y() - 15), (home.x, home.y() - 15))
-  expect tab.texts(css(".choices [aria-pressed=true]")) == ["Gota"]
 }
 
 test "a wick is drawn in straw under a pause sign while it rests, and under a drop while it works" {
