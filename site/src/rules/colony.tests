@@ -1,10 +1,37 @@
 import json
 import ./gardener
 import ./journal { Event }
-import ./playing { play_to }
+import ./playing { is_every_tadpole_remembered, play_for, play_to }
 import ./saves { seventh_day }
 import ./tree { Perch }
+import ./weather
 import ./world { World }
+
+test "a froglet earns a pup, and comes back to house tadpoles of her own" {
+  var world = World()
+  expect world.pups() == 3
+  while world.colony.family.froglet_count() == 0 { world.advance() }
+  expect world.pups() == 4
+  daughter = world.colony.family.frogs[1]
+  expect daughter.mother == 0 and daughter.taste == world.colony.family.frogs[0].taste
+
+  play_for(edit world, 12 * weather.ticks_per_day)
+  expect world.colony.family.daughter_count(1) > 0
+}
+
+test "through a long game, every frog gets her turn and no tadpole is forgotten" {
+  var world = World()
+  world.tilt(1, 10)
+  _ = world.plant(:vase, Perch { limb: 1, x: 540 })
+  for _ in 0..30 * weather.ticks_per_day {
+    world.advance()
+    expect is_every_tadpole_remembered(world)
+    expect 1 <= world.colony.mothers.size <= 4
+  }
+
+  expect world.colony.family.returned > 4
+  expect json.try_decode<World>(json.encode(world)) == world
+}
 
 test "a mother who loses every tadpole keeps her place, though others are waiting for it" {
   world = gardener.play_until(it => it.colony.family.returned == 6)

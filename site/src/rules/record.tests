@@ -1,7 +1,7 @@
 import json
 import ./gardener
 import ./journal { Entry }
-import ./playing { play_to }
+import ./playing { Deed, perform, play_for, play_to }
 import ./saves { eighteen_days, seventh_day, twentieth_day }
 import ./world { World }
 
@@ -45,6 +45,26 @@ test "the gardener's first season has five froglets, however often it's saved an
 
   expect figures(world.record) == [(19, 5, 0)]
   expect world == gardener.play_until(it => it.tick == 21_601)
+}
+
+test "whatever a player does in a dry season, and however often it's reloaded, its tally is right" (
+  deeds: List<Deed>,
+) {
+  set_time_limit(2m)
+  var world = json.decode<World>(eighteen_days), deaths = Set<Int>()
+  for deed in deeds {
+    if world.tick > 21_000 { break }
+    perform(edit world, deed)
+    play_for(edit world, 200)
+    world = json.decode<World>(json.encode(world))
+    for entry in world.colony.journal.entries {
+      if entry.tick >= 16_200 and entry.event is :died(_, _, _) { deaths.add(entry.number) }
+    }
+
+    born = world.colony.family.frogs.count(frog => frog.mother is not none and frog.since >= 16_200)
+    expect world.record.so_far(world.tick)
+      == Tally { first_day: 19, froglets: born, lost: deaths.size }
+  }
 }
 
 test "a season counts its first and last ticks, but not those on either side" {
