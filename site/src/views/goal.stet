@@ -5,6 +5,7 @@ import ../draw/scene
 import ../game
 import ../rules/goals { Goal }
 import ../rules/weather
+import ./painting
 
 pub view GoalPanel() {
   live met = game.world.goals_met
@@ -24,16 +25,6 @@ pub view GoalPanel() {
   </section>
 }
 
-fn paint_portrait(canvas: HTMLCanvasElement) {
-  pen = canvas.get_context("2d") else return
-  loop {
-    scene.paint_portrait(pen)
-
-    // A restart of the browser's graphics wipes it.
-    _ = await canvas.next_contextrestored()
-  }
-}
-
 pub view Celebration() {
   live family = game.world.colony.family
 
@@ -46,7 +37,7 @@ pub view Celebration() {
       width="800"
       height="200"
       aria-hidden="true"
-      on.mount={await paint_portrait(element)}
+      on.mount={await painting.keep_still(element, scene.paint_portrait)}
     ></canvas>
     <h2>"A nursery in every leaf"</h2>
     <p>"Red, green, gold and blue, they all know this branch as home."</p>

@@ -11,6 +11,7 @@ import ../rules/weather
 import ../rules/wicks
 import ../slider
 import ../words
+import ./painting
 
 pub view PoolPanel() {
   live tadpole = game.world.colony.nursery.tadpoles.get(game.selected)
@@ -43,7 +44,7 @@ pub view PoolPanel() {
         width="280"
         height="280"
         aria-hidden="true"
-        on.mount={await animate(element)}
+        on.mount={await painting.keep_moving(element, paint_close_up)}
       ></canvas>
       <Facts/>
     </div>
@@ -54,12 +55,8 @@ pub view PoolPanel() {
   </section>
 }
 
-fn animate(canvas: HTMLCanvasElement) {
-  pen = canvas.get_context("2d") else return
-  loop {
-    scene.paint_close_up(pen, game.world, game.selected, game.fraction)
-    _ = await Window.next_frame()
-  }
+fn paint_close_up(pen: CanvasRenderingContext2D) {
+  scene.paint_close_up(pen, game.world, game.selected, game.fraction)
 }
 
 view Facts() {

@@ -6,6 +6,7 @@ import ../game
 import ../keys
 import ../rules/tree
 import ./notebook { News }
+import ./painting
 import ./undo { UndoButton }
 
 // How many pixels wide the canvases are. That's enough to be sharp in this window, within reason.
@@ -27,29 +28,17 @@ task follow_window {
   }
 }
 
-fn paint_backdrop(canvas: HTMLCanvasElement) {
-  pen = canvas.get_context("2d") else return
-  loop {
-    scene.paint_backdrop(pen, game.is_dry_season)
+fn paint_forest(pen: CanvasRenderingContext2D) { scene.paint_backdrop(pen, game.is_dry_season) }
 
-    // A restart of the browser's graphics wipes it.
-    _ = await canvas.next_contextrestored()
+fn paint_branch(pen: CanvasRenderingContext2D) {
+  focus = scene.Focus {
+    pool: game.selected,
+    mother: game.followed,
+    is_dragging: dragging.is_holding,
+    is_small: @is_small,
   }
-}
 
-fn animate(canvas: HTMLCanvasElement) {
-  pen = canvas.get_context("2d") else return
-  loop {
-    focus = scene.Focus {
-      pool: game.selected,
-      mother: game.followed,
-      is_dragging: dragging.is_holding,
-      is_small: @is_small,
-    }
-
-    scene.paint(pen, game.world, game.fraction, focus)
-    _ = await Window.next_frame()
-  }
+  scene.paint(pen, game.world, game.fraction, focus)
 }
 
 pub view Stage() {
@@ -62,7 +51,7 @@ pub view Stage() {
       width={@pixels}
       height={@pixels_down}
       aria-hidden="true"
-      on.mount={await paint_backdrop(element)}
+      on.mount={await painting.keep_still(element, paint_forest)}
     ></canvas>
     <canvas
       id="branch"
@@ -78,7 +67,7 @@ pub view Stage() {
       on.pointerup={dragging.release(event)}
       on.pointercancel={dragging.interrupt(event)}
       on.keydown={keys.press(event, keys.in_picture)}
-      on.mount={await animate(element)}
+      on.mount={await painting.keep_moving(element, paint_branch)}
     ></canvas>
     <News/>
     <UndoButton/>
