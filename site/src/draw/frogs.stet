@@ -3,6 +3,7 @@ import browser
 import math { pi }
 import ../rules/family { Line }
 import ../rules/nursery { Tadpole }
+import ../rules/world { World }
 import ./shapes { Point, curve, disc, ease, line, mix, oval, point }
 
 pub data Skin { back: Literal, legs: Literal, spots: Literal }
@@ -15,6 +16,8 @@ pub fn skin(line: Line) -> Skin {
     :azure => Skin { back: "#58b4ff", legs: "#5560d8", spots: "#12265e" }
   }
 }
+
+pub fn skin_of(world: World, frog: Size) -> Skin { skin(world.colony.family.frogs[frog].line) }
 
 // `leap` goes from 0, for a frog that's sitting, to 1 at the top of a hop.
 pub data Pose { feet: Point, facing: F64 = 1.0, pitch: F64 = 0.0, leap: F64 = 0.0, size: F64 = 1.0 }

@@ -12,6 +12,7 @@ import ./marks
 import ./moss
 import ./shapes
 import ./sky
+import ./timing
 import ./wildlife
 import ./wishes
 import ./wood
@@ -39,10 +40,9 @@ pub data Focus { pool: Size, mother: Mother?, is_dragging: Bool, is_small: Bool 
 
 // `fraction` is how much of the next tick has passed, by which moving things are carried on.
 pub fn paint(pen: CanvasRenderingContext2D, world: World, fraction: F64, focus: Focus) {
-  moment = F64(world.tick) + fraction
-  seconds = moment / F64(weather.ticks_per_second)
+  seconds = timing.seconds(world, fraction)
   clear(pen, tree.width)
-  sky.paint_light(pen, moment)
+  sky.paint_light(pen, timing.moment(world, fraction))
   if focus.mother is some(frog) {
     if focus.is_dragging { wishes.paint_heights(pen, world, frog) }
     wishes.paint_trail(pen, world, frog)
@@ -80,7 +80,7 @@ const close_up_width = 136
 
 pub fn paint_close_up(pen: CanvasRenderingContext2D, world: World, pool: Size, fraction: F64) {
   plant = world.garden.plants[pool]
-  seconds = (F64(world.tick) + fraction) / F64(weather.ticks_per_second)
+  seconds = timing.seconds(world, fraction)
   clear(pen, close_up_width)
   pen.translate(close_up_width / 2 - plant.mouth_x(), close_up_width - 18 - plant.perch.y())
   limb = if weather.is_dry_season(world.tick) { "#7d5f26" } else { "#3f6a2e" }

@@ -4,11 +4,11 @@ import math { pi }
 import ../rules/mother { Mother }
 import ../rules/plant { Plant }
 import ../rules/tree { Spot }
-import ../rules/weather
 import ../rules/world { World }
 import ./bromeliad
 import ./frogs { Pose }
 import ./shapes { Point, at, disc, ease, mix, point }
+import ./timing
 
 const hop_length = 56.0
 
@@ -48,10 +48,10 @@ fn pose_at_pool(plant: Plant, time_left: F64) -> Pose {
 }
 
 pub fn paint_mothers(pen: CanvasRenderingContext2D, world: World, fraction: F64) {
-  seconds = (F64(world.tick) + fraction) / F64(weather.ticks_per_second)
+  seconds = timing.seconds(world, fraction)
   for frog in world.colony.mothers {
     paint_clutch(pen, frog)
-    skin = frogs.skin(world.colony.family.frogs[frog.id].line)
+    skin = frogs.skin_of(world, frog.id)
     frogs.paint_frog(
       pen,
       skin,
@@ -77,8 +77,7 @@ const ticks_to_eat = 90.0
 pub fn paint_swimmer(pen: CanvasRenderingContext2D, world: World, pool: Size, fraction: F64) {
   tadpole = world.colony.nursery.tadpoles.get(pool) else return
   plant = world.garden.plants[pool]
-  moment = F64(world.tick) + fraction
-  seconds = moment / F64(weather.ticks_per_second)
+  seconds = timing.seconds(world, fraction)
   floor = bromeliad.floor_y(plant)
   y = min(mix(bromeliad.surface_y(plant), floor, 0.45), floor - 5.0)
   middle = bromeliad.place(plant, 0.0, y - bromeliad.base(plant).y).x
@@ -86,13 +85,13 @@ pub fn paint_swimmer(pen: CanvasRenderingContext2D, world: World, pool: Size, fr
   roam = F64(plant.kind.mouth) * 0.22 * F64(plant.water) / F64(plant.capacity())
 
   if tadpole.fed_at is some(fed_at) {
-    left = 1.0 - (moment - F64(fed_at)) / ticks_to_eat
+    left = 1.0 - (timing.moment(world, fraction) - F64(fed_at)) / ticks_to_eat
     if left > 0.0 {
       disc(pen, "#fff6d8", point(middle, floor - 5.0), 4.5 * left.sqrt())
     }
   }
 
-  skin = frogs.skin(world.colony.family.frogs[tadpole.mother].line)
+  skin = frogs.skin_of(world, tadpole.mother)
   center = point(middle + roam * phase.sin(), y)
 
   // It's foreshortened as it turns round.
@@ -116,7 +115,7 @@ pub fn paint_froglets(pen: CanvasRenderingContext2D, world: World, fraction: F64
     feet_at = point(x, mix(rim.y - 4.0, ground, ease(0.05, 0.3, away)))
     shapes.glow(pen, "255 250 190", 0.7 * (1.0 - age), feet_at + point(0.0, -8.0), 42.0)
     pen.global_alpha = 1.0 - ease(0.8, 1.0, age)
-    skin = frogs.skin(world.colony.family.frogs[froglet].line)
+    skin = frogs.skin_of(world, froglet)
     frogs.paint_frog(
       pen,
       skin,

@@ -27,7 +27,7 @@ pub fn paint_heights(pen: CanvasRenderingContext2D, world: World, frog: Mother) 
 // A trail of dots along the way that she's about to go, as far as the last stop of her round.
 pub fn paint_trail(pen: CanvasRenderingContext2D, world: World, frog: Mother) {
   plants = world.garden.plants
-  color = frogs.skin(world.colony.family.frogs[frog.id].line).back
+  color = frogs.skin_of(world, frog.id).back
   ahead = if frog.errand is :carrying(_) { frog.memory.next_round() } else { frog.memory.round }
   var stop = frog.spot
   for next in [frog.destination(plants)] + ahead.map(note => plants[note.pool].perch.spot()) {
@@ -39,8 +39,8 @@ pub fn paint_trail(pen: CanvasRenderingContext2D, world: World, frog: Mother) {
 
 // A heart on each vacant pool that she likes, and a number on each stop of her round.
 pub fn paint_badges(pen: CanvasRenderingContext2D, world: World, frog: Mother, is_small: Bool) {
-  kin = world.colony.family.frogs[frog.id]
-  color = frogs.skin(kin.line).back
+  taste = world.colony.family.frogs[frog.id].taste
+  color = frogs.skin_of(world, frog.id).back
   plan = frog.memory.plan()
   for pool, plant in world.garden.plants {
     marks.stamp(pen, bromeliad.base(plant) + point(48.0, 21.0), is_small, () => {
@@ -48,7 +48,7 @@ pub fn paint_badges(pen: CanvasRenderingContext2D, world: World, frog: Mother, i
         disc(pen, ink, origin, 12.0)
         disc(pen, color, origin, 10.5)
         marks.write(pen, "{stop + 1}", ink, origin)
-      } else if kin.taste.likes(plant) and not world.colony.nursery.tadpoles.has(pool) {
+      } else if taste.likes(plant) and not world.colony.nursery.tadpoles.has(pool) {
         disc(pen, ink, origin, 12.0)
         paint_heart(pen, color)
       }

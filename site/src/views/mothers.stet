@@ -27,10 +27,7 @@ view Choice(frog: Mother) {
     aria-pressed={game.followed?.id == frog.id}
     on.click={game.follow(frog.id)}
   >
-    <span
-      class="dot"
-      style.background-color={frogs.skin(game.world.colony.family.frogs[frog.id].line).back}
-    ></span>
+    <span class="dot" style.background-color={frogs.skin_of(game.world, frog.id).back}></span>
     {words.frog_name(frog.id)}
   </button>
 }
