@@ -99,7 +99,9 @@ pub fn set(pool: Size, setting: Setting) {
   @edit_count += 1
 }
 
-pub fn nudge(way: Way) { set(@selected, :place(@world.garden.step_from(@selected, way))) }
+pub fn nudge(way: Way) {
+  set(@selected, :place(@world.garden.step_from(@selected, way)))
+}
 
 // Tilts a plant to the step that's nearest to `degrees`.
 pub fn tilt(pool: Size, degrees: Int) { set(pool, :tilt(plant.nearest_tilt(degrees))) }

@@ -1,7 +1,9 @@
 import json
 import random
 import test_tabs { BrowserTab, becomes_true, css, open_blank_tab, open_tab, wait }
-import ./helpers { is_paused, open_game, open_saved, paused, point_at, pool_facts, pool_title, saved }
+import ./helpers {
+  is_paused, open_game, open_saved, paused, point_at, pool_facts, pool_title, saved,
+}
 import ./game { Speed }
 import ./rules/gardener
 import ./rules/playing { untouched_until }

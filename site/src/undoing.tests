@@ -1,6 +1,9 @@
 import json
 import test_tabs { BrowserTab, becomes_true, css, wait }
-import ./helpers { drag, hold, is_paused, on_slider, open_game, open_saved, paused, plant_at, point_at, pool_facts, pool_title, saved, undo_label }
+import ./helpers {
+  drag, hold, is_paused, on_slider, open_game, open_saved, paused, plant_at, point_at, pool_facts,
+  pool_title, saved, undo_label,
+}
 import ./rules/gardener
 import ./rules/plant { Plant }
 import ./rules/playing { untouched_until }

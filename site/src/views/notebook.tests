@@ -1,7 +1,6 @@
 import test_tabs { css, role, wait }
 import ../helpers { open_saved }
 import ../rules/playing { untouched_until }
-import ../rules/world { World }
 
 with test_tabs
 
