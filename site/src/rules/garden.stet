@@ -118,7 +118,7 @@ pub fn Garden.plant(edit self, kind: Kind, perch: Perch) -> Bool {
 // Moves a plant with its water, or returns false if there's no room for it.
 pub fn Garden.move(edit self, pool: Size, perch: Perch) -> Bool {
   require pool < @plants.size
-  claim @fallen == old @fallen and @plants[pool].water == old @plants[pool].water
+  claim @fallen == old @fallen
   claim result == (old self).has_room(perch, moving: pool)
   claim @plants[pool]
     == if result { Plant { ..old @plants[pool], perch } } else { old @plants[pool] }

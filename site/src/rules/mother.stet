@@ -104,11 +104,13 @@ pub fn Mother.act(
   claim conduct.behaves(old self, self, taste, plants, tick)
   claim conduct.gets_on(old self, self, plants)
 
-  // What she does at the pool that she's looking into. She touches no other.
+  // What she does at the pool that she's looking into, where she never displaces a tadpole. She
+  // touches no other.
   spec seen = conduct.pool_in_sight(old self, plants)
   claim if seen is some(pool) {
     (found, left) = (old nursery.tadpoles.get(pool), nursery.tadpoles.get(pool))
-    conduct.tends(old self, taste.likes(plants[pool]), found, left, tick)
+    @spot == plants[pool].perch.spot()
+      and conduct.tends(old self, taste.likes(plants[pool]), found, left, tick)
       and conduct.notes_what_she_saw(old self, self, pool, found, left, tick)
   }
 
@@ -119,32 +121,12 @@ pub fn Mother.act(
   // No tadpole is lost on the way from her clutch to a pool.
   claim @clutch + nursery.tadpoles.size == old @clutch + old nursery.tadpoles.size
 
-  // No tadpole is ever displaced by another.
-  claim every pool, before in old nursery.tadpoles {
-    nursery.tadpoles.has(pool)
-      and nursery.tadpoles[pool].mother == before.mother
-      and nursery.tadpoles[pool].growth == before.growth
-  }
-
-  // A tadpole only ever appears in a pool that its mother likes, and has gone to. She never leaves
-  // it hungry, and she notes the 30% that she found.
+  // She never leaves a new tadpole hungry, and she notes the 30% that she found. The claims above
+  // take those figures from the code's constants, so these are written out.
   claim every pool, tadpole in nursery.tadpoles {
     old nursery.tadpoles.has(pool)
-      or (tadpole.mother == @id
-        and taste.likes(plants[pool])
-        and @spot == plants[pool].perch.spot()
-        and tadpole.hunger == 0
+      or (tadpole.hunger == 0
         and @memory.visited.last() == Note { pool, hunger: 300, seen_at: tick })
-  }
-
-  // Of the tadpoles that were already housed, the only one that she can feed is the first of her
-  // round, and she has to be at its pool. She remembers just how hungry she found it.
-  claim every pool, before in old nursery.tadpoles {
-    if nursery.tadpoles[pool] != before {
-      pool == old @memory.round[0].pool
-        and @spot == plants[pool].perch.spot()
-        and @memory.visited.last() == Note { pool, hunger: before.hunger, seen_at: tick }
-    }
   }
 
   if @pause > 0 {
