@@ -71,7 +71,7 @@ body { background: var(--night); }
   font: italic 14px var(--font-heading);
   pointer-events: none;
 }
-/* It's over the canopy, where no plant or handle can be. */
+/* It's over the canopy, though in a very small picture it can cover a handle on the top limb. */
 .undo { position: absolute; top: 8px; left: 8px; }
 .undo:disabled { opacity: 1; background: var(--bark); color: #6f8d81; }
 #branch.can-grab { cursor: grab; }

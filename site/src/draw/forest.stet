@@ -1,4 +1,5 @@
-// The misty distance and the canopy overhead. These are painted only when the season turns.
+// The misty distance and the canopy overhead. These are on the canvas that's kept still, and
+// aren't painted on every frame.
 import browser
 import math { pi, tau }
 import random { Rng }

@@ -78,7 +78,9 @@ pub fn Colony.live(edit self, plants: [Plant], tick: Int) -> List<Departure> {
   departures = @raise_tadpoles(plants, tick)
   @move_mothers(plants, tick)
   @start_new_broods(tick)
-  prove @keeps_within(plants.size)  // Without this step, the first claim takes a long search.
+
+  // Without this step, proving that it still holds at the end takes a long search.
+  prove @keeps_within(plants.size)
   @mothers.retain(mother => not mother.has_left())
   @admit_next(tick)
   departures

@@ -122,30 +122,6 @@ pub spec fn remembers_her_own(frog: Mother, nursery: Nursery) -> Bool {
   }
 }
 
-// Whatever is in the pools that she isn't looking into, and whatever the journal says, she does the
-// same. So she can't act on something that she hasn't seen, even without making a note of it.
-pub fn ignores_the_unseen(
-  frog: Mother,
-  taste: Taste,
-  plants: [Plant],
-  take one: (Nursery, Journal),
-  take other: (Nursery, Journal),
-  tick: Int,
-) -> Bool {
-  proved require frog.keeps_within(plants.size)
-  proved require remembers_her_own(frog, one.0) and remembers_her_own(frog, other.0)
-  proved require if pool_in_sight(frog, plants) is some(pool) {
-    one.0.tadpoles.get(pool) == other.0.tadpoles.get(pool)
-  }
-
-  claim result
-
-  var in_one = copy frog, in_other = copy frog
-  in_one.act(taste, plants, edit one.0, edit one.1, tick)
-  in_other.act(taste, plants, edit other.0, edit other.1, tick)
-  in_one == in_other
-}
-
 // She sets out with a tadpole whenever she's ready and knows of a pool that will do, and at no
 // other time. The pool is the one that's closest to `taste`.
 pub spec fn chooses_by(taste: Taste, before: Mother, after: Mother, plants: [Plant]) -> Bool {
@@ -206,4 +182,32 @@ pub spec fn tends(
 
 spec fn is_fed(before: Tadpole, after: Tadpole?, tick: Int) -> Bool {
   after == Tadpole { ..before, hunger: max(before.hunger - nursery.egg_worth, 0), fed_at: tick }
+}
+
+// Whatever is in the pools that she isn't looking into, and whatever the journal says, she does the
+// same. So she can't act on something that she hasn't seen, even without making a note of it.
+//
+// Nothing calls this, and it's here for its claim. That compares two runs of Mother.act, so it
+// can't be one of act's own claims, and this can't be a proof fn, which has no vars for act to
+// edit.
+pub fn ignores_the_unseen(
+  frog: Mother,
+  taste: Taste,
+  plants: [Plant],
+  take one: (Nursery, Journal),
+  take other: (Nursery, Journal),
+  tick: Int,
+) -> Bool {
+  proved require frog.keeps_within(plants.size)
+  proved require remembers_her_own(frog, one.0) and remembers_her_own(frog, other.0)
+  proved require if pool_in_sight(frog, plants) is some(pool) {
+    one.0.tadpoles.get(pool) == other.0.tadpoles.get(pool)
+  }
+
+  claim result
+
+  var in_one = copy frog, in_other = copy frog
+  in_one.act(taste, plants, edit one.0, edit one.1, tick)
+  in_other.act(taste, plants, edit other.0, edit other.1, tick)
+  in_one == in_other
 }
