@@ -1,5 +1,5 @@
 import test_tabs { css, wait }
-import ../helpers { open_game, open_saved }
+import ../helpers { open_game, open_saved, pool_facts, pool_title }
 import ../rules/gardener
 import ../rules/saves { seventh_day }
 
@@ -15,6 +15,16 @@ test "following the first goal's advice meets it, and it stays met" {
   wait(1s)
   expect tab.texts(css(".goal header > *")) == ["House three tadpoles", "1 of 10 done"]
   expect tab.count(css(".toast")) == 1
+}
+
+test "the README's example meets the first goal, just as it says" {
+  tab = open_game()
+  expect pool_title(tab) == "Pool B" and pool_facts(tab)[2] == "rain, pool A"
+  for _ in 0..3 { tab.press("e") }
+  expect tab.texts(css("#tilt")) == ["15° right"] and pool_facts(tab)[3] == "pool C"
+  wait(1s)
+  expect tab.is_visible("Done: Link three pools")
+  expect tab.texts(css(".goal h2")) == ["House three tadpoles"]
 }
 
 test "the last goal is celebrated once, with the branch's figures, and then the game goes on" {
